@@ -5,13 +5,21 @@
 
 must not panic
 
+import arrays
+
 pub const path_length_mm = 200
 
 // Dividing this by a travel time gives the pulse's speed over the ground.
 pub const speed_times_flight = path_length_mm * 1_000_000_000
 
+const min_flight = 440_000
+const max_flight = 900_000
+
+// How far from zero the winds along the three paths may add up to.
+const max_imbalance = 3_000
+
 // A travel time with the delays removed. The range covers 75 m/s of wind from -40 °C to 60 °C.
-pub type Flight = Int where 440_000 <= it <= 900_000
+pub type Flight = Int where min_flight <= it <= max_flight
 
 // `out` is the pulse that travels toward the path's bearing.
 pub data Transit { out: Flight, back: Flight }
@@ -27,27 +35,60 @@ pub data Wind { east: Component, north: Component }
 
 pub type PathState =
   | good
-  | blocked  // A pulse wasn't heard.
-  | garbled  // A pulse was too loud to time, or came when no wind could have brought it.
+  | blocked       // A pulse wasn't heard.
+  | garbled       // A pulse was too loud to time, or came when no wind could have brought it.
+  | late          // Sound seemed too slow, as it does when a wave is skipped.
+  | inconsistent  // The paths disagree, and it isn't clear which is wrong.
 
 // The wind is none if it's unavailable, and the paths say why.
 pub data Reading { wind: Wind?, paths: [PathState; 3] }
 
 type Along = Int where -120_000 <= it <= 120_000
+type Slowness = Int where min_flight * min_flight <= it <= max_flight * max_flight
 
 // The wind along a path. The speed of sound is in both terms, and cancels.
 fn Transit.along(self) -> Along { (speed_times_flight / @out - speed_times_flight / @back) / 2 }
 
-fn Pair.state(self) -> PathState {
+// Measures how slow sound is on a path. The two pulses' speeds multiply to c² - v², for sound of
+// speed c in a wind of speed v, whichever way the path points. So this is the same on every path
+// that's timed correctly, with no correction for the wind across it.
+fn Transit.slowness(self) -> Slowness { @out * @back }
+
+// A skipped wave can only make sound seem slower, so the fastest path is the one to trust. A vote
+// would side with two late paths against a good one.
+fn least_slowness(pairs: [Pair; 3]) -> Slowness {
+  min(pairs[0].slowness(), min(pairs[1].slowness(), pairs[2].slowness()))
+}
+
+// A path that wasn't timed is never the fastest.
+fn Pair.slowness(self) -> Slowness {
+  if self is :timed(transit) { transit.slowness() } else { max_flight * max_flight }
+}
+
+// A path within 1% of the fastest, which is about 3 °C, is on time. A skipped wave adds at least
+// 2.8%. A path in between may be one of several late ones, since a wave is a different share of
+// each travel time in a strong wind.
+fn Transit.state(self, least: Slowness) -> PathState {
+  if @slowness() * 100 <= least * 101 { return :good }
+  if @slowness() * 400 <= least * 407 { :inconsistent } else { :late }
+}
+
+fn Pair.state(self, least: Slowness) -> PathState {
   match self {
-    :timed(_) => :good
+    :timed(transit) => transit.state(least)
     :blocked => :blocked
     :garbled => :garbled
   }
 }
 
-fn Pair.along(self) -> Along? {
-  if self is :timed(transit) { transit.along() } else { none }
+fn Pair.accepted(self, state: PathState) -> Along? {
+  if self is :timed(transit) and state is :good { transit.along() } else { none }
+}
+
+// If one pulse is late on every path, they agree about the speed of sound. But each is then off by
+// some 7 m/s, and three such errors can't cancel.
+fn is_unbalanced(first: Along?, second: Along?, third: Along?) -> Bool {
+  (first, second, third) is (some(a), some(b), some(c)) and (a + b + c).abs() > max_imbalance
 }
 
 // Any wind's parts along the three paths add up to zero, so two of them give the third.
@@ -64,9 +105,20 @@ fn combine(first: Along?, second: Along?, third: Along?) -> Wind? {
   Wind { east: (b - c) * 1_000_000 / 1_732_051, north: (2 * a - b - c) / 3 }
 }
 
-pub fn solve(pairs: [Pair; 3]) -> Reading {
+// Gives up on a round, and blames the paths that had looked good.
+fn refuse(paths: [PathState; 3], blame: PathState) -> Reading {
   Reading {
-    wind: combine(pairs[0].along(), pairs[1].along(), pairs[2].along()),
-    paths: [pairs[0].state(), pairs[1].state(), pairs[2].state()],
+    wind: none,
+    paths: arrays.map(paths, state => if state is :good { blame } else { state }),
   }
+}
+
+pub fn solve(pairs: [Pair; 3]) -> Reading {
+  least = least_slowness(pairs)
+  paths = [pairs[0].state(least), pairs[1].state(least), pairs[2].state(least)]
+  a = pairs[0].accepted(paths[0])
+  b = pairs[1].accepted(paths[1])
+  c = pairs[2].accepted(paths[2])
+  if paths.has(:inconsistent) or is_unbalanced(a, b, c) { return refuse(paths, :inconsistent) }
+  Reading { wind: combine(a, b, c), paths }
 }

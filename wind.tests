@@ -56,3 +56,74 @@ test "with two paths blocked, the wind is unavailable" (weather: Weather) {
   pairs[path] = :timed(weather.transit(path))
   expect solve(pairs).wind is none
 }
+
+// How many waves late each of a path's pulses is.
+type Skips { out: Waves, back: Waves }
+type Waves = Int where 0 <= it <= 2
+
+const on_time = Skips { out: 0, back: 0 }
+
+fn Weather.skipping(self, path: Int, skips: Skips) -> Pair {
+  transit = @transit(path)
+  out = Flight.of(transit.out + 25_000 * skips.out) else return :garbled
+  back = Flight.of(transit.back + 25_000 * skips.back) else return :garbled
+  :timed(Transit { out, back })
+}
+
+test "one late path is left out" (weather: Weather, skips: Skips) {
+  if skips == on_time { return }
+  path = each(0..3)
+  var pairs = weather.pairs()
+  pairs[path] = weather.skipping(path, skips)
+  reading = solve(pairs)
+  expect weather.matches(reading)
+  expect reading.paths[path] == if pairs[path] is :garbled { :garbled } else { :late }
+}
+
+test "two late paths don't outvote a good one" (weather: Weather, skips: Skips) {
+  if skips == on_time { return }
+  reading =
+    solve([weather.skipping(0, skips), weather.skipping(1, on_time), weather.skipping(2, skips)])
+  expect reading.wind is none
+  expect reading.paths[1] == :good
+}
+
+test "a late path beside a blocked one leaves no wind" (weather: Weather, skips: Skips) {
+  if skips == on_time { return }
+  expect solve([:blocked, weather.skipping(1, skips), weather.skipping(2, on_time)]).wind is none
+}
+
+fn one_pulse_late(is_out: Bool) -> Skips { Skips { out: Int(is_out), back: Int(not is_out) } }
+
+test "one late pulse on every path leaves no wind" (weather: Weather, is_out: [Bool; 3]) {
+  pairs = [
+    weather.skipping(0, one_pulse_late(is_out[0])),
+    weather.skipping(1, one_pulse_late(is_out[1])),
+    weather.skipping(2, one_pulse_late(is_out[2])),
+  ]
+
+  expect solve(pairs).wind is none
+}
+
+test "a path that's 2 °C colder than the others isn't late" {
+  weather = Weather { speed: 10_000, toward: 45, sound: 337_000 }
+  var pairs = weather.pairs()
+  pairs[2] = :timed(Weather { ..weather, sound: 335_800 }.transit(2))
+  expect solve(pairs).paths == [:good, :good, :good]
+}
+
+// In a strong wind, late paths differ enough that one could be left out and the other two believed.
+test "in a storm from any side, one late pulse on every path leaves no wind" {
+  for (speed, sound) in [(57_013, 325_309), (75_000, 306_000), (75_000, 366_000)] {
+    for toward in 0..360 {
+      weather = Weather { speed, toward, sound }
+      for choice in 0..8 {
+        late = arrays.map(
+          [0, 1, 2],
+          path => weather.skipping(path, one_pulse_late(((choice >> path) & 1) == 1)),
+        )
+        expect solve(late).wind is none
+      }
+    }
+  }
+}
