@@ -1,0 +1,53 @@
+import ./head { Head }
+import ./simulator { SimulatedHead }
+
+with Head = SimulatedHead { celsius: 10.0 }
+
+fn is_near_the_truth(calibration: Calibration, tolerance_ns: F64) -> Bool {
+  3.all_below(path => {
+    [out, back] = Head.paths[path].delays_ns
+    (F64(calibration.paths[path].out) - out).abs() <= tolerance_ns
+      and (F64(calibration.paths[path].back) - back).abs() <= tolerance_ns
+  })
+}
+
+test "still air gives each delay, at any temperature" (temperature: Temperature) {
+  Head.celsius = F64(temperature) / 10.0
+  expect is_near_the_truth(calibrate(temperature), 3.0)
+}
+
+test "noise is averaged out" {
+  Head.jitter_ns = 100.0
+  expect is_near_the_truth(calibrate(100), 50.0)
+}
+
+test "a blocked path is named" {
+  Head.paths[2].water = 100.0
+  expect calibrate(100) fails CalibrationError { path: 2, fault: :not_heard }
+}
+
+test "a draft is refused, from any side" {
+  Head.blow(F64(each(0..36) * 10), 1.0)
+  expect calibrate(100) fails CalibrationError { fault: :not_still, .. }
+}
+
+test "a skipped wave isn't taken for a delay" {
+  Head.paths[1].forced_skips = each([u8(1), 0], [u8(0), 1], [u8(1), 1])
+  expect calibrate(100) fails CalibrationError { path: 1, fault: :implausible_delay }
+}
+
+test "a temperature that's far off is refused" {
+  expect calibrate(each(-100, 300)) fails CalibrationError { fault: :implausible_delay, .. }
+}
+
+test "an error says what to do" {
+  error = CalibrationError { path: 1, fault: :not_still }
+  expect "{error}" == "can't calibrate path 1: the air isn't still, so cover the head"
+}
+
+test "each direction loses its own delay, and an impossible time is garbled" {
+  delays = Delays { out: 9_000, back: 11_000 }
+  expect delays.remove_from(:both(609_000, 591_000))
+    == :timed(Transit { out: 600_000, back: 580_000 })
+  expect delays.remove_from(:both(each(u32(0), 448_999, 909_001, 0xffff_ffff), 600_000)) == :garbled
+}
