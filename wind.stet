@@ -106,7 +106,7 @@ fn combine(first: Along?, second: Along?, third: Along?) -> Wind? {
 }
 
 // Gives up on a round, and blames the paths that had looked good.
-fn refuse(paths: [PathState; 3], blame: PathState) -> Reading {
+pub fn refuse(paths: [PathState; 3], blame: PathState) -> Reading {
   Reading {
     wind: none,
     paths: arrays.map(paths, state => if state is :good { blame } else { state }),
@@ -121,4 +121,12 @@ pub fn solve(pairs: [Pair; 3]) -> Reading {
   c = pairs[2].accepted(paths[2])
   if paths.has(:inconsistent) or is_unbalanced(a, b, c) { return refuse(paths, :inconsistent) }
   Reading { wind: combine(a, b, c), paths }
+}
+
+// The true speed of sound on the fastest path, given the wind that these pairs showed.
+pub fn speed_of_sound(pairs: [Pair; 3], wind: Wind) -> Int {
+  // This is speed_times_flight² / slowness, in an order that fits in 64 bits.
+  scale = 10_000_000
+  speeds_product = speed_times_flight * scale / least_slowness(pairs) * (speed_times_flight / scale)
+  (speeds_product + wind.east * wind.east + wind.north * wind.north).isqrt()
 }

@@ -1,33 +1,4 @@
-// The weather that the sensor is built for.
-type Weather { speed: WindSpeed, toward: Bearing, sound: SoundSpeed }
-type WindSpeed = Int where 0 <= it <= 75_000
-type Bearing = Int where 0 <= it < 360
-type SoundSpeed = Int where 306_000 <= it <= 366_000
-
-// The true travel times, from the physics and in floats.
-fn Weather.transit(self, path: Int) -> Transit {
-  angle = F64(@toward - 120 * path).to_radians()
-  along = F64(@speed) * angle.cos()
-  across = F64(@speed) * angle.sin()
-  carried = (F64(@sound) * F64(@sound) - across * across).sqrt()
-  Transit { out: flight_at(carried + along), back: flight_at(carried - along) }
-}
-
-fn flight_at(speed: F64) -> Flight {
-  (200.0e9 / speed).round().to_int() else panic("the speed is finite")
-}
-
-fn Weather.pairs(self) -> [Pair; 3] {
-  [:timed(@transit(0)), :timed(@transit(1)), :timed(@transit(2))]
-}
-
-// Whether a reading is within 5 mm/s of the truth.
-fn Weather.matches(self, reading: Reading) -> Bool {
-  wind = reading.wind else return false
-  angle = F64(@toward).to_radians()
-  (F64(wind.east) - F64(@speed) * angle.sin()).abs() <= 5.0
-    and (F64(wind.north) - F64(@speed) * angle.cos()).abs() <= 5.0
-}
+import ./weather { Skips, Weather, on_time, one_pulse_late }
 
 test "equal travel times are a calm" {
   still = Pair.timed(Transit { out: 588_000, back: 588_000 })
@@ -57,19 +28,6 @@ test "with two paths blocked, the wind is unavailable" (weather: Weather) {
   expect solve(pairs).wind is none
 }
 
-// How many waves late each of a path's pulses is.
-type Skips { out: Waves, back: Waves }
-type Waves = Int where 0 <= it <= 2
-
-const on_time = Skips { out: 0, back: 0 }
-
-fn Weather.skipping(self, path: Int, skips: Skips) -> Pair {
-  transit = @transit(path)
-  out = Flight.of(transit.out + 25_000 * skips.out) else return :garbled
-  back = Flight.of(transit.back + 25_000 * skips.back) else return :garbled
-  :timed(Transit { out, back })
-}
-
 test "one late path is left out" (weather: Weather, skips: Skips) {
   if skips == on_time { return }
   path = each(0..3)
@@ -92,8 +50,6 @@ test "a late path beside a blocked one leaves no wind" (weather: Weather, skips:
   if skips == on_time { return }
   expect solve([:blocked, weather.skipping(1, skips), weather.skipping(2, on_time)]).wind is none
 }
-
-fn one_pulse_late(is_out: Bool) -> Skips { Skips { out: Int(is_out), back: Int(not is_out) } }
 
 test "one late pulse on every path leaves no wind" (weather: Weather, is_out: [Bool; 3]) {
   pairs = [
@@ -126,4 +82,9 @@ test "in a storm from any side, one late pulse on every path leaves no wind" {
       }
     }
   }
+}
+
+test "the speed of sound doesn't depend on the wind" (weather: Weather) {
+  wind = solve(weather.pairs()).wind else panic("every path is good")
+  expect (speed_of_sound(weather.pairs(), wind) - weather.sound).abs() <= 3
 }

@@ -1,0 +1,92 @@
+import ./weather { Skips, Weather, one_pulse_late }
+import ./wind { Flight, Transit }
+
+const breeze = Weather { speed: 8_000, toward: 70, sound: 337_000 }
+const rounds_per_minute = 240
+
+fn air_after(weather: Weather) -> Air {
+  var air = Air.new()
+  _ = air.read(weather.pairs())
+  air
+}
+
+fn without_first_path(weather: Weather) -> [Pair; 3] {
+  [:blocked, :timed(weather.transit(1)), :timed(weather.transit(2))]
+}
+
+test "any change of wind is believed at once" (before: Weather, after: Weather) {
+  var air = air_after(Weather { ..before, sound: after.sound })
+  expect after.matches(air.read(each(after.pairs(), without_first_path(after))))
+}
+
+test "whichever pulses are late, the wind is true or unavailable" (
+  weather: Weather,
+  skips: [Skips; 3],
+) {
+  var air = air_after(weather)
+  var pairs = [
+    weather.skipping(0, skips[0]),
+    weather.skipping(1, skips[1]),
+    weather.skipping(2, skips[2]),
+  ]
+  blocked = each(0..4)
+  if blocked < 3 { pairs[blocked] = :blocked }
+  reading = air.read(pairs)
+  expect reading.wind is none or weather.matches(reading)
+}
+
+test "in the strongest wind from any side, two late paths beside a blocked one are caught" {
+  sound = each(306_000, 337_000, 366_000)
+  for toward in 0..360 {
+    weather = Weather { speed: 75_000, toward, sound }
+    for (second, third) in [(true, true), (true, false), (false, true), (false, false)] {
+      var air = air_after(weather)
+      pairs = [
+        Pair.blocked,
+        weather.skipping(1, one_pulse_late(second)),
+        weather.skipping(2, one_pulse_late(third)),
+      ]
+      expect air.read(pairs).wind is none
+    }
+  }
+}
+
+test "two late paths are still refused after an hour" {
+  var air = air_after(breeze)
+  late = one_pulse_late(true)
+  for _ in 0..60 * rounds_per_minute {
+    reading = air.read([:blocked, breeze.skipping(1, late), breeze.skipping(2, late)])
+    expect reading == Reading { wind: none, paths: [:blocked, :late, :late] }
+  }
+
+  expect breeze.matches(air.read(without_first_path(breeze)))
+}
+
+test "air that cooled by 10 °C during a blackout of 10 minutes is believed" {
+  var air = air_after(breeze)
+  for _ in 0..10 * rounds_per_minute { _ = air.read([:blocked, :blocked, :blocked]) }
+  colder = Weather { ..breeze, sound: 331_000 }
+  expect colder.matches(air.read(without_first_path(colder)))
+}
+
+test "three paths that insist on colder air are believed in the end" {
+  var air = air_after(breeze)
+  colder = Weather { ..breeze, sound: 331_000 }
+  expect air.read(colder.pairs()).wind is none
+  for _ in 0..10 * rounds_per_minute { _ = air.read(colder.pairs()) }
+  expect colder.matches(air.read(colder.pairs()))
+}
+
+test "a puff of hot exhaust doesn't interrupt the readings" {
+  var air = air_after(breeze)
+  hot = Weather { ..breeze, sound: 352_000 }
+  for _ in 0..40 { expect hot.matches(air.read(hot.pairs())) }
+  expect breeze.matches(air.read(breeze.pairs()))
+}
+
+test "a speed of sound that no air has is refused, even in the first round" {
+  flight: Flight = each(450_000, 800_000)
+  var air = Air.new()
+  reading = air.read([Pair.timed(Transit { out: flight, back: flight }); 3])
+  expect reading == Reading { wind: none, paths: [:garbled, :garbled, :garbled] }
+}

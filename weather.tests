@@ -1,0 +1,49 @@
+// A plain model of the travel times that a wind causes, for the other tests.
+
+import ./wind { Flight, Pair, Reading, Transit }
+
+// The weather that the sensor is built for.
+pub data Weather { speed: WindSpeed, toward: Bearing, sound: SoundSpeed }
+pub type WindSpeed = Int where 0 <= it <= 75_000
+pub type Bearing = Int where 0 <= it < 360
+pub type SoundSpeed = Int where 306_000 <= it <= 366_000
+
+// The true travel times, from the physics and in floats.
+pub fn Weather.transit(self, path: Int) -> Transit {
+  angle = F64(@toward - 120 * path).to_radians()
+  along = F64(@speed) * angle.cos()
+  across = F64(@speed) * angle.sin()
+  carried = (F64(@sound) * F64(@sound) - across * across).sqrt()
+  Transit { out: flight_at(carried + along), back: flight_at(carried - along) }
+}
+
+fn flight_at(speed: F64) -> Flight {
+  (200.0e9 / speed).round().to_int() else panic("the speed is finite")
+}
+
+pub fn Weather.pairs(self) -> [Pair; 3] {
+  [:timed(@transit(0)), :timed(@transit(1)), :timed(@transit(2))]
+}
+
+// Whether a reading is within 5 mm/s of the truth.
+pub fn Weather.matches(self, reading: Reading) -> Bool {
+  wind = reading.wind else return false
+  angle = F64(@toward).to_radians()
+  (F64(wind.east) - F64(@speed) * angle.sin()).abs() <= 5.0
+    and (F64(wind.north) - F64(@speed) * angle.cos()).abs() <= 5.0
+}
+
+// How many waves late each of a path's pulses is.
+pub data Skips { out: Waves, back: Waves }
+pub type Waves = Int where 0 <= it <= 2
+
+pub const on_time = Skips { out: 0, back: 0 }
+
+pub fn Weather.skipping(self, path: Int, skips: Skips) -> Pair {
+  transit = @transit(path)
+  out = Flight.of(transit.out + 25_000 * skips.out) else return :garbled
+  back = Flight.of(transit.back + 25_000 * skips.back) else return :garbled
+  :timed(Transit { out, back })
+}
+
+pub fn one_pulse_late(is_out: Bool) -> Skips { Skips { out: Int(is_out), back: Int(not is_out) } }
