@@ -79,11 +79,11 @@ pub fn calibrate(temperature: Temperature) -> Calibration {
 }
 
 // Turns arrival times into travel times.
-pub fn Delays.remove_from(self, heard: Heard) -> Pair {
+pub fn remove_delays(delays: Delays, heard: Heard) -> Pair {
   match heard {
     :both(out_time, back_time) => {
-      out = Flight.of(out_time - @out) else return :garbled
-      back = Flight.of(back_time - @back) else return :garbled
+      out = Flight.of(out_time - delays.out) else return :garbled
+      back = Flight.of(back_time - delays.back) else return :garbled
       :timed(Transit { out, back })
     }
     :silent => :blocked

@@ -47,7 +47,8 @@ test "an error says what to do" {
 
 test "each direction loses its own delay, and an impossible time is garbled" {
   delays = Delays { out: 9_000, back: 11_000 }
-  expect delays.remove_from(:both(609_000, 591_000))
+  expect remove_delays(delays, :both(609_000, 591_000))
     == :timed(Transit { out: 600_000, back: 580_000 })
-  expect delays.remove_from(:both(each(u32(0), 448_999, 909_001, 0xffff_ffff), 600_000)) == :garbled
+  expect remove_delays(delays, :both(each(u32(0), 448_999, 909_001, 0xffff_ffff), 600_000))
+    == :garbled
 }

@@ -1,11 +1,56 @@
 // A driver for an ultrasonic wind sensor with three sound paths.
+//
+// Provide a `Head`, call `calibrate` once in still air, and then call `Sensor.measure` four times a
+// second. Speeds are in millimeters a second, and times in nanoseconds.
 
 pub module
 
+must not panic
+
+import ./air { Air }
+import ./calibration
+import ./channel { Channel }
+import ./head { Gain, Head, PathIndex }
 import ./wind
 
-pub type Component = wind.Component
-
 pub type Wind = wind.Wind
+pub type Component = wind.Component
 pub type Reading = wind.Reading
 pub type PathState = wind.PathState
+
+pub type Calibration = calibration.Calibration
+pub type Delays = calibration.Delays
+pub type Delay = calibration.Delay
+pub type Temperature = calibration.Temperature
+pub type CalibrationError = calibration.CalibrationError
+pub type CalibrationFault = calibration.CalibrationFault
+
+// Measures the delays. The head has to be dry and covered, and the temperature right to about 1 °C.
+pub fn calibrate(temperature: Temperature) -> Calibration fails CalibrationError uses Head {
+  claim terminates
+
+  calibration.calibrate(temperature)
+}
+
+pub type Sensor { delays: [Delays; 3], channels: [Channel; 3], air: Air }
+
+pub fn Sensor.new(calibrated: Calibration) -> Sensor {
+  Sensor { delays: calibrated.paths, channels: [Channel.new(); 3], air: Air.new() }
+}
+
+// Fires every path in both directions, returns the wind, and adjusts the gains and heaters.
+pub fn Sensor.measure(edit self) -> Reading uses Head {
+  claim terminates
+
+  reading = @air.read([@time_path(0), @time_path(1), @time_path(2)])
+  for path in 0..3 { @channels[path].adapt(path, reading.paths[path] is :good) }
+  reading
+}
+
+fn Sensor.time_path(edit self, path: PathIndex) -> wind.Pair {
+  calibration.remove_delays(@delays[path], @channels[path].listen(path))
+}
+
+pub fn Sensor.gain(self, path: PathIndex) -> Gain { @channels[path].gain }
+
+pub fn Sensor.is_heating(self, path: PathIndex) -> Bool { @channels[path].is_heated }

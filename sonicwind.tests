@@ -1,0 +1,120 @@
+import ./head { Echo }
+import ./simulator { SimulatedHead }
+
+fn head_in_a_westerly() -> SimulatedHead {
+  var head = SimulatedHead {}
+  head.blow(250.0, 12.0)
+  head
+}
+
+with Head = head_in_a_westerly()
+
+fn new_sensor() -> Sensor {
+  Sensor.new(with Head = SimulatedHead {} { calibrate(100) })
+}
+
+fn running_sensor() -> Sensor {
+  var sensor = new_sensor()
+  expect is_true(sensor.measure())
+  sensor
+}
+
+// Whether a reading is within 1 cm/s of the simulated wind.
+fn is_true(reading: Reading) -> Bool {
+  measured = reading.wind else return false
+  (F64(measured.east) - 1000.0 * Head.east).abs() <= 10.0
+    and (F64(measured.north) - 1000.0 * Head.north).abs() <= 10.0
+}
+
+type Celsius = Int where -40 <= it <= 60
+type MetersPerSecond = Int where 0 <= it <= 75
+
+test "the wind is measured at any temperature" (
+  celsius: Celsius,
+  from: u16,
+  speed: MetersPerSecond,
+) {
+  var sensor = new_sensor()
+  Head.celsius = F64(celsius)
+  Head.blow(F64(from), F64(speed))
+  expect is_true(sensor.measure())
+}
+
+test "a skipped wave is left out, and more gain cures it" {
+  var sensor = running_sensor()
+  Head.paths[1].water = 35.0
+
+  // The pulses are loud enough at a gain of 11, but their first wave needs 13.
+  for gain in 12..=13 {
+    reading = sensor.measure()
+    expect is_true(reading) and reading.paths == [:good, :late, :good]
+    expect sensor.gain(1) == gain
+  }
+
+  expect sensor.measure().paths == [:good, :good, :good]
+  expect not sensor.is_heating(1)
+}
+
+test "spray on one path never interrupts the wind, and the heater clears it" {
+  var sensor = running_sensor()
+  path = each(0..3)
+  Head.paths[path].water = 100.0
+  expect sensor.measure().paths[path] == :blocked
+  expect sensor.gain(path) == 15
+  for _ in 0..100 {
+    expect is_true(sensor.measure())
+    Head.dry_for(250ms)
+  }
+
+  expect sensor.is_heating(path)
+  expect sensor.measure().paths == [:good, :good, :good]
+}
+
+test "with two paths blocked the wind is unavailable, until one clears" {
+  var sensor = running_sensor()
+  Head.paths[0].water = 100.0
+  Head.paths[2].water = 100.0
+  expect sensor.measure() == Reading { wind: none, paths: [:blocked, :good, :blocked] }
+  Head.paths[2].water = 0.0
+  expect is_true(sensor.measure())
+}
+
+type Wetness = Int where 0 <= it <= 100
+type Skip = u8 where it <= 2
+
+type Event =
+  | splash(PathIndex, Wetness)
+  | skip(PathIndex, [Skip; 2])
+  | shift(u16, MetersPerSecond)
+  | wait(u8)
+
+test "whatever the spray does, the wind is true or unavailable" (events: List<Event>) {
+  var sensor = running_sensor()
+  for event in events {
+    var rounds = 1
+    match event {
+      :splash(path, water) => Head.paths[path].water = F64(water)
+      :skip(path, [out, back]) => Head.paths[path].forced_skips = [out, back]
+      :shift(from, speed) => Head.blow(F64(from), F64(speed))
+      :wait(more) => rounds += more / 16
+    }
+
+    for _ in 0..rounds {
+      reading = sensor.measure()
+      expect reading.wind is none or is_true(reading)
+      if Head.paths.count(path => path.water == 0.0 and path.forced_skips == [0, 0]) >= 2 {
+        expect is_true(reading)
+      }
+
+      Head.dry_for(250ms)
+    }
+  }
+}
+
+test "a head that answers nonsense can't keep a round going" (echoes: List<Echo>) {
+  var sensor = running_sensor()
+  fired = Head.fire.calls.size
+  for echo in echoes { Head.fire.answer_next(echo) }
+  _ = sensor.measure()
+  expect Head.fire.calls.size - fired <= 3 * 62
+}
