@@ -1,0 +1,61 @@
+// Bearings, and the parts of a wind along and across a runway, in integers.
+
+must not panic
+
+import arrays
+import ./wind { Wind }
+
+// Degrees clockwise from the head's north mark. As in aviation, north is 360, and 0 means it too.
+pub type Bearing = Int where 0 <= it <= 360
+
+const unit = 1 << 30
+
+type Sine = Int where -unit <= it <= unit
+
+// The sine of each half degree. The floats are only used at build time.
+const sines: [Sine; 720] = arrays.filled_by(half_degrees => sine_of(half_degrees))
+
+fn sine_of(half_degrees: Int) -> Sine {
+  ((F64(half_degrees) / 2.0).to_radians().sin() * F64(unit)).round().to_int_clamped(-unit, unit)
+}
+
+// A direction, as a vector of length `unit`.
+pub type Heading { east: Sine, north: Sine }
+
+pub fn Heading.new(bearing: Bearing) -> Heading { Heading.of_half_degrees(2 * bearing) }
+
+fn Heading.of_half_degrees(half_degrees: Size) -> Heading {
+  Heading { east: sines[half_degrees % 720], north: sines[(half_degrees + 180) % 720] }
+}
+
+// A part of a wind in any direction.
+pub type Part = Int where -500_000 <= it <= 500_000
+
+// A tailwind is negative.
+pub fn Heading.headwind(self, wind: Wind) -> Part {
+  -(wind.east * @east + wind.north * @north) / unit
+}
+
+// It's positive from the right, and negative from the left.
+pub fn Heading.crosswind(self, wind: Wind) -> Part {
+  (wind.north * @east - wind.east * @north) / unit
+}
+
+// The nearest whole bearing that a wind comes from, from 1 to 360, or none in a dead calm.
+pub fn direction(wind: Wind) -> Bearing? {
+  if wind.east == 0 and wind.north == 0 { return none }
+
+  // Search the half circle that the wind comes from, for the first boundary between two degrees
+  // that's clockwise of it.
+  start = if wind.east <= 0 { 0 } else { 180 }
+  bearing = start + 180.partition_point(degree => {
+    boundary = Heading.of_half_degrees(2 * (start + degree) + 1)
+    wind.north * boundary.east > wind.east * boundary.north
+  })
+
+  if bearing == 0 { 360 } else { bearing }
+}
+
+pub type Speed = Int where 0 <= it <= 360_000
+
+pub fn speed(wind: Wind) -> Speed { (wind.east * wind.east + wind.north * wind.north).isqrt() }
