@@ -1,7 +1,8 @@
 // A driver for an ultrasonic wind sensor with three sound paths.
 //
 // Provide a `Head`, call `calibrate` once in still air, and then call `Sensor.measure` four times a
-// second. Speeds are in millimeters a second, and times in nanoseconds.
+// second. Record each reading's wind in a `Summary`, and ask that for a report. Speeds are in
+// millimeters a second, and times in nanoseconds.
 
 pub module
 
@@ -10,7 +11,9 @@ must not panic
 import ./air { Air }
 import ./calibration
 import ./channel { Channel }
+import ./compass
 import ./head { Gain, Head, PathIndex }
+import ./summary
 import ./wind
 
 pub type Wind = wind.Wind
@@ -24,6 +27,13 @@ pub type Delay = calibration.Delay
 pub type Temperature = calibration.Temperature
 pub type CalibrationError = calibration.CalibrationError
 pub type CalibrationFault = calibration.CalibrationFault
+
+pub type Summary = summary.Summary
+pub type Report = summary.Report
+pub type Unavailable = summary.Unavailable
+pub type Bearing = compass.Bearing
+
+pub const rounds_per_second = summary.rounds_per_second
 
 // Measures the delays. The head has to be dry and covered, and the temperature right to about 1 °C.
 pub fn calibrate(temperature: Temperature) -> Calibration fails CalibrationError uses Head {

@@ -1,0 +1,137 @@
+// Boils readings down to what a pilot is told, in a fixed amount of memory.
+//
+// The periods are aviation's usual ones: a mean over 2 minutes, and the strongest 3 seconds of the
+// last 10 minutes. Time is counted in rounds, and the past is kept in blocks of 5 seconds.
+
+must not panic
+
+import ./compass { Bearing, Heading, Part, Speed }
+import ./wind { Reading, Wind }
+
+pub const rounds_per_second = 4
+
+const block_rounds = 5 * rounds_per_second
+const mean_blocks = 2 * 60 / 5
+
+// A mean needs a wind from half of its rounds, or a few readings could stand for the whole period.
+const min_mean_readings = mean_blocks * block_rounds / 2
+
+// Speeds are in millimeters a second.
+pub data Report {
+  // The mean speed, whatever the direction.
+  speed: Int,
+  // Where the mean wind comes from, from 1 to 360, or none in a dead calm.
+  direction: Bearing?,
+  // The mean wind down the runway. A tailwind is negative.
+  headwind: Int,
+  // The mean wind across the runway. It's positive from the right, and negative from the left.
+  crosswind: Int,
+}
+
+pub type Unavailable =
+  | no_reading        // The latest round gave no wind.
+  | too_few_readings  // Less than a minute of the last two had a wind.
+
+Unavailable is Shown {
+  fn text(self) -> Text {
+    match self {
+      :no_reading => "wind unavailable: fewer than two sound paths are working"
+      :too_few_readings => "wind unavailable: too few readings in the last 2 minutes"
+    }
+  }
+}
+
+// The sums are over the rounds that had a wind, which `readings` counts.
+type Block { rounds: u8 = 0, readings: u8 = 0, east: i32 = 0, north: i32 = 0, speed: i32 = 0 }
+  where readings <= rounds <= block_rounds,
+    -250_000 * Int(readings) <= east <= 250_000 * Int(readings),
+    -250_000 * Int(readings) <= north <= 250_000 * Int(readings),
+    0 <= speed <= 360_000 * Int(readings)
+
+type Slot = Int where 0 <= it < mean_blocks
+
+pub type Summary {
+  runway: Heading,
+  has_wind: Bool,
+  current: Block,
+  // A ring of finished blocks. `next` is the oldest, which is the next to be replaced.
+  past: [Block; mean_blocks],
+  next: Slot,
+} where current.rounds < block_rounds
+
+// `runway` is the heading of an aircraft on it, such as 250 for runway 25.
+pub fn Summary.new(runway: Bearing) -> Summary {
+  Summary {
+    runway: Heading(runway),
+    has_wind: false,
+    current: Block {},
+    past: [Block {}; mean_blocks],
+    next: 0,
+  }
+}
+
+// Adds a round, and moves time on by a quarter of a second. Pass none for a round that had no wind
+// or that was missed, so that old readings still expire on time.
+pub fn Summary.record(edit self, wind: Wind?) {
+  claim never allocates
+  claim @has_wind == (wind is not none)
+
+  @has_wind = wind is not none
+  block = if wind is some(accepted) { @current.with_wind(accepted) } else { @current.with_gap() }
+  if block.rounds < block_rounds {
+    @current = block
+  } else {
+    @past[@next] = block
+    @next = (@next + 1) % mean_blocks
+    @current = Block {}
+  }
+}
+
+fn Block.with_gap(self) -> Block {
+  require @rounds < block_rounds
+
+  Block { ..self, rounds: @rounds + 1 }
+}
+
+fn Block.with_wind(self, wind: Wind) -> Block {
+  require @rounds < block_rounds
+
+  Block {
+    rounds: @rounds + 1,
+    readings: @readings + 1,
+    east: @east + i32(wind.east),
+    north: @north + i32(wind.north),
+    speed: @speed + i32(compass.speed(wind)),
+  }
+}
+
+pub fn Summary.report(self) -> Report fails Unavailable {
+  claim never allocates
+  claim if not @has_wind { fails }
+
+  if not @has_wind { fail :no_reading }
+
+  var readings = Int(@current.readings), speed = Int(@current.speed)
+  var east = Int(@current.east), north = Int(@current.north)
+  for age in 0..mean_blocks {
+    invariant 0 <= readings <= (age + 1) * block_rounds and 0 <= speed <= 360_000 * readings
+    invariant -250_000 * readings <= east <= 250_000 * readings
+    invariant -250_000 * readings <= north <= 250_000 * readings
+
+    block = @past[age]
+    readings += block.readings
+    speed += block.speed
+    east += block.east
+    north += block.north
+  }
+
+  if readings < min_mean_readings { fail :too_few_readings }
+
+  mean = Wind { east: east / readings, north: north / readings }
+  Report {
+    speed: speed / readings,
+    direction: compass.direction(mean),
+    headwind: @runway.headwind(mean),
+    crosswind: @runway.crosswind(mean),
+  }
+}
