@@ -5,13 +5,15 @@
 
 must not panic
 
-import ./compass { Bearing, Heading, Part, Speed }
+import ./compass { Bearing, Heading, Speed }
+import ./gust { Gust, Window }
 import ./wind { Reading, Wind }
 
 pub const rounds_per_second = 4
 
 const block_rounds = 5 * rounds_per_second
 const mean_blocks = 2 * 60 / 5
+const gust_blocks = 10 * 60 / 5
 
 // A mean needs a wind from half of its rounds, or a few readings could stand for the whole period.
 const min_mean_readings = mean_blocks * block_rounds / 2
@@ -26,6 +28,10 @@ pub data Report {
   headwind: Int,
   // The mean wind across the runway. It's positive from the right, and negative from the left.
   crosswind: Int,
+  // The highest speed over 3 seconds. It's never below the mean.
+  gust: Int,
+  // The highest crosswind over 3 seconds, from either side. It needn't be in the strongest gust.
+  crosswind_gust: Int,
 }
 
 pub type Unavailable =
@@ -42,20 +48,28 @@ Unavailable is Shown {
 }
 
 // The sums are over the rounds that had a wind, which `readings` counts.
-type Block { rounds: u8 = 0, readings: u8 = 0, east: i32 = 0, north: i32 = 0, speed: i32 = 0 }
+type Block {
+  rounds: u8 = 0,
+  readings: u8 = 0,
+  east: i32 = 0,
+  north: i32 = 0,
+  speed: i32 = 0,
+  peak: Gust = Gust {},
+}
   where readings <= rounds <= block_rounds,
     -250_000 * Int(readings) <= east <= 250_000 * Int(readings),
     -250_000 * Int(readings) <= north <= 250_000 * Int(readings),
     0 <= speed <= 360_000 * Int(readings)
 
-type Slot = Int where 0 <= it < mean_blocks
+type Slot = Int where 0 <= it < gust_blocks
 
 pub type Summary {
   runway: Heading,
   has_wind: Bool,
+  window: Window,
   current: Block,
   // A ring of finished blocks. `next` is the oldest, which is the next to be replaced.
-  past: [Block; mean_blocks],
+  past: [Block; gust_blocks],
   next: Slot,
 } where current.rounds < block_rounds
 
@@ -64,8 +78,9 @@ pub fn Summary.new(runway: Bearing) -> Summary {
   Summary {
     runway: Heading(runway),
     has_wind: false,
+    window: Window.new(),
     current: Block {},
-    past: [Block {}; mean_blocks],
+    past: [Block {}; gust_blocks],
     next: 0,
   }
 }
@@ -77,12 +92,19 @@ pub fn Summary.record(edit self, wind: Wind?) {
   claim @has_wind == (wind is not none)
 
   @has_wind = wind is not none
-  block = if wind is some(accepted) { @current.with_wind(accepted) } else { @current.with_gap() }
+  block = if wind is some(accepted) {
+    speed = compass.speed(accepted)
+    @current.with_wind(accepted, speed, @window.add(speed, @runway.crosswind(accepted)))
+  } else {
+    @window.add_gap()
+    @current.with_gap()
+  }
+
   if block.rounds < block_rounds {
     @current = block
   } else {
     @past[@next] = block
-    @next = (@next + 1) % mean_blocks
+    @next = (@next + 1) % gust_blocks
     @current = Block {}
   }
 }
@@ -93,7 +115,7 @@ fn Block.with_gap(self) -> Block {
   Block { ..self, rounds: @rounds + 1 }
 }
 
-fn Block.with_wind(self, wind: Wind) -> Block {
+fn Block.with_wind(self, wind: Wind, speed: Speed, latest: Gust?) -> Block {
   require @rounds < block_rounds
 
   Block {
@@ -101,7 +123,8 @@ fn Block.with_wind(self, wind: Wind) -> Block {
     readings: @readings + 1,
     east: @east + i32(wind.east),
     north: @north + i32(wind.north),
-    speed: @speed + i32(compass.speed(wind)),
+    speed: @speed + i32(speed),
+    peak: if latest is some(candidate) { @peak.stronger(candidate) } else { @peak },
   }
 }
 
@@ -118,7 +141,7 @@ pub fn Summary.report(self) -> Report fails Unavailable {
     invariant -250_000 * readings <= east <= 250_000 * readings
     invariant -250_000 * readings <= north <= 250_000 * readings
 
-    block = @past[age]
+    block = @past[(@next + gust_blocks - 1 - age) % gust_blocks]
     readings += block.readings
     speed += block.speed
     east += block.east
@@ -128,10 +151,23 @@ pub fn Summary.report(self) -> Report fails Unavailable {
   if readings < min_mean_readings { fail :too_few_readings }
 
   mean = Wind { east: east / readings, north: north / readings }
+  crosswind = @runway.crosswind(mean)
+  peak = @peak()
+
+  // Readings that are too scattered to form a gust still count toward the mean, which can put that
+  // above every gust. The wind must have been at least that strong for some 3 seconds.
   Report {
     speed: speed / readings,
     direction: compass.direction(mean),
     headwind: @runway.headwind(mean),
-    crosswind: @runway.crosswind(mean),
+    crosswind,
+    gust: max(peak.speed, speed / readings),
+    crosswind_gust: max(peak.crosswind, crosswind.abs()),
   }
+}
+
+fn Summary.peak(self) -> Gust {
+  var peak = @current.peak
+  for block in @past { peak = peak.stronger(block.peak) }
+  peak
 }

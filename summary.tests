@@ -46,3 +46,106 @@ test "one reading after a blackout isn't a mean" {
   summary.record(westerly)
   expect summary.report() fails :too_few_readings
 }
+
+test "a gust is a mean over 3 seconds, and is kept for 10 minutes" {
+  var summary = Summary.new(360)
+  summary.repeat(westerly, minute + each(0..20))
+  summary.record(Wind { east: 22_000, north: 0 })
+  summary.repeat(westerly, 11)
+  expect summary.report() is Report { gust: 11_000, crosswind_gust: 11_000, .. }
+  summary.repeat(westerly, 10 * minute - 1)
+  expect summary.report().gust == 11_000
+  summary.repeat(westerly, 5 * rounds_per_second)
+  expect summary.report().gust == 10_000
+}
+
+test "the worst crosswind needn't be in the strongest gust" {
+  var summary = Summary.new(270)
+  summary.repeat(Wind { east: 20_000, north: 0 }, 12)
+  summary.repeat(Wind { east: 0, north: 9_000 }, 12)
+  summary.repeat(westerly, minute)
+  expect summary.report() is Report { gust: 20_000, crosswind_gust: 9_000, .. }
+}
+
+test "a gust is seen even if spray spoils every other round" {
+  var summary = Summary.new(270)
+  summary.repeat(westerly, minute)
+  for _ in 0..6 {
+    summary.record(none)
+    summary.record(Wind { east: 20_000, north: 0 })
+  }
+
+  expect summary.report().gust == 20_000
+}
+
+test "a lone reading between two gaps isn't a gust" {
+  var summary = Summary.new(270)
+  summary.repeat(none, 12)
+  summary.record(Wind { east: 30_000, north: 0 })
+  summary.repeat(none, 12)
+  summary.repeat(westerly, minute)
+
+  // It's one of the mean's 241 readings, and the gust is never below the mean.
+  expect summary.report() is Report { speed: 10_082, gust: 10_082, .. }
+}
+
+// The plain version keeps every round, and works in floats.
+
+fn winds_in(rounds: [Wind?]) -> List<Wind> { rounds.filter_map(round => round) }
+
+fn mean_of(winds: [Wind], part: fn(Wind) -> F64) -> F64 {
+  var sum = 0.0
+  for wind in winds { sum += part(wind) }
+  sum / F64(winds.size)
+}
+
+fn whole(wind: Wind) -> F64 { F64(wind.east).hypot(F64(wind.north)) }
+
+fn part_from(wind: Wind, bearing: Int) -> F64 {
+  -F64(wind.east) * F64(bearing).to_radians().sin()
+    - F64(wind.north) * F64(bearing).to_radians().cos()
+}
+
+// Where a period starts, since it reaches back to a multiple of 5 seconds.
+fn start_of(minutes: Int, now: Int) -> Int { max((now - minutes * 240).round_down(20), 0) }
+
+fn peak_of(rounds: [Wind?], part: fn(Wind) -> F64) -> F64 {
+  var peak = mean_of(winds_in(rounds[start_of(2, rounds.size)..]), part).abs()
+  for at in start_of(10, rounds.size)..rounds.size {
+    winds = winds_in(rounds[max(at - 11, 0)..at + 1])
+    if rounds[at] is not none and winds.size >= 6 { peak = max(peak, mean_of(winds, part).abs()) }
+  }
+
+  peak
+}
+
+fn is_near(actual: Int, expected: F64) -> Bool { (F64(actual) - expected).abs() < 2.5 }
+
+// A spell of one wind, in which every nth round may be lost.
+type Spell { wind: Wind?, rounds: SpellRounds, lose_every: u8 }
+type SpellRounds = Int where 1 <= it <= 700
+
+test "reports agree with a plain version" (runway: Bearing, spells: [Spell; 12]) {
+  var summary = Summary.new(runway), rounds = List<Wind?>()
+  for spell in spells {
+    for round in 1..=spell.rounds {
+      wind = if spell.lose_every > 1 and round % spell.lose_every == 0 { none } else { spell.wind }
+      summary.record(wind)
+      rounds.push(wind)
+    }
+
+    winds = winds_in(rounds[start_of(2, rounds.size)..])
+    if rounds[rounds.size - 1] is none {
+      expect summary.report() fails :no_reading
+    } else if winds.size < 240 {
+      expect summary.report() fails :too_few_readings
+    } else {
+      report = summary.report()
+      expect is_near(report.speed, mean_of(winds, whole))
+      expect is_near(report.headwind, mean_of(winds, wind => part_from(wind, runway)))
+      expect is_near(report.crosswind, mean_of(winds, wind => part_from(wind, runway + 90)))
+      expect is_near(report.gust, peak_of(rounds, whole))
+      expect is_near(report.crosswind_gust, peak_of(rounds, wind => part_from(wind, runway + 90)))
+    }
+  }
+}

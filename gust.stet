@@ -1,0 +1,53 @@
+// Averages the last 3 seconds of wind, which is how a gust is defined.
+
+must not panic
+
+import ./compass { Part, Speed }
+
+const window_rounds = 12
+
+// A gust needs a wind from half of its rounds. Asking for all of them would hide the gusts in a
+// storm, when spray spoils the most rounds.
+const min_readings = window_rounds / 2
+
+// `crosswind` is a size, from either side.
+pub data Gust { speed: i32 = 0, crosswind: i32 = 0 }
+
+pub fn Gust.stronger(self, other: Gust) -> Gust {
+  Gust { speed: max(@speed, other.speed), crosswind: max(@crosswind, other.crosswind) }
+}
+
+// A round with no wind adds nothing to any sum.
+type Sample { readings: u8 = 0, speed: i32 = 0, crosswind: i32 = 0 }
+  where readings <= 1, 0 <= speed <= 360_000 * Int(readings), -500_000 <= crosswind <= 500_000
+
+type Slot = Int where 0 <= it < window_rounds
+
+pub type Window { samples: [Sample; window_rounds], next: Slot }
+
+pub fn Window.new() -> Window { Window { samples: [Sample {}; window_rounds], next: 0 } }
+
+pub fn Window.add_gap(edit self) { @push(Sample {}) }
+
+// Returns the mean of the window that ends with this reading, or none if it's too empty.
+pub fn Window.add(edit self, speed: Speed, crosswind: Part) -> Gust? {
+  @push(Sample { readings: 1, speed: i32(speed), crosswind: i32(crosswind) })
+
+  var readings = 0, speed_sum = 0, crosswind_sum = 0
+  for at, sample in @samples {
+    invariant 0 <= readings <= at and 0 <= speed_sum <= 360_000 * at
+    invariant -500_000 * at <= crosswind_sum <= 500_000 * at
+
+    readings += sample.readings
+    speed_sum += sample.speed
+    crosswind_sum += sample.crosswind
+  }
+
+  if readings < min_readings { return none }
+  Gust { speed: i32(speed_sum / readings), crosswind: i32(crosswind_sum.abs() / readings) }
+}
+
+fn Window.push(edit self, sample: Sample) {
+  @samples[@next] = sample
+  @next = (@next + 1) % window_rounds
+}
