@@ -25,18 +25,42 @@ type Slot = Int where 0 <= it < window_rounds
 
 pub type Window { samples: [Sample; window_rounds], next: Slot }
 
-pub fn Window.new() -> Window { Window { samples: [Sample {}; window_rounds], next: 0 } }
+// Whether no reading in the window is faster than a limit.
+pub spec fn Window.is_within(self, limit: Speed) -> Bool {
+  every sample in @samples { sample.speed <= limit }
+}
 
-pub fn Window.add_gap(edit self) { @push(Sample {}) }
+pub fn Window.new() -> Window {
+  claim every limit: Speed { result.is_within(limit) }
+
+  Window { samples: [Sample {}; window_rounds], next: 0 }
+}
+
+pub fn Window.add_gap(edit self) {
+  claim every limit: Speed {
+    if (old self).is_within(limit) { @is_within(limit) }
+  }
+
+  @push(Sample {})
+}
 
 // Returns the mean of the window that ends with this reading, or none if it's too empty.
 pub fn Window.add(edit self, speed: Speed, crosswind: Part) -> Gust? {
+  claim every limit: Speed {
+    if (old self).is_within(limit) and speed <= limit {
+      @is_within(limit) and if result is some(gust) { gust.speed <= limit }
+    }
+  }
+
   @push(Sample { readings: 1, speed: i32(speed), crosswind: i32(crosswind) })
 
   var readings = 0, speed_sum = 0, crosswind_sum = 0
   for at, sample in @samples {
     invariant 0 <= readings <= at and 0 <= speed_sum <= 360_000 * at
     invariant -500_000 * at <= crosswind_sum <= 500_000 * at
+    invariant every limit: Speed {
+      if @is_within(limit) { speed_sum <= limit * readings }
+    }
 
     readings += sample.readings
     speed_sum += sample.speed

@@ -1,6 +1,8 @@
 // Laws that compare several calls. This file is only here for its proofs.
 
-import ./wind { Pair, Reading, Transit, solve }
+import ./compass { Bearing, Speed }
+import ./summary { Report, Summary }
+import ./wind { Pair, Reading, Transit, Wind, solve }
 
 spec fn is_swap_of(swapped: Pair, pair: Pair) -> Bool {
   if pair is :timed(before) {
@@ -79,4 +81,30 @@ pub proof fn two_blocked_paths_give_no_wind(other: Pair) {
   claim solve([other, :blocked, :blocked]).wind is none
   claim solve([:blocked, other, :blocked]).wind is none
   claim solve([:blocked, :blocked, other]).wind is none
+}
+
+// However the gaps fall, no gust is stronger than the strongest wind that was recorded.
+pub fn report_after(runway: Bearing, rounds: [Wind?], limit: Speed) -> Report {
+  require every round in rounds {
+    if round is some(accepted) { compass.speed(accepted) <= limit }
+  }
+
+  claim if succeeds { result.gust <= limit }
+
+  var summary = Summary.new(runway)
+  for round in rounds {
+    invariant summary.is_within(limit)
+
+    summary.record(round)
+  }
+
+  summary.report()
+}
+
+// A summary never covers for a round that had no wind.
+pub fn report_after_a_gap(edit summary: Summary) -> Report {
+  claim fails
+
+  summary.record(none)
+  summary.report()
 }

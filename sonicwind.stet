@@ -16,6 +16,8 @@ import ./head { Gain, Head, PathIndex }
 import ./summary
 import ./wind
 
+pub type Speed = compass.Speed
+
 pub type Wind = wind.Wind
 pub type Component = wind.Component
 pub type Reading = wind.Reading

@@ -73,8 +73,21 @@ pub type Summary {
   next: Slot,
 } where current.rounds < block_rounds
 
+// Whether nothing that's remembered is faster than a limit.
+pub spec fn Summary.is_within(self, limit: Speed) -> Bool {
+  @window.is_within(limit)
+    and @current.is_within(limit)
+    and every block in @past { block.is_within(limit) }
+}
+
+spec fn Block.is_within(self, limit: Speed) -> Bool {
+  @peak.speed <= limit and @speed <= limit * @readings
+}
+
 // `runway` is the heading of an aircraft on it, such as 250 for runway 25.
 pub fn Summary.new(runway: Bearing) -> Summary {
+  claim every limit: Speed { result.is_within(limit) }
+
   Summary {
     runway: Heading(runway),
     has_wind: false,
@@ -90,6 +103,12 @@ pub fn Summary.new(runway: Bearing) -> Summary {
 pub fn Summary.record(edit self, wind: Wind?) {
   claim never allocates
   claim @has_wind == (wind is not none)
+  claim every limit: Speed {
+    if (old self).is_within(limit)
+        and (if wind is some(accepted) { compass.speed(accepted) <= limit }) {
+      @is_within(limit)
+    }
+  }
 
   @has_wind = wind is not none
   block = if wind is some(accepted) {
@@ -131,6 +150,9 @@ fn Block.with_wind(self, wind: Wind, speed: Speed, latest: Gust?) -> Block {
 pub fn Summary.report(self) -> Report fails Unavailable {
   claim never allocates
   claim if not @has_wind { fails }
+  claim every limit: Speed {
+    if succeeds and @is_within(limit) { result.speed <= result.gust <= limit }
+  }
 
   if not @has_wind { fail :no_reading }
 
@@ -140,6 +162,9 @@ pub fn Summary.report(self) -> Report fails Unavailable {
     invariant 0 <= readings <= (age + 1) * block_rounds and 0 <= speed <= 360_000 * readings
     invariant -250_000 * readings <= east <= 250_000 * readings
     invariant -250_000 * readings <= north <= 250_000 * readings
+    invariant every limit: Speed {
+      if @is_within(limit) { speed <= limit * readings }
+    }
 
     block = @past[(@next + gust_blocks - 1 - age) % gust_blocks]
     readings += block.readings
@@ -167,7 +192,18 @@ pub fn Summary.report(self) -> Report fails Unavailable {
 }
 
 fn Summary.peak(self) -> Gust {
+  claim every limit: Speed {
+    if @is_within(limit) { result.speed <= limit }
+  }
+
   var peak = @current.peak
-  for block in @past { peak = peak.stronger(block.peak) }
+  for block in @past {
+    invariant every limit: Speed {
+      if @is_within(limit) { peak.speed <= limit }
+    }
+
+    peak = peak.stronger(block.peak)
+  }
+
   peak
 }
