@@ -28,6 +28,7 @@ pub fn Air.new() -> Air { Air { sound: none } }
 pub fn Air.read(edit self, pairs: [Pair; 3]) -> Reading {
   // The memory can only withhold a wind. It never changes one or makes one up.
   claim result == solve(pairs) or result.wind is none
+  claim (result.wind is not none) == result.has_two_good_paths()
 
   reading = solve(pairs)
   wind = reading.wind else {

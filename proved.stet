@@ -1,5 +1,8 @@
 // Laws that compare several calls. This file is only here for its proofs.
 
+import ./air { Air }
+import ./calibration { Delays, remove_delays }
+import ./channel { Heard }
 import ./compass { Bearing, Speed }
 import ./summary { Report, Summary }
 import ./wind { Pair, Reading, Transit, Wind, solve }
@@ -26,6 +29,27 @@ pub proof fn swapping_reverses_the_wind(pairs: [Pair; 3], swapped: [Pair; 3]) {
   require every path in 0..3 { is_swap_of(swapped[path], pairs[path]) }
 
   claim is_reverse_of(solve(swapped), solve(pairs))
+}
+
+// It still does once the remembered speed of sound has had its say.
+pub fn read_both_ways(air: Air, pairs: [Pair; 3], swapped: [Pair; 3]) -> (Reading, Reading) {
+  proved require every path in 0..3 { is_swap_of(swapped[path], pairs[path]) }
+
+  claim is_reverse_of(result.1, result.0)
+
+  proof swapping_reverses_the_wind(pairs, swapped)
+  var first = copy air, second = copy air
+  (first.read(pairs), second.read(swapped))
+}
+
+// Each direction has its own delay, so it's the travel times that swap, and not the arrival times.
+pub proof fn delays_keep_the_swap(delays: Delays, heard: Heard, swapped: Heard) {
+  require heard is :both(out, back)
+    and swapped is :both(new_out, new_back)
+    and new_out - delays.out == back - delays.back
+    and new_back - delays.back == out - delays.out
+
+  claim is_swap_of(remove_delays(delays, swapped), remove_delays(delays, heard))
 }
 
 // The wind is just what it would be if the rejected paths had never been heard.

@@ -53,6 +53,7 @@ pub fn Sensor.new(calibrated: Calibration) -> Sensor {
 // Fires every path in both directions, returns the wind, and adjusts the gains and heaters.
 pub fn Sensor.measure(edit self) -> Reading uses Head {
   claim terminates
+  claim (result.wind is not none) == result.has_two_good_paths()
 
   reading = @air.read([@time_path(0), @time_path(1), @time_path(2)])
   for path in 0..3 { @channels[path].adapt(path, reading.paths[path] is :good) }

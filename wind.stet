@@ -43,6 +43,10 @@ pub type PathState =
 // The wind is none if it's unavailable, and the paths say why.
 pub data Reading { wind: Wind?, paths: [PathState; 3] }
 
+internal spec fn Reading.has_two_good_paths(self) -> Bool {
+  Int(@paths[0] is :good) + Int(@paths[1] is :good) + Int(@paths[2] is :good) >= 2
+}
+
 type Along = Int where -120_000 <= it <= 120_000
 type Slowness = Int where min_flight * min_flight <= it <= max_flight * max_flight
 
