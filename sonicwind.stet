@@ -67,3 +67,8 @@ fn Sensor.time_path(edit self, path: PathIndex) -> wind.Pair {
 pub fn Sensor.gain(self, path: PathIndex) -> Gain { @channels[path].gain }
 
 pub fn Sensor.is_heating(self, path: PathIndex) -> Bool { @channels[path].is_heated }
+
+// Converts millimeters a second to the nearest knot, which is 1,852 meters an hour.
+pub fn knots(speed: Int) -> Int {
+  Int((i128(speed) * 3_600 + speed.sign() * 926_000) / 1_852_000)
+}

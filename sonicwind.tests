@@ -1,3 +1,4 @@
+import random
 import ./head { Echo }
 import ./simulator { SimulatedHead }
 
@@ -117,4 +118,21 @@ test "a head that answers nonsense can't keep a round going" (echoes: List<Echo>
   for echo in echoes { Head.fire.answer_next(echo) }
   _ = sensor.measure()
   expect Head.fire.calls.size - fired <= 3 * 62
+}
+
+expect [0, 257, 258, 10_289, -10_289, 75_000].map(knots) == [0, 0, 1, 20, -20, 146]
+
+test "ten minutes of skipped waves in a steady wind make no gust" {
+  var sensor = running_sensor(), tower = Summary.new(250), dice = random.new(7)
+  for _ in 0..10 * 60 * rounds_per_second {
+    for edit path in Head.paths {
+      path.forced_skips = [u8(dice.below(8) / 7), u8(dice.below(8) / 7)]
+    }
+
+    tower.record(sensor.measure().wind)
+  }
+
+  for edit path in Head.paths { path.forced_skips = [0, 0] }
+  tower.record(sensor.measure().wind)
+  expect 11_990 <= tower.report().speed <= tower.report().gust <= 12_010
 }

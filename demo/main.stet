@@ -1,0 +1,45 @@
+// Six minutes on a beach runway: a gusty westerly, a squall, and then spray over the head.
+
+import ../head { Head }
+import ../simulator { SimulatedHead }
+import ../sonicwind { Report, Sensor, Summary, calibrate, knots, rounds_per_second }
+
+const runway = 330
+
+// What the weather does in each round.
+fn stir(edit head: SimulatedHead, round: Int) {
+  seconds = F64(round) / F64(rounds_per_second)
+  squall = if 100.0 <= seconds < 106.0 { 7.0 } else { 0.0 }
+  head.blow(270.0 + 12.0 * (seconds / 7.0).sin(), 9.0 + 1.5 * (seconds / 3.0).sin() + squall)
+  head.dry_for(250ms)
+
+  if seconds == 150.0 { head.paths[0].water = 55.0 }
+  if seconds == 205.0 or seconds == 265.0 { head.paths[1].water = 100.0 }
+  if seconds == 265.0 { head.paths[2].water = 100.0 }
+}
+
+fn describe(report: Report) -> Text {
+  bearing = report.direction else return "calm"
+  side = if report.crosswind < 0 { "left" } else { "right" }
+  "{bearing.zero_pad(3)}° {knots(report.speed)} kt, gusts {knots(report.gust)}, "
+    + "crosswind {knots(report.crosswind).abs()} from the {side}, gusts {knots(report.crosswind_gust)}"
+}
+
+fn main() {
+  var head = SimulatedHead { celsius: 10.0, jitter_ns: 50.0 }
+  var sensor = Sensor.new(with Head = edit head { calibrate(100) })
+  var summary = Summary.new(runway)
+
+  for round in 0..=360 * rounds_per_second {
+    stir(edit head, round)
+    reading = with Head = edit head { sensor.measure() }
+    summary.record(reading.wind)
+
+    if round % (30 * rounds_per_second) == 0 {
+      seconds = round / rounds_per_second
+      paths = reading.paths.map(state => state.name.pad_end(7)).join(" ")
+      text = describe(summary.report()) catch e { "{e}" }
+      Console.print("{seconds / 60}:{(seconds % 60).zero_pad(2)}  {paths}  {text}")
+    }
+  }
+}
