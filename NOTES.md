@@ -1,7 +1,9 @@
 # Notes
 
 ## Open questions
-- SPEC.md doesn't describe the head. I assumed three level paths of 200 mm, 120° apart, and 40 kHz transducers.
+- SPEC.md doesn't describe the head. I assumed three level paths of 200 mm, 120° apart, 40 kHz transducers, and delays of up to 20 µs. Other hardware needs other constants.
+- Is a wind from two paths wanted before the speed of sound is known? If one path is blocked and both others are equally late, only the remembered speed of sound shows it. There's no memory in a Sensor's first round, and it fades after 20 minutes or so with no wind, or sooner in a storm. Late timings then look just like colder air, and the wind can be some 15 m/s off. (With both pulses late on every path, it's about 8% low.) I chose to report it, since SPEC.md says that one blocked path is left out. A thermometer in the head would close the gap.
+- SPEC.md gives no periods. I used aviation's usual ones, which README.md lists.
 
 ## Rules that must always hold
 1. A rejected pulse never becomes a gust, or any other part of the wind.
@@ -10,4 +12,18 @@
 4. With two paths blocked, the wind is reported as unavailable, and never as calm or as the last value.
 5. Swapping every pair's travel times reverses the wind components exactly, once delays are removed.
 6. A gust is never stronger than the strongest reading that was accepted.
-7. A calibration never takes a skipped wave for part of a delay.
+7. A calibration at the right temperature never takes a skipped wave for part of a delay.
+
+## Other rules
+- A late pulse is dropped along with its pair, and is never corrected. A late or garbled path counts as a blocked one.
+- The fastest path is trusted, so a path that's timed early makes the wind unavailable.
+- A round has no wind if a path's product of travel times is 1% to 1.75% above the fastest's, which is neither on time nor a wave late, or if the three paths' winds are out of balance by over 3 m/s.
+- A round has no wind if sound is outside 300 to 375 m/s, or is over 2 m/s slower than remembered. Three good paths wear that memory down by 0.8 °C a minute. Two never do, so they wait for the third to clear.
+- A pair that's too weak or too loud is fired again in the same round, at another gain. A bad round raises the gain by a step.
+- A path's heater comes on after 2 seconds of bad rounds, and goes off after up to 30 seconds of good ones.
+- Calibration is refused if a path's timings span over 2 µs. A steady draft below about 0.6 m/s passes for a delay.
+- A report needs a wind in the latest round, and in 60 seconds of the last 2 minutes, so the first comes after a minute.
+- Periods reach back to a multiple of 5 seconds, so they can be up to 5 seconds longer than stated.
+- A gust needs a wind in 6 of its 12 rounds. It's always reported, however close to the mean, and is never below it.
+- The mean speed ignores direction. The direction, headwind and crosswind come from the mean vector.
+- Bearings, including the runway's, are from the head's north mark, where the first path points. North is 360.
