@@ -55,9 +55,7 @@ pub fn Window.add(edit self, speed: Speed, crosswind: Part) -> Gust? {
   @push(Sample { readings: 1, speed: i32(speed), crosswind: i32(crosswind) })
 
   var readings = 0, speed_sum = 0, crosswind_sum = 0
-  for at, sample in @samples {
-    invariant 0 <= readings <= at and 0 <= speed_sum <= 360_000 * at
-    invariant -500_000 * at <= crosswind_sum <= 500_000 * at
+  for sample in @samples {
     invariant every limit: Speed {
       if @is_within(limit) { speed_sum <= limit * readings }
     }

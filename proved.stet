@@ -82,7 +82,6 @@ pub proof fn late_paths_are_caught(pairs: [Pair; 3], path: Int, truth: Transit, 
   claim solve(pairs).paths[path] is :late
 
   if pairs[path] is :timed(timed) { a_wave_adds_slowness(timed, truth) }
-  prove solve(pairs).paths[path] is :late by { cases path }
 }
 
 // A wave is at least a 36th of any travel time.

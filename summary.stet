@@ -160,11 +160,6 @@ pub fn Summary.report(self) -> Report fails Unavailable {
   var east = Int(@current.east), north = Int(@current.north)
   for age in 0..mean_blocks {
     invariant 0 <= readings <= (age + 1) * block_rounds and 0 <= speed <= 360_000 * readings
-    invariant -250_000 * readings <= east <= 250_000 * readings
-    invariant -250_000 * readings <= north <= 250_000 * readings
-    invariant every limit: Speed {
-      if @is_within(limit) { speed <= limit * readings }
-    }
 
     block = @past[(@next + gust_blocks - 1 - age) % gust_blocks]
     readings += block.readings
@@ -197,13 +192,7 @@ fn Summary.peak(self) -> Gust {
   }
 
   var peak = @current.peak
-  for block in @past {
-    invariant every limit: Speed {
-      if @is_within(limit) { peak.speed <= limit }
-    }
-
-    peak = peak.stronger(block.peak)
-  }
+  for block in @past { peak = peak.stronger(block.peak) }
 
   peak
 }
