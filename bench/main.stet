@@ -9,13 +9,13 @@ const rounds = 30 * 24 * 3_600 * rounds_per_second
 const recorded_rounds = 4_096
 
 // Every echo is at a good strength, so the driver fires six pulses a round, in the recorded order.
-type Playback { echoes: List<Echo>, next: Size = 0 }
+type Playback { echoes: List<Echo>, next: Size = 0 } where next < echoes.size
 
 Playback is Head {
   fn fire(edit self, _path: PathIndex, _direction: Direction, _gain: Gain) -> Echo {
-    if @next == @echoes.size { @next = 0 }
-    @next += 1
-    @echoes[@next - 1]
+    echo = @echoes[@next]
+    @next = if @next + 1 == @echoes.size { 0 } else { @next + 1 }
+    echo
   }
 
   fn set_heater(self, _path: PathIndex, _is_on: Bool) {}
