@@ -2,7 +2,7 @@
 
 ## Open questions
 - SPEC.md doesn't describe the head. I assumed three level paths of 200 mm, 120° apart, 40 kHz transducers, and delays of up to 20 µs. Other hardware needs other constants.
-- Is a wind from two paths wanted before the speed of sound is known? If one path is blocked and both others are equally late, only the remembered speed of sound shows it. There's no memory in a Sensor's first round, and it fades after 20 minutes or so with no wind, or sooner in a storm. Late timings then look just like colder air, and the wind can be some 15 m/s off. (With both pulses late on every path, it's about 8% low.) I chose to report it, since SPEC.md says that one blocked path is left out. A thermometer in the head would close the gap.
+- Is a wind from two paths wanted before the speed of sound is known? If one path is blocked and both others are equally late, only the remembered speed of sound shows it. There's no memory in a Sensor's first round, and it's no help after about 10 minutes with two paths blocked, or 3 in a storm. Late timings then look just like colder air, and the wind can be some 15 m/s off. (With both pulses late on every path, it's about 8% low.) I chose to report it, since SPEC.md says that one blocked path is left out. A thermometer in the head would close the gap.
 - SPEC.md gives no periods. I used aviation's usual ones, which README.md lists.
 
 ## Rules that must always hold
@@ -18,7 +18,7 @@
 - A late pulse is dropped along with its pair, and is never corrected. A late or garbled path counts as a blocked one.
 - The fastest path is trusted, so a path that's timed early makes the wind unavailable.
 - A round has no wind if a path's product of travel times is 1% to 1.75% above the fastest's, which is neither on time nor a wave late, or if the three paths' winds are out of balance by over 3 m/s.
-- A round has no wind if sound is outside 300 to 375 m/s, or is over 2 m/s slower than remembered. Three good paths wear that memory down by 0.8 °C a minute. Two never do, so they wait for the third to clear.
+- A round has no wind if sound is outside 300 to 375 m/s, or is over 2 m/s slower than remembered. That allowance becomes 1.2 °C for each minute, if that's more, in which fewer than two paths were heard or all three agreed on colder air. Two paths never widen it, so they wait for the third to clear.
 - A pair that's too weak or too loud is fired again in the same round, at another gain. A bad round raises the gain by a step.
 - A path's heater comes on after 2 seconds of bad rounds, and goes off after up to 30 seconds of good ones.
 - Calibration is refused if a path's timings span over 2 µs. A steady draft below about 0.6 m/s passes for a delay.

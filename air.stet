@@ -7,8 +7,9 @@ import ./wind { Pair, Reading, refuse, solve, speed_of_sound }
 
 // In millimeters a second. The range is a little wider than -40 °C to 60 °C.
 const min_sound = 300_000
+const max_sound = 375_000
 
-type Sound = Int where min_sound <= it <= 375_000
+type Sound = Int where min_sound <= it <= max_sound
 
 // The most that sound may slow down from one round to the next, which is about 3 °C.
 const max_drop = 2_000
@@ -17,12 +18,15 @@ const max_drop = 2_000
 // the air after it look late.
 const rise_per_round = 25
 
-// With no wind reading, the air may be cooling unseen. This allows for 0.8 °C a minute.
-const fade_per_round = 2
+// While it can't be measured, the air may be cooling. This allows for 1.2 °C a minute.
+const cooling_per_round = 3
 
-pub type Air { sound: Sound? }
+// How much sound may have slowed since the last wind. At its limit, any speed is believed.
+type Cooling = Int where 0 <= it <= max_sound - min_sound
 
-pub fn Air.new() -> Air { Air { sound: none } }
+pub type Air { sound: Sound?, cooling: Cooling }
+
+pub fn Air.new() -> Air { Air { sound: none, cooling: 0 } }
 
 // Works out a round's wind, and refuses it if the speed of sound can't be believed.
 pub fn Air.read(edit self, pairs: [Pair; 3]) -> Reading {
@@ -32,27 +36,27 @@ pub fn Air.read(edit self, pairs: [Pair; 3]) -> Reading {
 
   reading = solve(pairs)
   wind = reading.wind else {
-    @fade()
+    // Paths that were heard and rejected are a reason to expect more late ones, and not colder air.
+    if pairs.count(pair => pair is :timed(_)) < 2 { @allow_for_cooling() }
     return reading
   }
 
-  sound = Sound.of(speed_of_sound(pairs, wind)) else {
-    @fade()
-    return refuse(reading.paths, :garbled)
-  }
-
+  sound = Sound.of(speed_of_sound(pairs, wind)) else return refuse(reading.paths, :garbled)
   expected = @sound else sound
-  if sound < expected - max_drop {
+
+  // The two allowances aren't added. In a storm, two late paths take as little as 2.5 m/s off.
+  if sound < expected - max(max_drop, @cooling) {
     // Three paths that balance give nearly the right wind even if they're late, so they may wear
     // the memory down. Two late paths can be 15 m/s off, so they never do.
-    if reading.paths == [:good, :good, :good] { @fade() }
+    if reading.paths == [:good, :good, :good] { @allow_for_cooling() }
     return refuse(reading.paths, :late)
   }
 
   @sound = min(sound, expected + rise_per_round)
+  @cooling = 0
   reading
 }
 
-fn Air.fade(edit self) {
-  if @sound is some(sound) { @sound = max(sound - fade_per_round, min_sound) }
+fn Air.allow_for_cooling(edit self) {
+  @cooling = min(@cooling + cooling_per_round, max_sound - min_sound)
 }

@@ -90,3 +90,27 @@ test "a speed of sound that no air has is refused, even in the first round" {
   reading = air.read([Pair.timed(Transit { out: flight, back: flight }); 3])
   expect reading == Reading { wind: none, paths: [:garbled, :garbled, :garbled] }
 }
+
+// In a storm, the false wind from two late paths hides most of the drop in the speed of sound.
+const storm = Weather { speed: 74_000, toward: 216, sound: 337_300 }
+
+fn storm_with_every_path_late() -> [Pair; 3] {
+  [
+    storm.skipping(0, Skips { out: 1, back: 0 }),
+    storm.skipping(1, Skips { out: 1, back: 0 }),
+    storm.skipping(2, Skips { out: 2, back: 0 }),
+  ]
+}
+
+test "an hour of rejected pulses doesn't let late ones through" {
+  var air = air_after(storm)
+  rejected = [Pair.blocked, storm.skipping(1, one_pulse_late(true)), :timed(storm.transit(2))]
+  for _ in 0..60 * rounds_per_minute { expect air.read(rejected).wind is none }
+  expect air.read(storm_with_every_path_late()).wind is none
+}
+
+test "nor does a blackout of 2 minutes" {
+  var air = air_after(storm)
+  for _ in 0..2 * rounds_per_minute { _ = air.read([:blocked, :blocked, :blocked]) }
+  expect air.read(storm_with_every_path_late()).wind is none
+}
