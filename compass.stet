@@ -2,7 +2,6 @@
 
 must not panic
 
-import arrays
 import ./wind { Wind }
 
 // Degrees clockwise from the head's north mark. As in aviation, north is 360, and 0 means it too.
@@ -13,7 +12,7 @@ const unit = 1 << 30
 type Sine = Int where -unit <= it <= unit
 
 // The sine of each half degree. The floats are only used at build time.
-const sines: [Sine; 720] = arrays.filled_by(half_degrees => sine_of(half_degrees))
+const sines: List<Sine> = List.filled_by(720, half_degrees => sine_of(half_degrees))
 
 fn sine_of(half_degrees: Int) -> Sine {
   ((F64(half_degrees) / 2.0).to_radians().sin() * F64(unit)).round().to_int_clamped(-unit, unit)

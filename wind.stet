@@ -5,8 +5,6 @@
 
 must not panic
 
-import arrays
-
 pub const path_length_mm = 200
 
 // Dividing this by a travel time gives the pulse's speed over the ground.
@@ -113,8 +111,12 @@ fn combine(first: Along?, second: Along?, third: Along?) -> Wind? {
 pub fn refuse(paths: [PathState; 3], blame: PathState) -> Reading {
   Reading {
     wind: none,
-    paths: arrays.map(paths, state => if state is :good { blame } else { state }),
+    paths: [paths[0].blamed(blame), paths[1].blamed(blame), paths[2].blamed(blame)],
   }
+}
+
+fn PathState.blamed(self, blame: PathState) -> PathState {
+  if self is :good { blame } else { self }
 }
 
 pub fn solve(pairs: [Pair; 3]) -> Reading {

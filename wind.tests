@@ -74,10 +74,11 @@ test "in a storm from any side, one late pulse on every path leaves no wind" {
     for toward in 0..360 {
       weather = Weather { speed, toward, sound }
       for choice in 0..8 {
-        late = arrays.map(
-          [0, 1, 2],
-          path => weather.skipping(path, one_pulse_late(((choice >> path) & 1) == 1)),
-        )
+        var late = [Pair.blocked; 3]
+        for path in 0..3 {
+          late[path] = weather.skipping(path, one_pulse_late(((choice >> path) & 1) == 1))
+        }
+
         expect solve(late).wind is none
       }
     }
