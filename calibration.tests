@@ -31,6 +31,19 @@ test "a draft is refused, from any side" {
   expect calibrate(100) fails CalibrationError { fault: :not_still, .. }
 }
 
+test "a path's timings may span 2 µs, and no more" {
+  Head.paths[0].delays_ns = each([9_000.0, 10_995.0], [10_995.0, 9_000.0])
+  expect is_near_the_truth(calibrate(100), 3.0)
+  Head.paths[1].delays_ns = each([9_000.0, 11_005.0], [11_005.0, 9_000.0])
+  expect calibrate(100) fails CalibrationError { path: 1, fault: :not_still }
+}
+
+test "any delay of up to 20 µs is measured, at any temperature" (temperature: Temperature) {
+  Head.celsius = F64(temperature) / 10.0
+  Head.paths[each(0..3)].delays_ns = [each(5.0, 19_995.0); 2]
+  expect is_near_the_truth(calibrate(temperature), 3.0)
+}
+
 test "a skipped wave isn't taken for a delay" {
   Head.paths[1].forced_skips = each([u8(1), 0], [u8(0), 1], [u8(1), 1])
   expect calibrate(100) fails CalibrationError { path: 1, fault: :implausible_delay }

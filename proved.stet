@@ -100,6 +100,19 @@ pub proof fn one_blocked_path_is_left_out(a: Transit, b: Transit) {
   claim solve([:timed(a), :timed(b), :blocked]).wind is not none
 }
 
+// The wind along a path of 200 mm.
+spec fn along(transit: Transit) -> Int {
+  (200_000_000_000 / transit.out - 200_000_000_000 / transit.back) / 2
+}
+
+// Three paths that agree give a wind, unless their winds are out of balance by over 3 m/s.
+pub proof fn three_clear_paths_give_a_wind(a: Transit, b: Transit, c: Transit) {
+  require agree(a, b), agree(b, c), agree(a, c)
+
+  claim (solve([:timed(a), :timed(b), :timed(c)]).wind is not none)
+    == (-3_000 <= along(a) + along(b) + along(c) <= 3_000)
+}
+
 pub proof fn two_blocked_paths_give_no_wind(other: Pair) {
   claim solve([other, :blocked, :blocked]).wind is none
   claim solve([:blocked, other, :blocked]).wind is none

@@ -68,6 +68,25 @@ test "a path that's 2 °C colder than the others isn't late" {
   expect solve(pairs).paths == [:good, :good, :good]
 }
 
+test "an eddy of under 3 m/s along one path doesn't cost the wind" {
+  (speed, is_kept) = each((2_990, true), (3_010, false))
+  calm = Weather { speed: 0, toward: 0, sound: 337_000 }
+  var pairs = calm.pairs()
+  pairs[0] = :timed(Weather { ..calm, speed, toward: each(0, 180) }.transit(0))
+  expect (solve(pairs).wind is not none) == is_kept
+}
+
+test "a path is on time up to 1% slower than the fastest, and late from 1.75%" {
+  (back, paths) = each(
+    (606_000, [PathState.good, :good, :good]),
+    (606_001, [PathState.inconsistent, :inconsistent, :inconsistent]),
+    (610_500, [PathState.inconsistent, :inconsistent, :inconsistent]),
+    (610_501, [PathState.good, :good, :late]),
+  )
+  still = Pair.timed(Transit { out: 600_000, back: 600_000 })
+  expect solve([still, still, :timed(Transit { out: 600_000, back })]).paths == paths
+}
+
 // In a strong wind, late paths differ enough that one could be left out and the other two believed.
 test "in a storm from any side, one late pulse on every path leaves no wind" {
   for (speed, sound) in [(57_013, 325_309), (75_000, 306_000), (75_000, 366_000)] {
