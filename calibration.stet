@@ -18,6 +18,9 @@ pub data Delays { out: Delay, back: Delay }
 // Each path's delays. It's plain data, so that it can be stored and used after a restart.
 pub data Calibration { paths: [Delays; 3] }
 
+// Nor can a stored calibration hold a whole wave.
+claim every delay: Delay { delay < 25_000 }
+
 // The air's temperature, in tenths of a degree Celsius.
 pub type Temperature = Int where -400 <= it <= 600
 
@@ -51,10 +54,21 @@ fn still_flight(temperature: Temperature) -> Int {
   speed_times_flight / sound
 }
 
+// No delay is negative, so a timing that skipped a wave is at least 25,000 ns after the flight's
+// end.
+spec fn is_first_wave(heard: Heard, flight: Int) -> Bool {
+  heard is :both(out, back) and 0 <= out - flight < 25_000 and 0 <= back - flight < 25_000
+}
+
 fn calibrate_path(path: PathIndex, flight: Flight) -> Delays {
+  claim if succeeds {
+    every Channel.listen returned heard { is_first_wave(heard, flight) }
+  }
+
   var channel = Channel.new(), out_sum = 0, back_sum = 0, least = max_delay, most = 0
   for done in 0..pairs_per_path {
     invariant 0 <= out_sum <= done * max_delay and 0 <= back_sum <= done * max_delay
+    invariant every Channel.listen returned heard { is_first_wave(heard, flight) }
 
     :both(out_time, back_time) = channel.listen(path)
       else fail CalibrationError { path, fault: :not_heard }
@@ -72,6 +86,11 @@ fn calibrate_path(path: PathIndex, flight: Flight) -> Delays {
 }
 
 pub fn calibrate(temperature: Temperature) -> Calibration {
+  // One skipped wave, among all the timings, is enough to fail.
+  claim if succeeds {
+    every Channel.listen returned heard { is_first_wave(heard, still_flight(temperature)) }
+  }
+
   flight = still_flight(temperature)
   Calibration {
     paths: [calibrate_path(0, flight), calibrate_path(1, flight), calibrate_path(2, flight)],

@@ -1,4 +1,4 @@
-import ./head { Head }
+import ./head { Echo, Head }
 import ./simulator { SimulatedHead }
 
 with Head = SimulatedHead { celsius: 10.0 }
@@ -47,6 +47,27 @@ test "any delay of up to 20 µs is measured, at any temperature" (temperature: T
 test "a skipped wave isn't taken for a delay" {
   Head.paths[1].forced_skips = each([u8(1), 0], [u8(0), 1], [u8(1), 1])
   expect calibrate(100) fails CalibrationError { path: 1, fault: :implausible_delay }
+}
+
+test "nor is it beside the shortest delay, with the thermometer 1 °C off" (
+  temperature: Temperature,
+) {
+  Head.celsius = F64(temperature) / 10.0 + each(-1.0, 0.0, 1.0)
+  path = each(0..3)
+  Head.paths[path].delays_ns = [0.0, 0.0]
+  Head.paths[path].forced_skips = [1, 1]
+  expect calibrate(temperature) fails error
+    and error == CalibrationError { path, fault: :implausible_delay }
+}
+
+test "one skipped wave among the first path's 32 pairs is refused" {
+  late = each(0..64)
+  for pulse in 0..=(late | 1) {
+    arrival = u32(595_000 + if pulse == late { 25_000 } else { 0 })
+    Head.fire.answer_next(Echo { arrival, strength: 200 })
+  }
+
+  expect calibrate(100) fails CalibrationError { path: 0, fault: :implausible_delay }
 }
 
 test "a temperature that's far off is refused" {
