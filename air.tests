@@ -14,6 +14,12 @@ fn without_first_path(weather: Weather) -> [Pair; 3] {
   [:blocked, :timed(weather.transit(1)), :timed(weather.transit(2))]
 }
 
+fn two_late_paths(weather: Weather) -> [Pair; 3] {
+  [:blocked, weather.skipping(1, one_pulse_late(true)), weather.skipping(2, one_pulse_late(false))]
+}
+
+const refused_as_late = Reading { wind: none, paths: [:blocked, :late, :late] }
+
 test "any change of wind is believed at once" (before: Weather, after: Weather) {
   var air = air_after(Weather { ..before, sound: after.sound })
   expect after.matches(air.read(each(after.pairs(), without_first_path(after))))
@@ -67,6 +73,32 @@ test "air that cooled by 10 °C during a blackout of 10 minutes is believed" {
   for _ in 0..10 * rounds_per_minute { _ = air.read([:blocked, :blocked, :blocked]) }
   colder = Weather { ..breeze, sound: 331_000 }
   expect colder.matches(air.read(without_first_path(colder)))
+}
+
+test "one wind after a long blackout is enough to catch late paths again" {
+  var air = air_after(breeze)
+  for _ in 0..60 * rounds_per_minute { _ = air.read([:blocked, :blocked, :blocked]) }
+  expect breeze.matches(air.read(each(breeze.pairs(), without_first_path(breeze))))
+  expect air.read(two_late_paths(breeze)) == refused_as_late
+}
+
+test "a blackout of 8 minutes doesn't let late paths through" {
+  var air = air_after(breeze)
+  for _ in 0..8 * rounds_per_minute { _ = air.read([:blocked, :blocked, :blocked]) }
+  expect air.read(two_late_paths(breeze)) == refused_as_late
+}
+
+test "late paths are caught all day, as the air warms by 20 °C and cools again" {
+  // That's over 4 hours, or else 2 minutes, which is as fast as the memory follows.
+  rounds = each(4 * 60, 2) * rounds_per_minute
+  has_three = each(true, false)
+  var air = air_after(breeze)
+  for round in 0..2 * rounds {
+    weather = Weather { ..breeze, sound: 349_000 - 12_000 * (round - rounds).abs() / rounds }
+    pairs = if has_three { weather.pairs() } else { without_first_path(weather) }
+    expect weather.matches(air.read(pairs))
+    if round % 10 == 0 { expect air.read(two_late_paths(weather)) == refused_as_late }
+  }
 }
 
 test "three paths that insist on colder air are believed in the end" {
