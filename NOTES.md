@@ -18,7 +18,11 @@
 - A late pulse is dropped along with its pair, and is never corrected. A late or garbled path counts as a blocked one.
 - The fastest path is trusted, so a path that's timed early makes the wind unavailable.
 - A round has no wind if a path's product of travel times is 1% to 1.75% above the fastest's, which is neither on time nor a wave late, or if the three paths' winds are out of balance by over 3 m/s.
-- A round has no wind if sound is outside 300 to 375 m/s, or is over 2 m/s slower than remembered. That allowance becomes 1.2 °C for each minute, if that's more, in which fewer than two paths were heard or all three agreed on colder air. Two paths never widen it, so they wait for the third to clear.
+- A round has no wind if sound is outside 300 to 375 m/s, or is too much slower than remembered. The allowance is the largest of these:
+  - 2 m/s, which is about 3 °C.
+  - A drop that's too small to be a skipped wave. At 10 °C that's about 7 °C in 20 kt, and 4 °C in 90 kt. It shrinks by 1.2 °C for each minute of rejected rounds, in case the air has warmed.
+  - 1.2 °C for each minute in which fewer than two paths were heard, or all three agreed on colder air. Two paths never widen it, so after a larger drop they wait for the third to clear.
+- The memory follows colder air at once, and warmer air by 10 °C a minute.
 - A pair that's too weak or too loud is fired again in the same round, at another gain. A bad round raises the gain by a step.
 - A path's heater comes on after 2 seconds of bad rounds, and goes off after up to 30 seconds of good ones.
 - Calibration is refused if a path's timings span over 2 µs. A steady draft below about 0.6 m/s passes for a delay.

@@ -3,7 +3,8 @@
 
 must not panic
 
-import ./wind { Pair, Reading, refuse, solve, speed_of_sound }
+import ./compass
+import ./wind { Pair, Reading, Wind, refuse, solve, speed_of_sound }
 
 // In millimeters a second. The range is a little wider than -40 °C to 60 °C.
 const min_sound = 300_000
@@ -11,22 +12,23 @@ const max_sound = 375_000
 
 type Sound = Int where min_sound <= it <= max_sound
 
-// The most that sound may slow down from one round to the next, which is about 3 °C.
-const max_drop = 2_000
+// A change of this much, which is about 3 °C, is believed in any wind.
+const small_change = 2_000
 
 // The memory follows warmer air by 10 °C a minute, so that a puff of engine exhaust doesn't make
 // the air after it look late.
 const rise_per_round = 25
 
-// While it can't be measured, the air may be cooling. This allows for 1.2 °C a minute.
-const cooling_per_round = 3
+// While it can't be measured, the air may be changing. This allows for 1.2 °C a minute.
+const drift_per_round = 3
 
-// How much sound may have slowed since the last wind. At its limit, any speed is believed.
-type Cooling = Int where 0 <= it <= max_sound - min_sound
+// How much sound may have changed since the last wind. At its limit, that's any amount.
+type Drift = Int where 0 <= it <= max_sound - min_sound
 
-pub type Air { sound: Sound?, cooling: Cooling }
+// `cooling` grows while the paths are silent, and `warming` while they're heard and rejected.
+pub type Air { sound: Sound?, cooling: Drift, warming: Drift }
 
-pub fn Air.new() -> Air { Air { sound: none, cooling: 0 } }
+pub fn Air.new() -> Air { Air { sound: none, cooling: 0, warming: 0 } }
 
 // Works out a round's wind, and refuses it if the speed of sound can't be believed.
 pub fn Air.read(edit self, pairs: [Pair; 3]) -> Reading {
@@ -37,26 +39,52 @@ pub fn Air.read(edit self, pairs: [Pair; 3]) -> Reading {
   reading = solve(pairs)
   wind = reading.wind else {
     // Paths that were heard and rejected are a reason to expect more late ones, and not colder air.
-    if pairs.count(pair => pair is :timed(_)) < 2 { @allow_for_cooling() }
+    if pairs.count(pair => pair is :timed(_)) < 2 {
+      @allow_for_cooling()
+    } else {
+      @allow_for_warming()
+    }
+
     return reading
   }
 
-  sound = Sound.of(speed_of_sound(pairs, wind)) else return refuse(reading.paths, :garbled)
-  expected = @sound else sound
+  sound = Sound.of(speed_of_sound(pairs, wind)) else {
+    @allow_for_warming()
+    return refuse(reading.paths, :garbled)
+  }
 
-  // The two allowances aren't added. In a storm, two late paths take as little as 2.5 m/s off.
-  if sound < expected - max(max_drop, @cooling) {
+  expected = @sound else sound
+  if @is_too_slow(sound, expected, wind) {
     // Three paths that balance give nearly the right wind even if they're late, so they may wear
     // the memory down. Two late paths can be 15 m/s off, so they never do.
     if reading.paths == [:good, :good, :good] { @allow_for_cooling() }
+    @allow_for_warming()
     return refuse(reading.paths, :late)
   }
 
   @sound = min(sound, expected + rise_per_round)
   @cooling = 0
+  @warming = 0
   reading
 }
 
-fn Air.allow_for_cooling(edit self) {
-  @cooling = min(@cooling + cooling_per_round, max_sound - min_sound)
+// The allowances aren't added. In a storm, two late paths take as little as 2.3 m/s off.
+fn Air.is_too_slow(self, sound: Sound, expected: Sound, wind: Wind) -> Bool {
+  drop = expected - sound
+
+  // Warmer air hides that much of a skipped wave, so it comes off the last allowance.
+  drop > max(small_change, @cooling) and drop > less_than_a_wave(expected, wind) - @warming
 }
+
+// A change that's too small to be a wave on each path, even if the air made a small change too. A
+// wave moves the speed of sound by 6.7 m/s in a calm at 10 °C, and by less in colder air or more
+// wind. This is a straight line just under that, which air.tests checks against the physics.
+fn less_than_a_wave(sound: Sound, wind: Wind) -> Int {
+  sound / 27 - 5_800 - compass.speed(wind) / 20 - small_change
+}
+
+fn Air.allow_for_cooling(edit self) { @cooling = drifted(@cooling) }
+
+fn Air.allow_for_warming(edit self) { @warming = drifted(@warming) }
+
+fn drifted(drift: Drift) -> Drift { min(drift + drift_per_round, max_sound - min_sound) }

@@ -1,4 +1,4 @@
-import ./weather { Skips, Weather, one_pulse_late }
+import ./weather { Skips, Waves, Weather, one_pulse_late }
 import ./wind { Flight, Transit }
 
 const breeze = Weather { speed: 8_000, toward: 70, sound: 337_000 }
@@ -114,6 +114,75 @@ test "a puff of hot exhaust doesn't interrupt the readings" {
   hot = Weather { ..breeze, sound: 352_000 }
   for _ in 0..40 { expect hot.matches(air.read(hot.pairs())) }
   expect breeze.matches(air.read(breeze.pairs()))
+}
+
+test "a sudden drop of 4 °C doesn't interrupt the wind" {
+  var air = air_after(breeze)
+
+  // A squall may change the wind too, and bring spray that spoils some rounds.
+  spoiled = each([Pair.blocked; 3], two_late_paths(breeze))
+  for _ in 0..each(0, 1, rounds_per_minute) { _ = air.read(spoiled) }
+  colder = each(
+    Weather { ..breeze, sound: 334_600 },
+    Weather { speed: 20_000, toward: 200, sound: 334_600 },
+  )
+  pairs = each(colder.pairs(), without_first_path(colder))
+  for _ in 0..rounds_per_minute { expect colder.matches(air.read(pairs)) }
+  expect air.read(two_late_paths(colder)) == refused_as_late
+}
+
+test "nor does the end of 30 seconds of air that's 15 °C warmer" {
+  var air = air_after(breeze)
+  hot = Weather { ..breeze, sound: 345_800 }
+  pairs = each(hot.pairs(), without_first_path(hot))
+  for _ in 0..rounds_per_minute / 2 { _ = air.read(pairs) }
+  for _ in 0..rounds_per_minute { expect breeze.matches(air.read(without_first_path(breeze))) }
+}
+
+test "two late paths stay refused while the air warms by 7 °C" {
+  var air = air_after(breeze)
+  rounds = each(6, 60) * rounds_per_minute
+  is_one_on_time = each(true, false)
+  for round in 0..rounds {
+    weather = Weather { ..breeze, sound: 337_000 + 4_200 * round / rounds }
+    var pairs = two_late_paths(weather)
+    if is_one_on_time and round < rounds - 1 { pairs[2] = :timed(weather.transit(2)) }
+    expect air.read(pairs).wind is none
+  }
+}
+
+// Every way for each of two paths to have one pulse that's off by some waves.
+fn both_off_by(waves: Waves, weather: Weather) -> List<[Pair; 3]> {
+  ways = [Skips { out: waves, back: 0 }, Skips { out: 0, back: waves }]
+  ways.flat_map(second => ways.map(third => [
+    Pair.blocked,
+    weather.skipping(1, second),
+    weather.skipping(2, third),
+  ]))
+}
+
+test "up to 75 m/s, late paths don't pass for a sudden drop, even in air that's just warmed" {
+  sound = each(308_000, 322_000, 337_000, 351_000, 366_000)
+  for speed in 0..=75 {
+    // A storm hides more of a skipped wave, which leaves less room for warmer air.
+    warmed = if speed <= 30 { 2_000 } else { 300 }
+    remembered = air_after(Weather { ..breeze, sound: sound - warmed })
+    for toward in 0..360 by 5 {
+      for pairs in both_off_by(1, Weather { speed: 1_000 * speed, toward, sound }) {
+        var air = copy remembered
+        expect air.read(pairs).wind is none
+      }
+    }
+  }
+}
+
+// This is why a drop that large has to wait for the third path.
+test "two late paths have the very timings of air that's 11 °C colder, in another wind" {
+  late = Weather { speed: 0, toward: 0, sound: 337_000 }.skipping(1, one_pulse_late(true))
+  colder = Weather { speed: 13_624, toward: 0, sound: 330_400 }
+  (:timed(skipped), :timed(real)) = (late, colder.pairs()[1]) else panic("both were timed")
+  expect (skipped.out - real.out).abs() < 100 and (skipped.back - real.back).abs() < 100
+  expect colder.transit(2) == real
 }
 
 test "a speed of sound that no air has is refused, even in the first round" {
