@@ -17,6 +17,7 @@
 ## Other rules
 - A late pulse is dropped along with its pair, and is never corrected. A late or garbled path counts as a blocked one.
 - The fastest path is trusted, so a path that's timed early makes the wind unavailable.
+- Two early paths agree with each other. So two paths give no wind, and are called inconsistent, if sound is faster than in the last wind by more than the first two allowances below (unshrunk), and by more than 1.2 °C for each other minute since. They wait for the third path, unless no three have been heard since the start or since a blackout of 3 minutes. Then they're believed after 10 to 20 minutes, since the memory itself may have been late.
 - A round has no wind if a path's product of travel times is 1% to 1.75% above the fastest's, which is neither on time nor a wave late, or if the three paths' winds are out of balance by over 3 m/s.
 - A round has no wind if sound is outside 300 to 375 m/s, or is too much slower than remembered. The allowance is the largest of these:
   - 2 m/s, which is about 3 °C.

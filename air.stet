@@ -1,5 +1,6 @@
 // Remembers the speed of sound from round to round. Paths that are all late agree with each other,
-// and are only given away by air that seems to have cooled by 10 °C in a quarter of a second.
+// and are only given away by air that seems to have cooled by 10 °C in a quarter of a second. Early
+// ones seem to have warmed it by as much.
 
 must not panic
 
@@ -25,10 +26,19 @@ const drift_per_round = 3
 // How much sound may have changed since the last wind. At its limit, that's any amount.
 type Drift = Int where 0 <= it <= max_sound - min_sound
 
-// `cooling` grows while the paths are silent, and `warming` while they're heard and rejected.
-pub type Air { sound: Sound?, cooling: Drift, warming: Drift }
+// What the rounds that gave a wind said about the speed of sound.
+type Memory {
+  // This lags behind warmer air.
+  sound: Sound,
+  latest: Sound,
+  // False if it comes from two paths that nothing could check, and which may have been late.
+  is_checked: Bool,
+}
 
-pub fn Air.new() -> Air { Air { sound: none, cooling: 0, warming: 0 } }
+// `cooling` grows while the paths are silent, and `warming` while they're heard and rejected.
+pub type Air { memory: Memory?, cooling: Drift, warming: Drift }
+
+pub fn Air.new() -> Air { Air { memory: none, cooling: 0, warming: 0 } }
 
 // Works out a round's wind, and refuses it if the speed of sound can't be believed.
 pub fn Air.read(edit self, pairs: [Pair; 3]) -> Reading {
@@ -53,27 +63,46 @@ pub fn Air.read(edit self, pairs: [Pair; 3]) -> Reading {
     return refuse(reading.paths, :garbled)
   }
 
-  expected = @sound else sound
-  if @is_too_slow(sound, expected, wind) {
+  memory = @memory else Memory { sound, latest: sound, is_checked: false }
+  has_three_paths = reading.paths == [:good, :good, :good]
+  if @is_too_slow(memory, sound, wind) {
     // Three paths that balance give nearly the right wind even if they're late, so they may wear
     // the memory down. Two late paths can be 15 m/s off, so they never do.
-    if reading.paths == [:good, :good, :good] { @allow_for_cooling() }
+    if has_three_paths { @allow_for_cooling() }
     @allow_for_warming()
     return refuse(reading.paths, :late)
   }
 
-  @sound = min(sound, expected + rise_per_round)
+  // Two early paths are as far off. But if the memory came from late ones, these may be the truth.
+  if not has_three_paths and @is_too_fast(memory, sound, wind) {
+    if not memory.is_checked { @allow_for_warming() }
+    return refuse(reading.paths, :inconsistent)
+  }
+
+  @memory = Memory {
+    sound: min(sound, memory.sound + rise_per_round),
+    latest: sound,
+    is_checked: has_three_paths or (memory.is_checked and @cooling <= small_change),
+  }
+
   @cooling = 0
   @warming = 0
   reading
 }
 
 // The allowances aren't added. In a storm, two late paths take as little as 2.3 m/s off.
-fn Air.is_too_slow(self, sound: Sound, expected: Sound, wind: Wind) -> Bool {
-  drop = expected - sound
+fn Air.is_too_slow(self, memory: Memory, sound: Sound, wind: Wind) -> Bool {
+  drop = memory.sound - sound
 
   // Warmer air hides that much of a skipped wave, so it comes off the last allowance.
-  drop > max(small_change, @cooling) and drop > less_than_a_wave(expected, wind) - @warming
+  drop > max(small_change, @cooling) and drop > less_than_a_wave(memory.sound, wind) - @warming
+}
+
+fn Air.is_too_fast(self, memory: Memory, sound: Sound, wind: Wind) -> Bool {
+  rise = sound - memory.latest
+
+  // The air may have warmed while the paths were silent, too.
+  rise > max(small_change, @cooling + @warming) and rise > less_than_a_wave(memory.latest, wind)
 }
 
 // A change that's too small to be a wave on each path, even if the air made a small change too. A

@@ -1,4 +1,4 @@
-import ./weather { Skips, Waves, Weather, one_pulse_late }
+import ./weather { Side, Skips, Weather, on_time, one_pulse_late }
 import ./wind { Flight, Transit }
 
 const breeze = Weather { speed: 8_000, toward: 70, sound: 337_000 }
@@ -151,29 +151,115 @@ test "two late paths stay refused while the air warms by 7 °C" {
   }
 }
 
-// Every way for each of two paths to have one pulse that's off by some waves.
-fn both_off_by(waves: Waves, weather: Weather) -> List<[Pair; 3]> {
-  ways = [Skips { out: waves, back: 0 }, Skips { out: 0, back: waves }]
+// Every way for each of two paths to have one pulse that's a wave off.
+fn both_off(side: Side, weather: Weather) -> List<[Pair; 3]> {
+  ways = [one_pulse_late(true), one_pulse_late(false)]
   ways.flat_map(second => ways.map(third => [
     Pair.blocked,
-    weather.skipping(1, second),
-    weather.skipping(2, third),
+    weather.skipping(1, second, side),
+    weather.skipping(2, third, side),
   ]))
 }
 
-test "up to 75 m/s, late paths don't pass for a sudden drop, even in air that's just warmed" {
+test "up to 75 m/s, wrong waves don't pass for a change in the air, even if it's just changed" {
   sound = each(308_000, 322_000, 337_000, 351_000, 366_000)
+  side = each(Side.all)
   for speed in 0..=75 {
-    // A storm hides more of a skipped wave, which leaves less room for warmer air.
-    warmed = if speed <= 30 { 2_000 } else { 300 }
-    remembered = air_after(Weather { ..breeze, sound: sound - warmed })
+    // A storm hides more of a wave, which leaves less room for the air to hide the rest.
+    change = if speed <= 30 { 2_000 } else { 300 }
+    before = if side is :late { sound - change } else { sound }
+    after = if side is :late { sound } else { sound - change }
+    remembered = air_after(Weather { ..breeze, sound: before })
     for toward in 0..360 by 5 {
-      for pairs in both_off_by(1, Weather { speed: 1_000 * speed, toward, sound }) {
+      for pairs in both_off(side, Weather { speed: 1_000 * speed, toward, sound: after }) {
         var air = copy remembered
         expect air.read(pairs).wind is none
       }
     }
   }
+}
+
+test "whichever pulses are early, the wind is true or unavailable" (
+  before: Weather,
+  weather: Weather,
+  skips: [Skips; 3],
+) {
+  var air = air_after(Weather { ..before, sound: weather.sound })
+  var pairs = [
+    weather.skipping(0, skips[0], :early),
+    weather.skipping(1, skips[1], :early),
+    weather.skipping(2, skips[2], :early),
+  ]
+
+  // Three paths that are early together can balance, and then pass for hot air (see NOTES.md).
+  pairs[each(0..3)] = each(Pair.blocked, Pair.garbled)
+  reading = air.read(pairs)
+  expect reading.wind is none or weather.matches(reading)
+}
+
+test "a path that's on time beside early ones leaves no wind" (
+  weather: Weather,
+  skips: [Skips; 2],
+) {
+  if skips == [on_time, on_time] { return }
+  var air = air_after(weather)
+  pairs = [
+    Pair.timed(weather.transit(0)),
+    weather.skipping(1, skips[0], :early),
+    weather.skipping(2, skips[1], :early),
+  ]
+  reading = air.read(pairs)
+
+  // A pulse that's too early for any wind is garbled, and its path is simply left out.
+  expect reading.wind is none or (pairs.has(:garbled) and weather.matches(reading))
+}
+
+test "two early paths are still refused after an hour, and leave no trace" {
+  var air = air_after(breeze)
+  for _ in 0..rounds_per_minute { _ = air.read(without_first_path(breeze)) }
+  early = both_off(:early, breeze)[each(0..4)]
+  for _ in 0..60 * rounds_per_minute {
+    expect air.read(early)
+      == Reading { wind: none, paths: [:blocked, :inconsistent, :inconsistent] }
+  }
+
+  expect breeze.matches(air.read(without_first_path(breeze)))
+}
+
+test "a sudden rise of 4 °C doesn't interrupt the wind, and nor does losing a path in hot air" {
+  var air = air_after(breeze)
+  warmer = Weather { ..breeze, sound: 339_400 }
+  expect warmer.matches(air.read(without_first_path(warmer)))
+  hot = Weather { ..breeze, sound: 352_000 }
+  expect hot.matches(air.read(hot.pairs()))
+  expect hot.matches(air.read(without_first_path(hot)))
+}
+
+test "air that warmed by 10 °C in 10 minutes without a wind is believed" {
+  var air = air_after(breeze)
+  spoiled = each([Pair.blocked; 3], two_late_paths(breeze))
+  for _ in 0..10 * rounds_per_minute { _ = air.read(spoiled) }
+  warmer = Weather { ..breeze, sound: 343_000 }
+  expect warmer.matches(air.read(without_first_path(warmer)))
+}
+
+test "if two late paths were believed for want of a memory, the true wind is believed in the end" {
+  var air = Air.new()
+  if each(true, false) {
+    _ = air.read(breeze.pairs())
+    for _ in 0..60 * rounds_per_minute { _ = air.read([:blocked, :blocked, :blocked]) }
+  }
+
+  for _ in 0..rounds_per_minute { _ = air.read(two_late_paths(breeze)) }
+  for _ in 0..10 * rounds_per_minute { _ = air.read(without_first_path(breeze)) }
+  expect breeze.matches(air.read(without_first_path(breeze)))
+}
+
+test "a sensor that has only ever had two paths refuses early ones for 8 minutes" {
+  var air = Air.new()
+  _ = air.read(without_first_path(breeze))
+  early = both_off(:early, breeze)[each(0..4)]
+  for _ in 0..8 * rounds_per_minute { expect air.read(early).wind is none }
 }
 
 // This is why a drop that large has to wait for the third path.

@@ -136,3 +136,24 @@ test "ten minutes of skipped waves in a steady wind make no gust" {
   tower.record(sensor.measure().wind)
   expect 11_990 <= tower.report().speed <= tower.report().gust <= 12_010
 }
+
+test "3 seconds of two early paths beside a blocked one make no gust" {
+  Head.blow(270.0, 10.289)
+  var sensor = running_sensor(), tower = Summary.new(270)
+  Head.paths[0].water = 100.0
+  for _ in 0..120 * rounds_per_second { tower.record(sensor.measure().wind) }
+
+  // The simulator can't force an early wave, but a shorter delay gives the same timing.
+  Head.paths[1].delays_ns[0] -= 25_000.0
+  Head.paths[2].delays_ns[1] -= 25_000.0
+  for _ in 0..3 * rounds_per_second {
+    reading = sensor.measure()
+    expect reading == Reading { wind: none, paths: [:blocked, :inconsistent, :inconsistent] }
+    tower.record(reading.wind)
+  }
+
+  Head.paths[1].delays_ns[0] += 25_000.0
+  Head.paths[2].delays_ns[1] += 25_000.0
+  tower.record(sensor.measure().wind)
+  expect knots(tower.report().gust) == 20
+}

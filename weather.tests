@@ -33,16 +33,19 @@ pub fn Weather.matches(self, reading: Reading) -> Bool {
     and (F64(wind.north) - F64(@speed) * angle.cos()).abs() <= 5.0
 }
 
-// How many waves late each of a path's pulses is.
+// How many waves each of a path's pulses is off by.
 pub data Skips { out: Waves, back: Waves }
 pub type Waves = Int where 0 <= it <= 2
 
 pub const on_time = Skips { out: 0, back: 0 }
 
-pub fn Weather.skipping(self, path: Int, skips: Skips) -> Pair {
+pub type Side = late | early
+
+pub fn Weather.skipping(self, path: Int, skips: Skips, side: Side = :late) -> Pair {
   transit = @transit(path)
-  out = Flight.of(transit.out + 25_000 * skips.out) else return :garbled
-  back = Flight.of(transit.back + 25_000 * skips.back) else return :garbled
+  wave = if side is :late { 25_000 } else { -25_000 }
+  out = Flight.of(transit.out + wave * skips.out) else return :garbled
+  back = Flight.of(transit.back + wave * skips.back) else return :garbled
   :timed(Transit { out, back })
 }
 

@@ -36,7 +36,7 @@ pub type PathState =
   | blocked       // A pulse wasn't heard.
   | garbled       // A pulse was too loud to time, or came when no wind could have brought it.
   | late          // Sound seemed too slow, as it does when a wave is skipped.
-  | inconsistent  // The paths disagree, and it isn't clear which is wrong.
+  | inconsistent  // The paths disagree, or two seem early, and it isn't clear which is wrong.
 
 // The wind is none if it's unavailable, and the paths say why.
 pub data Reading { wind: Wind?, paths: [PathState; 3] }
