@@ -34,17 +34,49 @@ type Memory {
   // False if it comes from two paths that nothing could check, and which may have been late.
   is_checked: Bool,
 }
+  claim @sound <= @latest
 
 // `cooling` grows while the paths are silent, and `warming` while they're heard and rejected.
 pub type Air { memory: Memory?, cooling: Drift, warming: Drift }
 
-pub fn Air.new() -> Air { Air { memory: none, cooling: 0, warming: 0 } }
+// The speed of sound in the last round that gave a wind.
+pub spec fn Air.last_sound(self) -> Sound? { @memory?.latest }
+
+// Whether the memory is at most one round's rise behind a speed of sound.
+pub spec fn Air.has_caught_up(self, sound: Int) -> Bool {
+  if @memory is some(memory) { sound <= memory.sound + 25 }
+}
+
+// Whether a round is in air that the sensor is built for, and within 2 m/s of the last wind's air.
+pub spec fn Air.is_steady(self, sound: Int) -> Bool {
+  300_000 <= sound <= 375_000
+    and if @last_sound() is some(before) { (sound - before).abs() <= 2_000 }
+}
+
+pub fn Air.new() -> Air {
+  claim result.last_sound() is none
+
+  Air { memory: none, cooling: 0, warming: 0 }
+}
 
 // Works out a round's wind, and refuses it if the speed of sound can't be believed.
 pub fn Air.read(edit self, pairs: [Pair; 3]) -> Reading {
   // The memory can only withhold a wind. It never changes one or makes one up.
   claim result == solve(pairs) or result.wind is none
   claim (result.wind is not none) == result.has_two_good_paths()
+
+  // It withholds none in steady air, however long ago the last one was and whatever came between.
+  claim if solve(pairs).wind is some(solved)
+      and (old self).is_steady(speed_of_sound(pairs, solved)) {
+    result == solve(pairs)
+  }
+
+  // A round with no wind leaves the memory alone.
+  claim if result.wind is some(given) {
+    @last_sound() is some(latest) and latest == speed_of_sound(pairs, given)
+  } else {
+    @memory == old @memory
+  }
 
   reading = solve(pairs)
   wind = reading.wind else {

@@ -5,7 +5,7 @@ import ./calibration { Delays, remove_delays }
 import ./channel { Heard }
 import ./compass { Bearing, Speed }
 import ./summary { Report, Summary }
-import ./wind { Pair, Reading, Transit, Wind, solve }
+import ./wind { Pair, Reading, Transit, Wind, solve, speed_of_sound }
 
 spec fn is_swap_of(swapped: Pair, pair: Pair) -> Bool {
   if pair is :timed(before) {
@@ -98,6 +98,51 @@ pub proof fn one_blocked_path_is_left_out(a: Transit, b: Transit) {
   claim solve([:blocked, :timed(a), :timed(b)]).wind is not none
   claim solve([:timed(a), :blocked, :timed(b)]).wind is not none
   claim solve([:timed(a), :timed(b), :blocked]).wind is not none
+}
+
+// Reads two rounds in a row, after any history.
+fn read_two(air: Air, first: [Pair; 3], second: [Pair; 3]) -> (Reading, Reading) {
+  var next = copy air
+  (next.read(first), next.read(second))
+}
+
+// From -18 °C up, and in a wind of up to 20 m/s, sound may change by 3 m/s, or about 5 °C, at once.
+pub proof fn a_sudden_change_is_believed(
+  air: Air,
+  first: [Pair; 3],
+  second: [Pair; 3],
+  before: Wind,
+  after: Wind,
+) {
+  require read_two(air, first, second).0.wind == before
+  require solve(second).wind == after and compass.speed(after) <= 20_000
+  require 320_000 <= speed_of_sound(first, before) <= 372_000
+  require (speed_of_sound(second, after) - speed_of_sound(first, before)).abs() <= 3_000
+
+  claim read_two(air, first, second).1 == solve(second)
+}
+
+// One wind ends all allowances for a blackout. Two paths are then refused if sound jumps by over
+// 6.1 m/s, which is about 10 °C. If it drops, the memory must have caught up with the air.
+pub proof fn a_jump_is_refused(
+  air: Air,
+  first: [Pair; 3],
+  second: [Pair; 3],
+  before: Wind,
+  after: Wind,
+) {
+  require read_two(air, first, second).0.wind == before
+  require solve(second).wind == after and solve(second).paths != [:good, :good, :good]
+
+  spec sound = speed_of_sound(first, before)
+
+  claim if speed_of_sound(second, after) > sound + 6_100 {
+    read_two(air, first, second).1.wind is none
+  }
+
+  claim if speed_of_sound(second, after) < sound - 6_100 and air.has_caught_up(sound) {
+    read_two(air, first, second).1.wind is none
+  }
 }
 
 // The wind along a path of 200 mm.
