@@ -2,6 +2,7 @@
 
 must not panic
 
+import ./vectors
 import ./wind { Wind }
 
 // Degrees clockwise from the head's north mark. As in aviation, north is 360, and 0 means it too.
@@ -18,13 +19,32 @@ fn sine_of(half_degrees: Int) -> Sine {
   ((F64(half_degrees) / 2.0).to_radians().sin() * F64(unit)).round().to_int_clamped(-unit, unit)
 }
 
-// A direction, as a vector of length `unit`.
+fn sine(half_degrees: Size) -> Sine { sines[half_degrees % 720] }
+
+fn cosine(half_degrees: Size) -> Sine { sine(half_degrees % 720 + 180) }
+
+// A direction, as a vector of length `unit`. It's never rounded up past that, or a part of a wind
+// could be stronger than the whole.
 pub type Heading { east: Sine, north: Sine }
+  claim @east * @east + @north * @north <= unit * unit
 
-pub fn Heading.new(bearing: Bearing) -> Heading { Heading.of_half_degrees(2 * bearing) }
+pub fn Heading.new(bearing: Bearing) -> Heading {
+  east = sine(2 * bearing)
+  north = cosine(2 * bearing)
 
-fn Heading.of_half_degrees(half_degrees: Size) -> Heading {
-  Heading { east: sines[half_degrees % 720], north: sines[(half_degrees + 180) % 720] }
+  // The smaller part is left alone, so that the sine of 30° is still exactly a half.
+  if east.abs() < north.abs() {
+    Heading { east, north: shortened(north, east) }
+  } else {
+    Heading { east: shortened(east, north), north }
+  }
+}
+
+fn shortened(part: Sine, other: Sine) -> Sine {
+  claim result * result + other * other <= unit * unit
+
+  most = (unit * unit - other * other).isqrt()
+  part.clamp(-most, most)
 }
 
 // A part of a wind in any direction.
@@ -37,6 +57,16 @@ pub fn Heading.headwind(self, wind: Wind) -> Part {
 
 // It's positive from the right, and negative from the left.
 pub fn Heading.crosswind(self, wind: Wind) -> Part {
+  claim result.abs() <= speed(wind)
+
+  proof vectors.a_part_is_within_the_whole(
+    wind.north,
+    -wind.east,
+    speed(wind) + 1,
+    @east,
+    @north,
+    unit,
+  )
   (wind.north * @east - wind.east * @north) / unit
 }
 
@@ -48,8 +78,8 @@ pub fn direction(wind: Wind) -> Bearing? {
   // that's clockwise of it.
   start = if wind.east <= 0 { 0 } else { 180 }
   bearing = start + 180.partition_point(degree => {
-    boundary = Heading.of_half_degrees(2 * (start + degree) + 1)
-    wind.north * boundary.east > wind.east * boundary.north
+    boundary = 2 * (start + degree) + 1
+    wind.north * sine(boundary) > wind.east * cosine(boundary)
   })
 
   if bearing == 0 { 360 } else { bearing }
@@ -57,4 +87,10 @@ pub fn direction(wind: Wind) -> Bearing? {
 
 pub type Speed = Int where 0 <= it <= 360_000
 
-pub fn speed(wind: Wind) -> Speed { (wind.east * wind.east + wind.north * wind.north).isqrt() }
+pub fn speed(wind: Wind) -> Speed {
+  claim result * result
+    <= wind.east * wind.east + wind.north * wind.north
+    < (result + 1) * (result + 1)
+
+  (wind.east * wind.east + wind.north * wind.north).isqrt()
+}

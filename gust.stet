@@ -20,10 +20,13 @@ pub fn Gust.stronger(self, other: Gust) -> Gust {
 // A round with no wind adds nothing to any sum.
 type Sample { readings: u8 = 0, speed: i32 = 0, crosswind: i32 = 0 }
   where readings <= 1, 0 <= speed <= 360_000 * Int(readings), -500_000 <= crosswind <= 500_000
+  claim -@speed <= @crosswind <= @speed
 
 type Slot = Int where 0 <= it < window_rounds
 
 pub type Window { samples: [Sample; window_rounds], next: Slot }
+
+pub spec fn Gust.is_within(self, limit: Speed) -> Bool { @speed <= limit and @crosswind <= limit }
 
 // Whether no reading in the window is faster than a limit.
 pub spec fn Window.is_within(self, limit: Speed) -> Bool {
@@ -46,9 +49,11 @@ pub fn Window.add_gap(edit self) {
 
 // Returns the mean of the window that ends with this reading, or none if it's too empty.
 pub fn Window.add(edit self, speed: Speed, crosswind: Part) -> Gust? {
+  proved require crosswind.abs() <= speed
+
   claim every limit: Speed {
     if (old self).is_within(limit) and speed <= limit {
-      @is_within(limit) and if result is some(gust) { gust.speed <= limit }
+      @is_within(limit) and if result is some(gust) { gust.is_within(limit) }
     }
   }
 
@@ -56,6 +61,7 @@ pub fn Window.add(edit self, speed: Speed, crosswind: Part) -> Gust? {
 
   var readings = 0, speed_sum = 0, crosswind_sum = 0
   for sample in @samples {
+    invariant -speed_sum <= crosswind_sum <= speed_sum
     invariant every limit: Speed {
       if @is_within(limit) { speed_sum <= limit * readings }
     }

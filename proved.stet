@@ -170,7 +170,7 @@ pub fn report_after(runway: Bearing, rounds: [Wind?], limit: Speed) -> Report {
     if round is some(accepted) { compass.speed(accepted) <= limit }
   }
 
-  claim if succeeds { result.gust <= limit }
+  claim if succeeds { result.gust <= limit and result.crosswind_gust <= limit }
 
   var summary = Summary.new(runway)
   for round in rounds {

@@ -7,6 +7,7 @@ must not panic
 
 import ./compass { Bearing, Heading, Speed }
 import ./gust { Gust, Window }
+import ./vectors { a_mean_is_within, is_sum_within, sums_add }
 import ./wind { Reading, Wind }
 
 pub const rounds_per_second = 4
@@ -81,7 +82,9 @@ pub spec fn Summary.is_within(self, limit: Speed) -> Bool {
 }
 
 spec fn Block.is_within(self, limit: Speed) -> Bool {
-  @peak.speed <= limit and @speed <= limit * @readings
+  @peak.is_within(limit)
+    and @speed <= limit * @readings
+    and is_sum_within(@east, @north, @readings, limit)
 }
 
 // `runway` is the heading of an aircraft on it, such as 250 for runway 25.
@@ -137,6 +140,14 @@ fn Block.with_gap(self) -> Block {
 fn Block.with_wind(self, wind: Wind, speed: Speed, latest: Gust?) -> Block {
   require @rounds < block_rounds
 
+  claim every limit: Speed {
+    if is_sum_within(@east, @north, @readings, limit) and compass.speed(wind) <= limit {
+      is_sum_within(result.east, result.north, result.readings, limit)
+    }
+  } by {
+    sums_add(@east, @north, @readings, wind.east, wind.north, 1, limit)
+  }
+
   Block {
     rounds: @rounds + 1,
     readings: @readings + 1,
@@ -151,7 +162,10 @@ pub fn Summary.report(self) -> Report fails Unavailable {
   claim never allocates
   claim if not @has_wind { fails }
   claim every limit: Speed {
-    if succeeds and @is_within(limit) { result.speed <= result.gust <= limit }
+    if succeeds and @is_within(limit) {
+      result.speed <= result.gust <= limit
+        and result.crosswind.abs() <= result.crosswind_gust <= limit
+    }
   }
 
   if not @has_wind { fail :no_reading }
@@ -160,8 +174,21 @@ pub fn Summary.report(self) -> Report fails Unavailable {
   var east = Int(@current.east), north = Int(@current.north)
   for age in 0..mean_blocks {
     invariant 0 <= readings <= (age + 1) * block_rounds and 0 <= speed <= 360_000 * readings
+    invariant every limit: Speed {
+      if @is_within(limit) {
+        speed <= limit * readings and is_sum_within(east, north, readings, limit)
+      }
+    }
 
     block = @past[(@next + gust_blocks - 1 - age) % gust_blocks]
+    prove every limit: Speed {
+      if @is_within(limit) {
+        is_sum_within(east + block.east, north + block.north, readings + block.readings, limit)
+      }
+    } by {
+      sums_add(east, north, readings, block.east, block.north, block.readings, limit)
+    }
+
     readings += block.readings
     speed += block.speed
     east += block.east
@@ -171,6 +198,12 @@ pub fn Summary.report(self) -> Report fails Unavailable {
   if readings < min_mean_readings { fail :too_few_readings }
 
   mean = Wind { east: east / readings, north: north / readings }
+  prove every limit: Speed {
+    if @is_within(limit) { compass.speed(mean) <= limit }
+  } by {
+    a_mean_is_within(east, north, readings, mean.east, mean.north, limit)
+  }
+
   crosswind = @runway.crosswind(mean)
   peak = @peak()
 
@@ -188,7 +221,7 @@ pub fn Summary.report(self) -> Report fails Unavailable {
 
 fn Summary.peak(self) -> Gust {
   claim every limit: Speed {
-    if @is_within(limit) { result.speed <= limit }
+    if @is_within(limit) { result.is_within(limit) }
   }
 
   var peak = @current.peak

@@ -67,6 +67,12 @@ test "the worst crosswind needn't be in the strongest gust" {
   expect summary.report() is Report { gust: 20_000, crosswind_gust: 9_000, .. }
 }
 
+test "rounding doesn't put a crosswind gust above the wind" {
+  var summary = Summary.new(15)
+  summary.repeat(Wind { east: -64_039, north: 17_159 }, minute)
+  expect summary.report() is Report { speed: 66_297, gust: 66_297, crosswind_gust: 66_297, .. }
+}
+
 test "a gust is seen even if spray spoils every other round" {
   var summary = Summary.new(270)
   summary.repeat(westerly, minute)
