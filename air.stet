@@ -122,6 +122,13 @@ pub fn Air.read(edit self, pairs: [Pair; 3]) -> Reading {
   reading
 }
 
+// What `read` returns and leaves, for claims, which can't call a function that edits.
+pub fn after_reading(air: Air, pairs: [Pair; 3]) -> (Reading, Air) {
+  var next = copy air
+  reading = next.read(pairs)
+  (reading, next)
+}
+
 // The allowances aren't added. In a storm, two late paths take as little as 2.3 m/s off.
 fn Air.is_too_slow(self, memory: Memory, sound: Sound, wind: Wind) -> Bool {
   drop = memory.sound - sound

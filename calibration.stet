@@ -99,6 +99,17 @@ pub fn calibrate(temperature: Temperature) -> Calibration {
 
 // Turns arrival times into travel times.
 pub fn remove_delays(delays: Delays, heard: Heard) -> Pair {
+  claim (result is :blocked) == (heard is :silent)
+  claim (result is :timed(_))
+    == (heard is :both(out, back)
+      and 440_000 <= out - delays.out <= 900_000
+      and 440_000 <= back - delays.back <= 900_000)
+  claim if result is :timed(transit) {
+    heard is :both(out, back)
+      and transit.out + delays.out == out
+      and transit.back + delays.back == back
+  }
+
   match heard {
     :both(out_time, back_time) => {
       out = Flight.of(out_time - delays.out) else return :garbled

@@ -34,18 +34,46 @@ fn fire_pair(path: PathIndex, gain: Gain) -> Echoes {
   Echoes { out: Head.fire(path, :out, gain), back: Head.fire(path, :back, gain) }
 }
 
+// Whether this is what came of the last two pulses that were fired along a path.
+pub spec fn was_heard(path: PathIndex, heard: Heard) -> Bool {
+  last Head.fire(path, :out) returned out
+    and last Head.fire(path, :back) returned back
+    and if (out.arrival, back.arrival) is (some(out_time), some(back_time)) {
+      if out.strength == 255 or back.strength == 255 {
+        heard is :overloaded
+      } else {
+        heard == :both(out_time, back_time)
+      }
+    } else {
+      heard is :silent
+    }
+}
+
+spec fn are_latest(path: PathIndex, echoes: Echoes) -> Bool {
+  last Head.fire(path, :out) returned out
+    and last Head.fire(path, :back) returned back
+    and out == echoes.out
+    and back == echoes.back
+}
+
 // Fires a pair, and fires again for as long as another gain would be better. So a path that has
 // just cleared is back in the same round.
 pub fn Channel.listen(edit self, path: PathIndex) -> Heard {
   claim terminates
+  claim was_heard(path, result)
+  claim every Head.fire(fired) returned _ { fired == path }
 
   var echoes = fire_pair(path, @gain)
   while echoes.strength() < weak and @gain < max_gain {
+    invariant are_latest(path, echoes)
+
     @gain += 1
     echoes = fire_pair(path, @gain)
   }
 
   while echoes.strength() >= overloaded and @gain > 0 {
+    invariant are_latest(path, echoes)
+
     @gain -= 1
     echoes = fire_pair(path, @gain)
   }

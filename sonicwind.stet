@@ -9,12 +9,12 @@ pub module
 must not panic
 
 import ./air { Air }
-import ./calibration
-import ./channel { Channel }
+import ./calibration { remove_delays }
+import ./channel { Channel, Heard, was_heard }
 import ./compass
 import ./head { Gain, Head, PathIndex }
 import ./summary
-import ./wind
+import ./wind { solve, speed_of_sound }
 
 pub type Speed = compass.Speed
 
@@ -44,7 +44,22 @@ pub fn calibrate(temperature: Temperature) -> Calibration fails CalibrationError
   calibration.calibrate(temperature)
 }
 
-pub type Sensor { delays: [Delays; 3], channels: [Channel; 3], air: Air }
+pub type Sensor {
+  delays: [Delays; 3],
+  channels: [Channel; 3],
+  air: Air,
+  // The latest round's arrival times.
+  heard: ProofOnly<[Heard; 3]> = proof_only([:silent; 3]),
+}
+
+// The latest round's travel times.
+internal spec fn Sensor.pairs(self) -> [wind.Pair; 3] {
+  [
+    remove_delays(@delays[0], @heard[0]),
+    remove_delays(@delays[1], @heard[1]),
+    remove_delays(@delays[2], @heard[2]),
+  ]
+}
 
 pub fn Sensor.new(calibrated: Calibration) -> Sensor {
   Sensor { delays: calibrated.paths, channels: [Channel.new(); 3], air: Air.new() }
@@ -55,13 +70,43 @@ pub fn Sensor.measure(edit self) -> Reading uses Head {
   claim terminates
   claim (result.wind is not none) == result.has_two_good_paths()
 
-  reading = @air.read([@time_path(0), @time_path(1), @time_path(2)])
+  // The reading is what Air.read makes of the head's latest echoes, so the laws about that hold
+  // here.
+  claim was_heard(0, @heard[0]) and was_heard(1, @heard[1]) and was_heard(2, @heard[2])
+  claim (result, @air) == air.after_reading(old @air, @pairs())
+  claim @delays == old @delays
+
+  // The wind is only withheld if the speed of sound has jumped.
+  claim result == solve(@pairs()) or result.wind is none
+  claim if solve(@pairs()).wind is some(solved)
+      and (old @air).is_steady(speed_of_sound(@pairs(), solved)) {
+    result == solve(@pairs())
+  }
+
+  // Two blocked paths give no wind.
+  claim if Int(was_heard(0, :silent)) + Int(was_heard(1, :silent)) + Int(was_heard(2, :silent))
+      >= 2 {
+    result.wind is none
+  }
+
+  first = @channels[0].listen(0)
+  prove was_heard(0, first)
+  second = @channels[1].listen(1)
+  prove was_heard(1, second)
+  prove was_heard(0, first)
+  third = @channels[2].listen(2)
+  prove was_heard(2, third)
+  prove was_heard(1, second)
+  prove was_heard(0, first)
+  heard = [first, second, third]
+  @heard = proof_only(heard)
+  reading = @air.read([
+    remove_delays(@delays[0], heard[0]),
+    remove_delays(@delays[1], heard[1]),
+    remove_delays(@delays[2], heard[2]),
+  ])
   for path in 0..3 { @channels[path].adapt(path, reading.paths[path] is :good) }
   reading
-}
-
-fn Sensor.time_path(edit self, path: PathIndex) -> wind.Pair {
-  calibration.remove_delays(@delays[path], @channels[path].listen(path))
 }
 
 pub fn Sensor.gain(self, path: PathIndex) -> Gain { @channels[path].gain }
