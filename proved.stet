@@ -1,11 +1,12 @@
 // Laws that compare several calls. This file is only here for its proofs.
 
 import ./air { Air }
-import ./calibration { Delays, remove_delays }
+import ./calibration { Calibration, Delays, remove_delays }
 import ./channel { Heard }
 import ./compass { Bearing, Speed }
+import ./sonicwind { Sensor }
 import ./summary { Report, Summary }
-import ./wind { Pair, Reading, Transit, Wind, solve, speed_of_sound }
+import ./wind { Pair, PathState, Reading, Transit, Wind, solve, speed_of_sound }
 
 spec fn is_swap_of(swapped: Pair, pair: Pair) -> Bool {
   if pair is :timed(before) {
@@ -187,5 +188,90 @@ pub fn report_after_a_gap(edit summary: Summary) -> Report {
   claim fails
 
   summary.record(none)
+  summary.report()
+}
+
+// The rest follow a pulse from the head to a report.
+
+spec fn if_good(pair: Pair, state: PathState) -> Pair {
+  if state is :good { pair } else { :blocked }
+}
+
+// The wind that a round would have had if the paths that it didn't call good had been blocked.
+spec fn accepted_wind(pairs: [Pair; 3], paths: [PathState; 3]) -> Wind? {
+  solve([
+    if_good(pairs[0], paths[0]),
+    if_good(pairs[1], paths[1]),
+    if_good(pairs[2], paths[2]),
+  ]).wind
+}
+
+// Whether a path skipped a wave, while another in the same air was on time.
+spec fn is_seen_to_skip(pair: Pair, truth: Transit, witness: Pair) -> Bool {
+  pair is :timed(timed)
+    and skipped_a_wave(timed, truth)
+    and witness is :timed(on_time)
+    and agree(on_time, truth)
+}
+
+// Whatever the head answers, a pulse that skipped a wave is rejected, and no rejected pulse is in
+// the wind.
+pub fn measure_a_round(edit sensor: Sensor) -> Reading {
+  claim every path in 0..3 {
+    every witness in 0..3 {
+      every truth: Transit {
+        if is_seen_to_skip(sensor.pairs()[path], truth, sensor.pairs()[witness]) {
+          result.paths[path] is :late
+        }
+      }
+    }
+  } by {
+    if is_seen_to_skip(sensor.pairs()[path], truth, sensor.pairs()[witness]) {
+      late_paths_are_caught(sensor.pairs(), path, truth, witness)
+    }
+  }
+
+  claim result.wind == accepted_wind(sensor.pairs(), result.paths)
+
+  reading = sensor.measure()
+  spec pairs = sensor.pairs()
+  spec paths = solve(pairs).paths
+  proof rejected_pulses_change_nothing(pairs, [
+    if_good(pairs[0], paths[0]),
+    if_good(pairs[1], paths[1]),
+    if_good(pairs[2], paths[2]),
+  ])
+  reading
+}
+
+// Whether the accepted pulses of every round so far showed a wind within a limit.
+spec fn accepted_winds_are_within(limit: Speed) -> Bool {
+  every Sensor.measure(sensor) returned reading {
+    if accepted_wind(sensor.pairs(), reading.paths) is some(accepted) {
+      compass.speed(accepted) <= limit
+    }
+  }
+}
+
+// So no part of a report is stronger than the accepted pulses showed, whatever the rejected ones
+// did.
+pub fn report_from_the_head(
+  calibrated: Calibration,
+  runway: Bearing,
+  rounds: Size,
+  limit: Speed,
+) -> Report {
+  claim if succeeds and accepted_winds_are_within(limit) {
+    result.speed <= result.gust <= limit
+      and result.crosswind.abs() <= result.crosswind_gust <= limit
+  }
+
+  var sensor = Sensor.new(calibrated), summary = Summary.new(runway)
+  for _ in 0..rounds {
+    invariant if accepted_winds_are_within(limit) { summary.is_within(limit) }
+
+    summary.record(measure_a_round(edit sensor).wind)
+  }
+
   summary.report()
 }

@@ -157,3 +157,63 @@ test "3 seconds of two early paths beside a blocked one make no gust" {
   tower.record(sensor.measure().wind)
   expect knots(tower.report().gust) == 20
 }
+
+test "a path that keeps skipping waves leaves the same reports as one that's blocked" (
+  seed: u64,
+  runway: Bearing,
+) {
+  var dice = random.new(seed), wet = head_in_a_westerly(), skipping = head_in_a_westerly()
+  var wet_sensor = running_sensor(), skipping_sensor = running_sensor()
+  var wet_tower = Summary.new(runway), skipping_tower = Summary.new(runway)
+  for round in 1..=70 * rounds_per_second {
+    from = F64(dice.below(360))
+    speed = F64(dice.below(60))
+    wet.blow(from, speed)
+    skipping.blow(from, speed)
+
+    spoiled = dice.below(4)
+    for path in 0..3 {
+      wet.paths[path].water = if path == spoiled { 100.0 } else { 0.0 }
+      waves = if path == spoiled { 1 + dice.below(8) } else { 0 }
+      skipping.paths[path].forced_skips = [u8(waves / 3), u8(waves % 3)]
+    }
+
+    wet_tower.record(with Head = edit wet { wet_sensor.measure().wind })
+    skipping_tower.record(with Head = edit skipping { skipping_sensor.measure().wind })
+    if round >= 60 * rounds_per_second { expect skipping_tower.report() == wet_tower.report() }
+  }
+}
+
+test "swapping the travel times reverses a sensor's wind exactly" (
+  from: u16,
+  speed: MetersPerSecond,
+) {
+  // With whole delays, the opposite wind has just the same travel times, swapped.
+  delays = Head.paths.map(path => Delays {
+    out: path.delays_ns[0].to_int_clamped(0, 20_000),
+    back: path.delays_ns[1].to_int_clamped(0, 20_000),
+  })
+
+  var sensor = Sensor.new(Calibration { paths: [delays[0], delays[1], delays[2]] })
+  blocked = each(0..4)
+  if blocked < 3 { Head.paths[blocked].water = 100.0 }
+  Head.blow(F64(from), F64(speed))
+  forward = sensor.measure().wind else panic("two paths are clear")
+  Head.east = -Head.east
+  Head.north = -Head.north
+  expect sensor.measure().wind == Wind { east: -forward.east, north: -forward.north }
+}
+
+test "with one path blocked for good, the wind outlasts a sudden drop and a warm spell" {
+  var sensor = running_sensor()
+  Head.paths[each(0..3)].water = 100.0
+  (spell, after) = each((10.0, 6.0), (25.0, 10.0), (16.0, 10.0))
+  Head.celsius = spell
+  for _ in 0..each(30, 600) * rounds_per_second {
+    // Air that's suddenly 15 °C warmer has the timings of two early paths.
+    expect is_true(sensor.measure()) == (spell < 25.0)
+  }
+
+  Head.celsius = after
+  for _ in 0..60 * rounds_per_second { expect is_true(sensor.measure()) }
+}
