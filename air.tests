@@ -70,7 +70,8 @@ test "two late paths are still refused after an hour" {
 
 test "air that cooled by 10 °C during a blackout of 10 minutes is believed" {
   var air = air_after(breeze)
-  for _ in 0..10 * rounds_per_minute { _ = air.read([:blocked, :blocked, :blocked]) }
+  third = each(Pair.blocked, breeze.pairs()[2])
+  for _ in 0..10 * rounds_per_minute { _ = air.read([:blocked, :blocked, third]) }
   colder = Weather { ..breeze, sound: 331_000 }
   expect colder.matches(air.read(without_first_path(colder)))
 }
@@ -137,6 +138,14 @@ test "nor does the end of 30 seconds of air that's 15 °C warmer" {
   pairs = each(hot.pairs(), without_first_path(hot))
   for _ in 0..rounds_per_minute / 2 { _ = air.read(pairs) }
   for _ in 0..rounds_per_minute { expect breeze.matches(air.read(without_first_path(breeze))) }
+}
+
+test "one wind after a long spell of late paths is enough to believe a sudden drop again" {
+  var air = air_after(breeze)
+  for _ in 0..60 * rounds_per_minute { _ = air.read(two_late_paths(breeze)) }
+  expect breeze.matches(air.read(without_first_path(breeze)))
+  colder = Weather { ..breeze, sound: 334_600 }
+  expect colder.matches(air.read(without_first_path(colder)))
 }
 
 test "two late paths stay refused while the air warms by 7 °C" {
@@ -214,6 +223,20 @@ test "a path that's on time beside early ones leaves no wind" (
   expect reading.wind is none or (pairs.has(:garbled) and weather.matches(reading))
 }
 
+// The two errors cancel in the speed of sound, so it takes the third path (see NOTES.md).
+test "a path with one pulse early and the other late doesn't spoil three paths' wind" (
+  weather: Weather,
+) {
+  var air = air_after(weather), pairs = weather.pairs()
+  path = each(0..3)
+  wave = each(25_000, -25_000)
+  truth = weather.transit(path)
+  (some(out), some(back)) = (Flight.of(truth.out + wave), Flight.of(truth.back - wave)) else return
+  pairs[path] = :timed(Transit { out, back })
+  reading = air.read(pairs)
+  expect reading.wind is none or weather.matches(reading)
+}
+
 test "two early paths are still refused after an hour, and leave no trace" {
   var air = air_after(breeze)
   for _ in 0..rounds_per_minute { _ = air.read(without_first_path(breeze)) }
@@ -237,7 +260,8 @@ test "a sudden rise of 4 °C doesn't interrupt the wind, and nor does losing a p
 
 test "air that warmed by 10 °C in 10 minutes without a wind is believed" {
   var air = air_after(breeze)
-  spoiled = each([Pair.blocked; 3], two_late_paths(breeze))
+  impossible = [Pair.timed(Transit { out: 800_000, back: 800_000 }); 3]
+  spoiled = each([Pair.blocked; 3], two_late_paths(breeze), impossible)
   for _ in 0..10 * rounds_per_minute { _ = air.read(spoiled) }
   warmer = Weather { ..breeze, sound: 343_000 }
   expect warmer.matches(air.read(without_first_path(warmer)))
@@ -272,7 +296,7 @@ test "two late paths have the very timings of air that's 11 °C colder, in anoth
 }
 
 test "a speed of sound that no air has is refused, even in the first round" {
-  flight: Flight = each(450_000, 800_000)
+  flight: Flight = each(450_000, 533_000, 667_000, 800_000)
   var air = Air.new()
   reading = air.read([Pair.timed(Transit { out: flight, back: flight }); 3])
   expect reading == Reading { wind: none, paths: [:garbled, :garbled, :garbled] }

@@ -70,6 +70,17 @@ test "one skipped wave among the first path's 32 pairs is refused" {
   expect calibrate(100) fails CalibrationError { path: 0, fault: :implausible_delay }
 }
 
+test "a puff during any one pulse is refused" {
+  stray = each(0..64)
+  puff = each(-2_001, 2_001)
+  for pulse in 0..64 {
+    arrival = u32(603_000 + if pulse == stray { puff } else { 0 })
+    Head.fire.answer_next(Echo { arrival, strength: 200 })
+  }
+
+  expect calibrate(100) fails CalibrationError { path: 0, fault: :not_still }
+}
+
 test "a temperature that's far off is refused" {
   expect calibrate(each(-100, 300)) fails CalibrationError { fault: :implausible_delay, .. }
 }

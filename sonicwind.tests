@@ -71,6 +71,18 @@ test "spray on one path never interrupts the wind, and the heater clears it" {
   expect sensor.measure().paths == [:good, :good, :good]
 }
 
+test "a path is heated whatever is wrong with it" {
+  var sensor = running_sensor()
+  (error_ns, state) = each(
+    (8_000.0, PathState.inconsistent),
+    (25_000.0, PathState.late),
+    (400_000.0, PathState.garbled),
+  )
+  Head.paths[2].delays_ns[0] += error_ns
+  for _ in 0..2 * rounds_per_second { expect sensor.measure().paths[2] == state }
+  expect sensor.is_heating(2) and Head.paths[2].is_heated
+}
+
 test "with two paths blocked the wind is unavailable, until one clears" {
   var sensor = running_sensor()
   Head.paths[0].water = 100.0
