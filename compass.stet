@@ -21,7 +21,7 @@ fn sine_of(half_degrees: Int) -> Sine {
 
 fn sine(half_degrees: Size) -> Sine { sines[half_degrees % 720] }
 
-fn cosine(half_degrees: Size) -> Sine { sine(half_degrees % 720 + 180) }
+fn cosine(half_degrees: Size) -> Sine { sines[(half_degrees + 180) % 720] }
 
 // A direction, as a vector of length `unit`. It's never rounded up past that, or a part of a wind
 // could be stronger than the whole.

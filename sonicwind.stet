@@ -70,8 +70,7 @@ pub fn Sensor.measure(edit self) -> Reading uses Head {
   claim terminates
   claim (result.wind is not none) == result.has_two_good_paths()
 
-  // The reading is what Air.read makes of the head's latest echoes, so the laws about that hold
-  // here.
+  // The reading is what Air.read makes of the head's latest echoes, so its laws hold here too.
   claim was_heard(0, @heard[0]) and was_heard(1, @heard[1]) and was_heard(2, @heard[2])
   claim (result, @air) == air.after_reading(old @air, @pairs())
   claim @delays == old @delays
