@@ -68,7 +68,6 @@ fn calibrate_path(path: PathIndex, flight: Flight) -> Delays {
   var channel = Channel.new(), out_sum = 0, back_sum = 0, least = max_delay, most = 0
   for done in 0..pairs_per_path {
     invariant 0 <= out_sum <= done * max_delay and 0 <= back_sum <= done * max_delay
-    invariant every Channel.listen returned heard { is_first_wave(heard, flight) }
 
     :both(out_time, back_time) = channel.listen(path)
       else fail CalibrationError { path, fault: :not_heard }

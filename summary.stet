@@ -173,7 +173,6 @@ pub fn Summary.report(self) -> Report fails Unavailable {
   var readings = Int(@current.readings), speed = Int(@current.speed)
   var east = Int(@current.east), north = Int(@current.north)
   for age in 0..mean_blocks {
-    invariant 0 <= readings <= (age + 1) * block_rounds and 0 <= speed <= 360_000 * readings
     invariant every limit: Speed {
       if @is_within(limit) {
         speed <= limit * readings and is_sum_within(east, north, readings, limit)

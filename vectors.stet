@@ -70,8 +70,8 @@ pub proof fn a_mean_is_within(east: Int, north: Int, readings: Int, x: Int, y: I
 
   claim if is_sum_within(east, north, readings, limit) { x * x + y * y < (limit + 1) * (limit + 1) }
 
-  prove (x * readings).abs() <= east.abs()
-  prove (y * readings).abs() <= north.abs()
+  // Neither part grows, so neither square does.
+  prove (x * readings).abs() <= east.abs() and (y * readings).abs() <= north.abs()
   prove (x * readings) * (x * readings) <= east * east
   prove (y * readings) * (y * readings) <= north * north
 }
