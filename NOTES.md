@@ -3,6 +3,8 @@
 ## Open questions
 - SPEC.md doesn't describe the head. I assumed three level paths of 200 mm, 120° apart, 40 kHz transducers, and delays of up to 20 µs. Other hardware needs other constants.
 - Is a wind from two paths wanted before the speed of sound is known? If one path is blocked and both others are equally late, only the remembered speed of sound shows it. There's no memory in a Sensor's first round, and it's no help after about 10 minutes with two paths blocked, or 3 in a storm. Late timings then look just like colder air, and the wind can be some 15 m/s off. (With both pulses late on every path, it's about 8% low.) I chose to report it, since SPEC.md says that one blocked path is left out. A thermometer in the head would close the gap.
+- Should two paths be believed after a sudden change of over about 7 °C? Two late paths have just the timings of air that's 11 °C colder in another wind, and two early ones of warmer air, so rule 3 and a true wind can't both be had. I chose the safer side: there's no wind until the third path clears or the air comes back. The price of believing smaller changes is that two wrong paths pass if the air is over 3 °C from the remembered air, in the direction that hides them (less in a storm). A thermometer would settle this too.
+- Can the head time one pulse of a pair a wave early and the other a wave late? The errors cancel in the speed of sound, so only a third path shows them. With one path blocked, the wind is then some 16 m/s off, against rule 2. I assumed not, since both pulses have the same gain and the same water.
 - SPEC.md gives no periods. I used aviation's usual ones, which README.md lists.
 
 ## Rules that must always hold
@@ -11,18 +13,18 @@
 3. One blocked path is left out, and the other two still give the wind.
 4. With two paths blocked, the wind is reported as unavailable, and never as calm or as the last value.
 5. Swapping every pair's travel times reverses the wind components exactly, once delays are removed.
-6. A gust is never stronger than the strongest reading that was accepted.
+6. A gust, of speed or of crosswind, is never stronger than the strongest reading that was accepted.
 7. A calibration at the right temperature never takes a skipped wave for part of a delay.
 
 ## Other rules
 - A late pulse is dropped along with its pair, and is never corrected. A late or garbled path counts as a blocked one.
-- The fastest path is trusted, so a path that's timed early makes the wind unavailable.
-- Two early paths agree with each other. So two paths give no wind, and are called inconsistent, if sound is faster than in the last wind by more than the first two allowances below (unshrunk), and by more than 1.2 °C for each other minute since. They wait for the third path, unless no three have been heard since the start or since a blackout of 3 minutes. Then they're believed after 10 to 20 minutes, since the memory itself may have been late.
+- The fastest path is trusted, so a path that's timed early makes the wind unavailable. Two early paths are caught by the memory, as below. Three with both pulses early pass for hot air, and the wind is about 8% high.
 - A round has no wind if a path's product of travel times is 1% to 1.75% above the fastest's, which is neither on time nor a wave late, or if the three paths' winds are out of balance by over 3 m/s.
 - A round has no wind if sound is outside 300 to 375 m/s, or is too much slower than remembered. The allowance is the largest of these:
   - 2 m/s, which is about 3 °C.
   - A drop that's too small to be a skipped wave. At 10 °C that's about 7 °C in 20 kt, and 4 °C in 90 kt. It shrinks by 1.2 °C for each minute of rejected rounds, in case the air has warmed.
   - 1.2 °C for each minute in which fewer than two paths were heard, or all three agreed on colder air. Two paths never widen it, so after a larger drop they wait for the third to clear.
+- Two paths give no wind, and are called inconsistent, if sound is too much faster than in the last wind. The allowance is the larger of the first two above, or 1.2 °C for each minute that had no wind for some other reason. They wait for the third path to clear. But if no three have been heard since the start, or since a blackout of 3 minutes, the memory itself may be late, so they're believed after 10 to 20 minutes.
 - The memory follows colder air at once, and warmer air by 10 °C a minute.
 - A pair that's too weak or too loud is fired again in the same round, at another gain. A bad round raises the gain by a step.
 - A path's heater comes on after 2 seconds of bad rounds, and goes off after up to 30 seconds of good ones.
