@@ -84,6 +84,15 @@ test "a gust is seen even if spray spoils every other round" {
   expect summary.report().gust == 20_000
 }
 
+test "a gust is seen in full if spray comes on its heels" {
+  var summary = Summary.new(360)
+  summary.repeat(westerly, minute)
+  summary.repeat(Wind { east: 30_000, north: 0 }, 6)
+  summary.repeat(none, 6)
+  summary.repeat(westerly, minute)
+  expect summary.report() is Report { gust: 30_000, crosswind_gust: 30_000, .. }
+}
+
 test "a lone reading between two gaps isn't a gust" {
   var summary = Summary.new(270)
   summary.repeat(none, 12)
