@@ -128,7 +128,7 @@ fn peak_of(rounds: [Wind?], part: fn(Wind) -> F64) -> F64 {
   var peak = mean_of(winds_in(rounds[start_of(2, rounds.size)..]), part).abs()
   for at in start_of(10, rounds.size)..rounds.size {
     winds = winds_in(rounds[max(at - 11, 0)..at + 1])
-    if rounds[at] is not none and winds.size >= 6 { peak = max(peak, mean_of(winds, part).abs()) }
+    if winds.size >= 6 { peak = max(peak, mean_of(winds, part).abs()) }
   }
 
   peak
@@ -163,4 +163,19 @@ test "reports agree with a plain version" (runway: Bearing, spells: [Spell; 12])
       expect is_near(report.crosswind_gust, peak_of(rounds, wind => part_from(wind, runway + 90)))
     }
   }
+}
+
+// Spells of under 3 seconds, so that a gust has gaps and other winds in it.
+type Flurry { wind: Wind?, rounds: FlurryRounds }
+type FlurryRounds = Int where 1 <= it <= 11
+
+test "no gust is missed, wherever the gaps fall" (runway: Bearing, flurries: [Flurry; 8]) {
+  calm = List<Wind?>.filled(minute, Wind { east: 0, north: 0 })
+  rounds = calm + flurries.flat_map(flurry => List.filled(flurry.rounds, flurry.wind)) + calm
+  var summary = Summary.new(runway)
+  for round in rounds { summary.record(round) }
+
+  report = summary.report()
+  expect is_near(report.gust, peak_of(rounds, whole))
+  expect is_near(report.crosswind_gust, peak_of(rounds, wind => part_from(wind, runway + 90)))
 }
