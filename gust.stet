@@ -47,17 +47,21 @@ pub fn Window.add_gap(edit self) {
   @push(Sample {})
 }
 
-// Returns the mean of the window that ends with this reading, or none if it's too empty.
-pub fn Window.add(edit self, speed: Speed, crosswind: Part) -> Gust? {
+pub fn Window.add(edit self, speed: Speed, crosswind: Part) {
   proved require crosswind.abs() <= speed
 
   claim every limit: Speed {
-    if (old self).is_within(limit) and speed <= limit {
-      @is_within(limit) and if result is some(gust) { gust.is_within(limit) }
-    }
+    if (old self).is_within(limit) and speed <= limit { @is_within(limit) }
   }
 
   @push(Sample { readings: 1, speed: i32(speed), crosswind: i32(crosswind) })
+}
+
+// The mean of the last 3 seconds, or none if they're too empty.
+pub fn Window.gust(self) -> Gust? {
+  claim every limit: Speed {
+    if @is_within(limit) and result is some(gust) { gust.is_within(limit) }
+  }
 
   var readings = 0, speed_sum = 0, crosswind_sum = 0
   for sample in @samples {

@@ -114,13 +114,17 @@ pub fn Summary.record(edit self, wind: Wind?) {
   }
 
   @has_wind = wind is not none
-  block = if wind is some(accepted) {
+  var block = if wind is some(accepted) {
     speed = compass.speed(accepted)
-    @current.with_wind(accepted, speed, @window.add(speed, @runway.crosswind(accepted)))
+    @window.add(speed, @runway.crosswind(accepted))
+    @current.with_wind(accepted, speed)
   } else {
     @window.add_gap()
     @current.with_gap()
   }
+
+  // A gap can end the strongest 3 seconds too, since it pushes an older reading out of them.
+  if @window.gust() is some(gust) { block.peak = block.peak.stronger(gust) }
 
   if block.rounds < block_rounds {
     @current = block
@@ -137,7 +141,7 @@ fn Block.with_gap(self) -> Block {
   Block { ..self, rounds: @rounds + 1 }
 }
 
-fn Block.with_wind(self, wind: Wind, speed: Speed, latest: Gust?) -> Block {
+fn Block.with_wind(self, wind: Wind, speed: Speed) -> Block {
   require @rounds < block_rounds
 
   claim every limit: Speed {
@@ -154,7 +158,7 @@ fn Block.with_wind(self, wind: Wind, speed: Speed, latest: Gust?) -> Block {
     east: @east + i32(wind.east),
     north: @north + i32(wind.north),
     speed: @speed + i32(speed),
-    peak: if latest is some(candidate) { @peak.stronger(candidate) } else { @peak },
+    peak: @peak,
   }
 }
 
