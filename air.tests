@@ -18,6 +18,12 @@ fn two_late_paths(weather: Weather) -> [Pair; 3] {
   [:blocked, weather.skipping(1, one_pulse_late(true)), weather.skipping(2, one_pulse_late(false))]
 }
 
+// These agree and balance, as when spray wets the whole head.
+fn every_pulse_late(weather: Weather) -> [Pair; 3] {
+  both = Skips { out: 1, back: 1 }
+  [weather.skipping(0, both), weather.skipping(1, both), weather.skipping(2, both)]
+}
+
 const refused_as_late = Reading { wind: none, paths: [:blocked, :late, :late] }
 
 test "any change of wind is believed at once" (before: Weather, after: Weather) {
@@ -66,6 +72,12 @@ test "two late paths are still refused after an hour" {
   }
 
   expect breeze.matches(air.read(without_first_path(breeze)))
+}
+
+test "a quarter of an hour of three late paths doesn't let two through" {
+  var air = air_after(breeze)
+  for _ in 0..15 * rounds_per_minute { expect air.read(every_pulse_late(breeze)).wind is none }
+  expect air.read(two_late_paths(breeze)) == refused_as_late
 }
 
 test "air that cooled by 10 °C during a blackout of 10 minutes is believed" {
