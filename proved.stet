@@ -1,6 +1,6 @@
 // Laws that compare several calls. This file is only here for its proofs.
 
-import ./air { Air }
+import ./air { Air, after_reading }
 import ./calibration { Calibration, Delays, remove_delays }
 import ./channel { Heard }
 import ./compass { Bearing, Speed }
@@ -144,6 +144,27 @@ pub proof fn a_jump_is_refused(
   claim if speed_of_sound(second, after) < sound - 6_100 and air.has_caught_up(sound) {
     read_two(air, first, second).1.wind is none
   }
+}
+
+// Whether two paths or more were timed.
+spec fn is_heard(pairs: [Pair; 3]) -> Bool {
+  Int(pairs[0] is :timed(_)) + Int(pairs[1] is :timed(_)) + Int(pairs[2] is :timed(_)) >= 2
+}
+
+// A round that's heard and rejected never helps two slow paths to be believed. This holds after any
+// history, so no number of such rounds does.
+pub proof fn rejected_rounds_let_no_late_paths_in(
+  air: Air,
+  rejected: [Pair; 3],
+  slow: [Pair; 3],
+  shown: Wind,
+) {
+  require is_heard(rejected) and read_two(air, rejected, slow).0.wind is none
+  require solve(slow).wind == shown and solve(slow).paths != [:good, :good, :good]
+  require air.last_sound() is some(before) and speed_of_sound(slow, shown) <= before
+  require after_reading(air, slow).0.wind is none
+
+  claim read_two(air, rejected, slow).1.wind is none
 }
 
 // The wind along a path of 200 mm.
