@@ -36,8 +36,15 @@ type Memory {
 }
   claim @sound <= @latest
 
-// `cooling` grows while the paths are silent, and `warming` while they're heard and rejected.
-pub type Air { memory: Memory?, cooling: Drift, warming: Drift }
+pub type Air {
+  memory: Memory?,
+  // This grows while the paths are silent,
+  cooling: Drift,
+  // this while they're heard and rejected,
+  warming: Drift,
+  // and this while all three agree on air that's too cold to believe.
+  insistence: Drift,
+}
 
 // The speed of sound in the last round that gave a wind.
 pub spec fn Air.last_sound(self) -> Sound? { @memory?.latest }
@@ -56,7 +63,7 @@ pub spec fn Air.is_steady(self, sound: Int) -> Bool {
 pub fn Air.new() -> Air {
   claim result.last_sound() is none
 
-  Air { memory: none, cooling: 0, warming: 0 }
+  Air { memory: none, cooling: 0, warming: 0, insistence: 0 }
 }
 
 // Works out a round's wind, and refuses it if the speed of sound can't be believed.
@@ -97,10 +104,10 @@ pub fn Air.read(edit self, pairs: [Pair; 3]) -> Reading {
 
   memory = @memory else Memory { sound, latest: sound, is_checked: false }
   has_three_paths = reading.paths == [:good, :good, :good]
-  if @is_too_slow(memory, sound, wind) {
-    // Three paths that balance give nearly the right wind even if they're late, so they may wear
-    // the memory down. Two late paths can be 15 m/s off, so they never do.
-    if has_three_paths { @allow_for_cooling() }
+  if @is_too_slow(memory, sound, wind, has_three_paths) {
+    // Three paths wear the memory down, or a wrong one could silence a clear head for good. Two
+    // late paths are far likelier to give a false gust, so they get nothing from it.
+    if has_three_paths { @insistence = drifted(@insistence) }
     @allow_for_warming()
     return refuse(reading.paths, :late)
   }
@@ -119,6 +126,7 @@ pub fn Air.read(edit self, pairs: [Pair; 3]) -> Reading {
 
   @cooling = 0
   @warming = 0
+  @insistence = 0
   reading
 }
 
@@ -130,8 +138,9 @@ pub fn after_reading(air: Air, pairs: [Pair; 3]) -> (Reading, Air) {
 }
 
 // The allowances aren't added. In a storm, two late paths take as little as 2.3 m/s off.
-fn Air.is_too_slow(self, memory: Memory, sound: Sound, wind: Wind) -> Bool {
+fn Air.is_too_slow(self, memory: Memory, sound: Sound, wind: Wind, has_three_paths: Bool) -> Bool {
   drop = memory.sound - sound
+  if has_three_paths and drop <= @cooling + @insistence { return false }
 
   // Warmer air hides that much of a skipped wave, so it comes off the last allowance.
   drop > max(small_change, @cooling) and drop > less_than_a_wave(memory.sound, wind) - @warming
