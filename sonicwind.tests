@@ -229,3 +229,12 @@ test "with one path blocked for good, the wind outlasts a sudden drop and a warm
   Head.celsius = after
   for _ in 0..60 * rounds_per_second { expect is_true(sensor.measure()) }
 }
+
+test "after a sudden drop of 10 °C, there's a wind as soon as three paths are clear" {
+  var sensor = running_sensor()
+  Head.celsius = 0.0
+  Head.paths[0].water = 100.0
+  for _ in 0..each(0, 600) * rounds_per_second { _ = sensor.measure() }
+  Head.paths[0].water = 0.0
+  expect is_true(sensor.measure())
+}
