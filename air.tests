@@ -200,6 +200,28 @@ test "up to 75 m/s, wrong waves don't pass for a change in the air, even if it's
   }
 }
 
+test "up to 75 m/s, three late paths don't pass for colder air, even if it's just warmed" {
+  sound = each(308_000, 337_000, 366_000)
+  remembered = air_after(Weather { ..breeze, sound: sound - 2_000 })
+
+  // Three paths can only agree and balance if they skip two waves each, or more.
+  ways = [Skips { out: 2, back: 0 }, Skips { out: 1, back: 1 }, Skips { out: 0, back: 2 }]
+  for speed in 0..=75 by 3 {
+    for toward in 0..120 by 5 {
+      weather = Weather { speed: 1_000 * speed, toward, sound }
+      for choice in 0..27 {
+        var air = copy remembered
+        pairs = [
+          weather.skipping(0, ways[choice % 3]),
+          weather.skipping(1, ways[choice / 3 % 3]),
+          weather.skipping(2, ways[choice / 9]),
+        ]
+        expect air.read(pairs).wind is none
+      }
+    }
+  }
+}
+
 test "whichever pulses are early, the wind is true or unavailable" (
   before: Weather,
   weather: Weather,

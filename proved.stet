@@ -123,6 +123,18 @@ pub proof fn a_sudden_change_is_believed(
   claim read_two(air, first, second).1 == solve(second)
 }
 
+// Three good paths are believed if sound is no more than 6 m/s, or about 10 °C, slower than in the
+// last wind, whatever came between. That's from -18 °C up, and in a wind of up to 20 m/s.
+pub proof fn three_paths_outlast_a_squall(air: Air, pairs: [Pair; 3], shown: Wind) {
+  require solve(pairs) == Reading { wind: shown, paths: [:good, :good, :good] }
+  require compass.speed(shown) <= 20_000
+  require air.last_sound() is some(before)
+    and 320_000 <= before
+    and before - 6_000 <= speed_of_sound(pairs, shown) <= 375_000
+
+  claim after_reading(air, pairs).0 == solve(pairs)
+}
+
 // One wind ends all allowances for a blackout. Two paths are then refused if sound jumps by over
 // 6.1 m/s, which is about 10 °C. If it drops, the memory must have caught up with the air.
 pub proof fn a_jump_is_refused(
