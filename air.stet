@@ -140,7 +140,10 @@ pub fn after_reading(air: Air, pairs: [Pair; 3]) -> (Reading, Air) {
 // The allowances aren't added. In a storm, two late paths take as little as 2.3 m/s off.
 fn Air.is_too_slow(self, memory: Memory, sound: Sound, wind: Wind, has_three_paths: Bool) -> Bool {
   drop = memory.sound - sound
-  if has_three_paths and drop <= @cooling + @insistence { return false }
+
+  // Three paths that each skip one wave can't balance, so it takes two for them to be wrong.
+  two_waves = 2 * less_than_a_wave(memory.sound, wind)
+  if has_three_paths and drop <= max(two_waves, @cooling + @insistence) { return false }
 
   // Warmer air hides that much of a skipped wave, so it comes off the last allowance.
   drop > max(small_change, @cooling) and drop > less_than_a_wave(memory.sound, wind) - @warming

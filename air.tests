@@ -116,10 +116,15 @@ test "late paths are caught all day, as the air warms by 20 °C and cools again"
 
 test "three paths that insist on colder air are believed in the end" {
   var air = air_after(breeze)
-  colder = Weather { ..breeze, sound: 331_000 }
-  expect air.read(colder.pairs()).wind is none
-  for _ in 0..10 * rounds_per_minute { _ = air.read(colder.pairs()) }
+
+  // A drop of 20 °C has the timings of a wave skipped by every pulse.
+  colder = Weather { ..breeze, sound: 325_000 }
+  for _ in 0..16 * rounds_per_minute { expect air.read(colder.pairs()).wind is none }
+  for _ in 0..rounds_per_minute { _ = air.read(colder.pairs()) }
   expect colder.matches(air.read(colder.pairs()))
+
+  // That wind ends the allowance.
+  expect air.read(every_pulse_late(colder)).wind is none
 }
 
 test "a puff of hot exhaust doesn't interrupt the readings" {
