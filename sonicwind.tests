@@ -238,3 +238,17 @@ test "after a sudden drop of 10 °C, there's a wind as soon as three paths are c
   Head.paths[0].water = 0.0
   expect is_true(sensor.measure())
 }
+
+test "as a head dries after 40 minutes of spray, no wind is false, and two paths are enough" {
+  var sensor = running_sensor()
+  for edit path in Head.paths { path.water = 100.0 }
+  for _ in 0..40 * 60 * rounds_per_second { _ = sensor.measure() }
+
+  // A path skips fewer and fewer waves as it dries.
+  for round in 0..60 * rounds_per_second {
+    Head.dry_for(250ms)
+    Head.paths[0].water = 100.0
+    reading = sensor.measure()
+    expect is_true(reading) or (reading.wind is none and round < 15 * rounds_per_second)
+  }
+}
