@@ -1,4 +1,4 @@
-import ./weather { Side, Skips, Weather, on_time, one_pulse_late }
+import ./weather { Side, Skips, Waves, Weather, on_time, one_pulse_late }
 import ./wind { Flight, Transit }
 
 const breeze = Weather { speed: 8_000, toward: 70, sound: 337_000 }
@@ -19,8 +19,8 @@ fn two_late_paths(weather: Weather) -> [Pair; 3] {
 }
 
 // These agree and balance, as when spray wets the whole head.
-fn every_pulse_late(weather: Weather) -> [Pair; 3] {
-  both = Skips { out: 1, back: 1 }
+fn every_pulse_late(weather: Weather, waves: Waves = 1) -> [Pair; 3] {
+  both = Skips { out: waves, back: waves }
   [weather.skipping(0, both), weather.skipping(1, both), weather.skipping(2, both)]
 }
 
@@ -99,6 +99,25 @@ test "a blackout of 8 minutes doesn't let late paths through" {
   var air = air_after(breeze)
   for _ in 0..8 * rounds_per_minute { _ = air.read([:blocked, :blocked, :blocked]) }
   expect air.read(two_late_paths(breeze)) == refused_as_late
+}
+
+type Minutes = Int where 0 <= it <= 120
+
+test "after any blackout, wet paths are refused, and believed as soon as they're dry" (
+  weather: Weather,
+  minutes: Minutes,
+) {
+  // The air may have warmed by 3 °C meanwhile, which hides some of the lateness.
+  var air = air_after(Weather { ..breeze, sound: max(weather.sound - each(0, 1_900), 306_000) })
+  for _ in 0..minutes * rounds_per_minute { _ = air.read([:blocked, :blocked, :blocked]) }
+
+  is_one_blocked = each(true, false)
+  for waves in reverse 0..=2 {
+    var pairs = every_pulse_late(weather, waves)
+    if is_one_blocked { pairs[0] = :blocked }
+    reading = air.read(pairs)
+    expect if waves > 0 { reading.wind is none } else { weather.matches(reading) }
+  }
 }
 
 test "late paths are caught all day, as the air warms by 20 °C and cools again" {
