@@ -24,7 +24,8 @@
   - 2 m/s, which is about 3 °C.
   - A drop that's too small to be a skipped wave. At 10 °C that's about 7 °C in 20 kt, and 4 °C in 90 kt. It shrinks by 1.2 °C for each minute of rejected rounds, in case the air has warmed.
   - For three paths, twice that drop, which doesn't shrink: about 14 °C in 20 kt, and 8 °C in 90 kt.
-  - 1.2 °C for each minute in which fewer than two paths were heard. Three paths also get that for each minute in which they agreed on colder air. Two paths never widen it, so after a larger drop they wait for the third to clear.
+  - 1.2 °C for each minute in which fewer than two paths were heard, but no more than three paths get at once.
+  - For three paths, 1.2 °C for each minute in which they agreed on colder air. Two paths never widen it, so after a larger drop they wait for the third to clear.
 - Two paths give no wind, and are called inconsistent, if sound is too much faster than in the last wind. The allowance is the larger of the first two above, or 1.2 °C for each minute that had no wind for some other reason. They wait for the third path to clear. But if no three have been heard since the start, or since a blackout of 3 minutes, the memory itself may be late, so they're believed after 10 to 20 minutes.
 - The memory follows colder air at once, and warmer air by 10 °C a minute.
 - A pair that's too weak or too loud is fired again in the same round, at another gain. A bad round raises the gain by a step.

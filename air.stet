@@ -143,10 +143,13 @@ fn Air.is_too_slow(self, memory: Memory, sound: Sound, wind: Wind, has_three_pat
 
   // Three paths that each skip one wave can't balance, so it takes two for them to be wrong.
   two_waves = 2 * less_than_a_wave(memory.sound, wind)
-  if has_three_paths and drop <= max(two_waves, @cooling + @insistence) { return false }
+  if has_three_paths and drop <= max(two_waves, @insistence) { return false }
+
+  // A path that's drying after a blackout has both pulses late, so no silence excuses that much.
+  cooling = min(@cooling, two_waves)
 
   // Warmer air hides that much of a skipped wave, so it comes off the last allowance.
-  drop > max(small_change, @cooling) and drop > less_than_a_wave(memory.sound, wind) - @warming
+  drop > max(small_change, cooling) and drop > less_than_a_wave(memory.sound, wind) - @warming
 }
 
 fn Air.is_too_fast(self, memory: Memory, sound: Sound, wind: Wind) -> Bool {
