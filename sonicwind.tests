@@ -252,3 +252,15 @@ test "as a head dries after 40 minutes of spray, no wind is false, and two paths
     expect is_true(reading) or (reading.wind is none and round < 15 * rounds_per_second)
   }
 }
+
+test "a sensor that starts in spray has a wind again within 10 minutes of two paths drying" {
+  var sensor = new_sensor()
+  for edit path in Head.paths { path.water = 55.0 }
+  Head.paths[0].water = each(55.0, 100.0)
+  _ = sensor.measure()
+
+  for edit path in Head.paths { path.water = 0.0 }
+  Head.paths[0].water = 100.0
+  for _ in 0..10 * 60 * rounds_per_second { _ = sensor.measure() }
+  expect is_true(sensor.measure())
+}
