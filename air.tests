@@ -1,4 +1,6 @@
-import ./weather { Side, Skips, Waves, Weather, on_time, one_pulse_late }
+import ./weather {
+  Bearing, Side, Skips, SoundSpeed, Waves, Weather, WindSpeed, on_time, one_pulse_late,
+}
 import ./wind { Flight, Transit }
 
 const breeze = Weather { speed: 8_000, toward: 70, sound: 337_000 }
@@ -335,6 +337,61 @@ test "if two late paths were believed for want of a memory, the true wind is bel
   for _ in 0..rounds_per_minute { _ = air.read(two_late_paths(breeze)) }
   for _ in 0..10 * rounds_per_minute { _ = air.read(without_first_path(breeze)) }
   expect breeze.matches(air.read(without_first_path(breeze)))
+}
+
+// Some time in which each path is blocked, or skips the same waves in every round.
+type Spell { speed: WindSpeed, toward: Bearing, paths: Paths, minutes: SpellMinutes }
+type SpellMinutes = Int where 0 <= it <= 25
+
+// Paths that are late alike are the ones that get believed, and would seldom be drawn by chance.
+type Paths = alike(Skips) | two_alike(Skips) | unlike([Skips?; 3])
+
+fn Spell.pairs(self, sound: SoundSpeed) -> [Pair; 3] {
+  weather = Weather { speed: @speed, toward: @toward, sound }
+  skips: [Skips?; 3] = match @paths {
+    :alike(all) => [all, all, all]
+    :two_alike(both) => [none, both, both]
+    :unlike(mixed) => mixed
+  }
+
+  var pairs = [Pair.blocked; 3]
+  for path in 0..3 {
+    if skips[path] is some(waves) { pairs[path] = weather.skipping(path, waves) }
+  }
+
+  pairs
+}
+
+test "whatever was late or blocked before, two true paths give the wind within 10 minutes" (
+  sound: SoundSpeed,
+  spells: [Spell; 4],
+) {
+  var air = Air.new()
+  now = Weather { ..breeze, sound }
+  for spell in spells {
+    pairs = spell.pairs(sound)
+    for _ in 0..=spell.minutes * rounds_per_minute { _ = air.read(pairs) }
+
+    var with_three = copy air, with_two = copy air
+    expect now.matches(with_three.read(now.pairs()))
+    true_pairs = without_first_path(now)
+    for _ in 0..10 * rounds_per_minute { _ = with_two.read(true_pairs) }
+    expect now.matches(with_two.read(true_pairs))
+  }
+}
+
+test "nor is the true wind shut out by late paths that hid in warmer air" {
+  var air = air_after(breeze)
+
+  // The air warms by 5 °C at once, or by 11 °C while one late path leaves no wind.
+  (sound, minutes) = each((340_000, 0), (343_500, 10))
+  warmer = Weather { ..breeze, sound }
+  rejected = [Pair.blocked, breeze.skipping(1, one_pulse_late(true)), :timed(breeze.transit(2))]
+  for _ in 0..minutes * rounds_per_minute { _ = air.read(rejected) }
+  _ = air.read(two_late_paths(warmer))
+
+  for _ in 0..10 * rounds_per_minute { _ = air.read(without_first_path(warmer)) }
+  expect warmer.matches(air.read(without_first_path(warmer)))
 }
 
 test "a sensor that has only ever had two paths refuses early ones for 8 minutes" {
