@@ -26,7 +26,9 @@
   - For three paths, twice that drop, which doesn't shrink: about 14 °C in 20 kt, and 8 °C in 90 kt.
   - 1.2 °C for each minute in which fewer than two paths were heard, but no more than three paths get at once.
   - For three paths, 1.2 °C for each minute in which they agreed on colder air. Two paths never widen it, so after a larger drop they wait for the third to clear.
-- Two paths give no wind, and are called inconsistent, if sound is too much faster than in the last wind. The allowance is the larger of the first two above, or 1.2 °C for each minute that had no wind for some other reason. They wait for the third path to clear. But if no three have been heard since the start, or since a blackout of 3 minutes, the memory itself may be late, so they're believed after 10 to 20 minutes.
+- Two paths give no wind, and are called inconsistent, if sound is too much faster than in the last wind. The allowance is the larger of the first two above, or 1.2 °C for each minute that had no wind for some other reason. They wait for the third path to clear. But they're believed after 10 minutes if the memory itself may be of late paths. That's so in any of these cases:
+  - No three paths have given a wind since the start, since 3 minutes without a wind, or since a sudden change of over 3 °C.
+  - The rise is too large for one early wave, which is over about 16 °C in 20 kt. Three paths can all be two waves late.
 - The memory follows colder air at once, and warmer air by 10 °C a minute.
 - A pair that's too weak or too loud is fired again in the same round, at another gain. A bad round raises the gain by a step.
 - A path's heater comes on after 2 seconds of bad rounds, and goes off after up to 30 seconds of good ones.

@@ -23,6 +23,11 @@ const rise_per_round = 25
 // While it can't be measured, the air may be changing. This allows for 1.2 °C a minute.
 const drift_per_round = 3
 
+// If the memory may be of late paths, faster ones wait for this many rounds, which is 10 minutes.
+const max_wait = 2_400
+
+type Wait = Int where 0 <= it <= max_wait
+
 // How much sound may have changed since the last wind. At its limit, that's any amount.
 type Drift = Int where 0 <= it <= max_sound - min_sound
 
@@ -31,7 +36,7 @@ type Memory {
   // This lags behind warmer air.
   sound: Sound,
   latest: Sound,
-  // False if it comes from two paths that nothing could check, and which may have been late.
+  // Whether it's known not to be one wave late. Three paths show that, but can all be two late.
   is_checked: Bool,
 }
   claim @sound <= @latest
@@ -44,6 +49,8 @@ pub type Air {
   warming: Drift,
   // and this while all three agree on air that's too cold to believe.
   insistence: Drift,
+  // The rounds in which two paths were refused for being faster than a memory that may be late.
+  waited: Wait,
 }
 
 // The speed of sound in the last round that gave a wind.
@@ -63,7 +70,7 @@ pub spec fn Air.is_steady(self, sound: Int) -> Bool {
 pub fn Air.new() -> Air {
   claim result.last_sound() is none
 
-  Air { memory: none, cooling: 0, warming: 0, insistence: 0 }
+  Air { memory: none, cooling: 0, warming: 0, insistence: 0, waited: 0 }
 }
 
 // Works out a round's wind, and refuses it if the speed of sound can't be believed.
@@ -114,19 +121,27 @@ pub fn Air.read(edit self, pairs: [Pair; 3]) -> Reading {
 
   // Two early paths are as far off. But if the memory came from late ones, these may be the truth.
   if not has_three_paths and @is_too_fast(memory, sound, wind) {
-    if not memory.is_checked { @allow_for_warming() }
-    return refuse(reading.paths, :inconsistent)
+    may_be_true =
+      not memory.is_checked or sound - memory.latest > more_than_a_wave(memory.latest, wind)
+    if not may_be_true { return refuse(reading.paths, :inconsistent) }
+    if @waited < max_wait {
+      @waited += 1
+      return refuse(reading.paths, :inconsistent)
+    }
   }
 
+  // Two paths only stay checked while the air can't have changed enough to hide a wave.
+  is_unbroken = max((sound - memory.latest).abs(), @cooling + @warming) <= small_change
   @memory = Memory {
     sound: min(sound, memory.sound + rise_per_round),
     latest: sound,
-    is_checked: has_three_paths or (memory.is_checked and @cooling <= small_change),
+    is_checked: has_three_paths or (memory.is_checked and is_unbroken),
   }
 
   @cooling = 0
   @warming = 0
   @insistence = 0
+  @waited = 0
   reading
 }
 
@@ -164,6 +179,11 @@ fn Air.is_too_fast(self, memory: Memory, sound: Sound, wind: Wind) -> Bool {
 // wind. This is a straight line just under that, which air.tests checks against the physics.
 fn less_than_a_wave(sound: Sound, wind: Wind) -> Int {
   sound / 27 - 5_800 - compass.speed(wind) / 20 - small_change
+}
+
+// A rise that's too large to be one early wave on each path. This line is just over the physics.
+fn more_than_a_wave(sound: Sound, wind: Wind) -> Int {
+  sound / 21 - 7_000 + compass.speed(wind) / 16
 }
 
 fn Air.allow_for_cooling(edit self) { @cooling = drifted(@cooling) }

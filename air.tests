@@ -309,6 +309,19 @@ test "two early paths are still refused after an hour, and leave no trace" {
   expect breeze.matches(air.read(without_first_path(breeze)))
 }
 
+test "up to 75 m/s, no wait makes a memory of three paths believe two that are a wave early" {
+  sound = each(306_000, 337_000, 366_000)
+  remembered = Air { ..air_after(Weather { ..breeze, sound }), waited: max_wait }
+  for speed in 0..=75 by 3 {
+    for toward in 0..360 by 5 {
+      for early in both_off(:early, Weather { speed: 1_000 * speed, toward, sound }) {
+        var air = copy remembered
+        expect air.read(early).wind is none
+      }
+    }
+  }
+}
+
 test "a sudden rise of 4 °C doesn't interrupt the wind, and nor does losing a path in hot air" {
   var air = air_after(breeze)
   warmer = Weather { ..breeze, sound: 339_400 }
