@@ -146,6 +146,7 @@ test "three paths that insist on colder air are believed in the end" {
 
   // That wind ends the allowance.
   expect air.read(every_pulse_late(colder)).wind is none
+  expect air.read(Weather { ..breeze, sound: 315_000 }.pairs()).wind is none
 }
 
 test "a puff of hot exhaust doesn't interrupt the readings" {
@@ -393,14 +394,28 @@ test "whatever was late or blocked before, two true paths give the wind within 1
   }
 }
 
-test "nor is the true wind shut out by late paths that hid in warmer air" {
+test "up to 75 m/s, two true paths outlast a memory of three that were late" {
+  sound = each(313_000, 337_000, 366_000)
+  for speed in 0..=75 by 3 {
+    for toward in 0..360 by 15 {
+      weather = Weather { speed: 1_000 * speed, toward, sound }
+      var air = Air.new()
+      expect air.read(every_pulse_late(weather)).wind is not none
+      air.waited = max_wait
+      expect weather.matches(air.read(without_first_path(weather)))
+    }
+  }
+}
+
+test "the true wind isn't shut out by late paths that hid in warmer air" {
   var air = air_after(breeze)
 
-  // The air warms by 5 °C at once, or by 11 °C while one late path leaves no wind.
+  // The air warms by 5 °C at once, or by 11 °C while there's no wind.
   (sound, minutes) = each((340_000, 0), (343_500, 10))
   warmer = Weather { ..breeze, sound }
   rejected = [Pair.blocked, breeze.skipping(1, one_pulse_late(true)), :timed(breeze.transit(2))]
-  for _ in 0..minutes * rounds_per_minute { _ = air.read(rejected) }
+  spoiled = each(rejected, [Pair.blocked; 3])
+  for _ in 0..minutes * rounds_per_minute { _ = air.read(spoiled) }
   _ = air.read(two_late_paths(warmer))
 
   for _ in 0..10 * rounds_per_minute { _ = air.read(without_first_path(warmer)) }

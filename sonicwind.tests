@@ -92,6 +92,14 @@ test "with two paths blocked the wind is unavailable, until one clears" {
   expect is_true(sensor.measure())
 }
 
+test "a clear path isn't heated because the other two are blocked" {
+  var sensor = running_sensor()
+  Head.paths[0].water = 100.0
+  Head.paths[2].water = 100.0
+  for _ in 0..3 * rounds_per_second { _ = sensor.measure() }
+  expect sensor.is_heating(0) and not sensor.is_heating(1) and sensor.is_heating(2)
+}
+
 type Wetness = Int where 0 <= it <= 100
 type Skip = u8 where it <= 2
 
