@@ -2,12 +2,19 @@
 
 ## Open questions
 - SPEC.md doesn't describe the head. I assumed three level paths of 200 mm, 120° apart, 40 kHz transducers, and delays of up to 20 µs. Other hardware needs other constants.
-- Is a wind from two paths wanted before the speed of sound is known? If one path is blocked and both others are equally late, only the remembered speed of sound shows it. There's no memory in a Sensor's first round, and it's no help after about 10 minutes with two paths blocked, or 3 in a storm. Late timings then look just like colder air, and the wind can be some 15 m/s off. (With both pulses late on every path, it's about 8% low.) I chose to report it, since SPEC.md says that one blocked path is left out. A thermometer in the head would close the gap.
-- Should two paths be believed after a sudden change of over about 7 °C? Two late paths have just the timings of air that's 11 °C colder in another wind, and two early ones of warmer air, so rule 3 and a true wind can't both be had. I chose the safer side: there's no wind until the third path clears or the air comes back. The price of believing smaller changes is that two wrong paths pass if the air is over 3 °C from the remembered air, in the direction that hides them (less in a storm). A thermometer would settle this too.
-- Can the head time one pulse of a pair a wave early and the other a wave late? The errors cancel in the speed of sound, so only a third path shows them. With one path blocked, the wind is then some 16 m/s off, against rule 2. I assumed not, since both pulses have the same gain and the same water.
+- Can the head have a thermometer? Paths that are all late have just the timings of colder air, and early ones of warmer air: 11 °C for a wave on each path. A thermometer would settle the next three questions.
+- Should two paths wait for the third for as long as it stays blocked? They do, against rule 3, if the air changes by over about 7 °C at once, cools by over 3 °C during 3 minutes or more of rejected rounds, or cools by over 14 °C during a blackout. I chose no wind over one that may be 15 m/s off. The alternative is to believe them after a fixed time, which lets in two paths that stay late for that long.
+- Is a wind wanted when the memory can't vouch for it? I chose to report it, since SPEC.md says that one blocked path is left out. The alternative is no wind until three paths agree, which only helps with two.
+  - In a Sensor's first round, any paths that are equally late are believed, for as long as they stay so. The wind is 8% low for each wave that every pulse skips, or some 15 m/s off if they skip unevenly.
+  - Two paths with one late pulse each pass after about 10 minutes with two paths blocked, or if the air is over 3 °C warmer than remembered (less in a storm). They're some 15 m/s off.
+  - Two early paths pass after the 10 minutes' wait that's described below.
+- Should three paths that stay late ever be believed? They are after about 19 minutes, with the same errors as in a first round, and their heaters then go off. The alternative is no wind until a restart, if the air really drops by over about 14 °C, as it may after a long blast of exhaust.
+- Can the head time a pulse early without overloading? I assumed that it's rare. One early path leaves no wind, and the other two are heated in its place. If one pulse of a pair is a wave early and the other a wave late, the errors cancel in the speed of sound. With one path blocked, or a second path that's off the opposite way, the wind is then some 16 m/s off, against rule 2.
+- Can a path's two delays differ by over 2 µs? I assumed not. Such a head can't be calibrated, since it seems to be in a draft.
 - SPEC.md gives no periods. I used aviation's usual ones, which README.md lists.
 
 ## Rules that must always hold
+The open questions name the exceptions to rules 2 and 3.
 1. A rejected pulse never becomes a gust, or any other part of the wind.
 2. A timing that's a whole wave late is rejected, as long as one path was heard on time.
 3. One blocked path is left out, and the other two still give the wind.
@@ -23,18 +30,17 @@
 - A round has no wind if sound is outside 300 to 375 m/s, or is too much slower than remembered. The allowance is the largest of these:
   - 2 m/s, which is about 3 °C.
   - A drop that's too small to be a skipped wave. At 10 °C that's about 7 °C in 20 kt, and 4 °C in 90 kt. It shrinks by 1.2 °C for each minute of rejected rounds, in case the air has warmed.
-  - For three paths, twice that drop, which doesn't shrink: about 14 °C in 20 kt, and 8 °C in 90 kt.
-  - 1.2 °C for each minute in which fewer than two paths were heard, but no more than three paths get at once.
-  - For three paths, 1.2 °C for each minute in which they agreed on colder air. Two paths never widen it, so after a larger drop they wait for the third to clear.
+  - 1.2 °C for each minute in which fewer than two paths were heard, up to twice a wave's allowance: about 14 °C in 20 kt, and 8 °C in 90 kt.
+  - For three paths, that limit at once, or 1.2 °C for each minute in which they've agreed on colder air. Two paths never widen the allowance, so after a larger drop they wait for the third to clear.
 - Two paths give no wind, and are called inconsistent, if sound is too much faster than in the last wind. The allowance is the larger of the first two above, or 1.2 °C for each minute that had no wind for some other reason. They wait for the third path to clear. But they're believed after 10 minutes if the memory itself may be of late paths. That's so in any of these cases:
   - No three paths have given a wind since the start, since 3 minutes without a wind, or since a sudden change of over 3 °C.
   - The rise is too large for one early wave, which is over about 16 °C in 20 kt. Three paths can all be two waves late.
 - The memory follows colder air at once, and warmer air by 10 °C a minute.
 - A pair that's too weak or too loud is fired again in the same round, at another gain. A bad round raises the gain by a step.
 - A path's heater comes on after 2 seconds of bad rounds, and goes off after up to 30 seconds of good ones.
-- Calibration is refused if a path's timings span over 2 µs. A steady draft below about 0.6 m/s passes for a delay.
+- Calibration is refused if a path's timings span over 2 µs. A steady draft below about 0.6 m/s passes for a delay. Calibrating leaves the heaters as they are.
 - A report needs a wind in the latest round, and in 60 seconds of the last 2 minutes, so the first comes after a minute.
 - Periods reach back to a multiple of 5 seconds, so they can be up to 5 seconds longer than stated.
-- A gust needs a wind in 6 of its 12 rounds. It's always reported, however close to the mean, and is never below it.
-- The mean speed ignores direction. The direction, headwind and crosswind come from the mean vector.
+- A gust needs a wind in any 6 of its 12 rounds. It's always reported, however close to the mean, and is never below it.
+- The mean speed ignores direction. The direction, headwind and crosswind come from the mean vector, so winds that cancel have a speed and no direction.
 - Bearings, including the runway's, are from the head's north mark, where the first path points. North is 360.

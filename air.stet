@@ -36,18 +36,19 @@ type Memory {
   // This lags behind warmer air.
   sound: Sound,
   latest: Sound,
-  // Whether it's known not to be one wave late. Three paths show that, but can all be two late.
+  // Whether it's known not to be one wave late. Three paths show that, but may be two waves late.
   is_checked: Bool,
 }
   claim @sound <= @latest
 
+// All but the memory start again from zero with each wind.
 pub type Air {
   memory: Memory?,
-  // This grows while the paths are silent,
+  // Grows while the paths are silent.
   cooling: Drift,
-  // this while they're heard and rejected,
+  // Grows while they're heard and rejected.
   warming: Drift,
-  // and this while all three agree on air that's too cold to believe.
+  // Grows while all three agree on air that's too cold to believe.
   insistence: Drift,
   // The rounds in which two paths were refused for being faster than a memory that may be late.
   waited: Wait,

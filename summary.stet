@@ -23,7 +23,8 @@ const min_mean_readings = mean_blocks * block_rounds / 2
 pub data Report {
   // The mean speed, whatever the direction.
   speed: Int,
-  // Where the mean wind comes from, from 1 to 360, or none in a dead calm.
+  // Where the mean wind comes from, from 1 to 360. It's none in a dead calm, but also if the winds
+  // cancel, so only `speed` says whether it's calm.
   direction: Bearing?,
   // The mean wind down the runway. A tailwind is negative.
   headwind: Int,
