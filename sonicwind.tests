@@ -21,10 +21,12 @@ fn running_sensor() -> Sensor {
 }
 
 // Whether a reading is within 1 cm/s of the simulated wind.
-fn is_true(reading: Reading) -> Bool {
+fn is_true(reading: Reading) -> Bool { is_near(reading, Head.east, Head.north) }
+
+fn is_near(reading: Reading, east: F64, north: F64) -> Bool {
   measured = reading.wind else return false
-  (F64(measured.east) - 1000.0 * Head.east).abs() <= 10.0
-    and (F64(measured.north) - 1000.0 * Head.north).abs() <= 10.0
+  (F64(measured.east) - 1000.0 * east).abs() <= 10.0
+    and (F64(measured.north) - 1000.0 * north).abs() <= 10.0
 }
 
 type Celsius = Int where -40 <= it <= 60
@@ -271,4 +273,109 @@ test "a sensor that starts in spray has a wind again within 10 minutes of two pa
   Head.paths[0].water = 100.0
   for _ in 0..10 * 60 * rounds_per_second { _ = sensor.measure() }
   expect is_true(sensor.measure())
+}
+
+const minute = 60 * rounds_per_second
+
+// A sensor on runway 33, with its own head and the summary of its readings.
+type Station { head: SimulatedHead, sensor: Sensor, tower: Summary }
+
+// It has had 2 minutes of three dry paths at 10 °C, and then a second with the first one blocked.
+fn station_on_two_paths(wind_knots: F64 = 20.0) -> Station {
+  var station = Station { head: SimulatedHead {}, sensor: new_sensor(), tower: Summary.new(330) }
+  station.head.blow(270.0, wind_knots * 1_852.0 / 3_600.0)
+  station.expect_true_wind(2 * minute)
+  station.head.paths[0].water = 100.0
+  station.expect_true_wind(rounds_per_second)
+  station
+}
+
+fn Station.round(edit self) -> Reading {
+  reading = with Head = edit @head { @sensor.measure() }
+  @tower.record(reading.wind)
+  reading
+}
+
+fn Station.expect_true_wind(edit self, rounds: Int) {
+  for _ in 0..rounds { expect is_near(@round(), @head.east, @head.north) }
+}
+
+fn Station.expect_no_wind(edit self, rounds: Int) {
+  for _ in 0..rounds { expect @round().wind is none }
+}
+
+fn Station.speed_and_gust(self) -> (Int, Int) {
+  report = @tower.report()
+  (knots(report.speed), knots(report.gust))
+}
+
+// Has each of the two clear paths skip a wave in one pulse, for some rounds that must have no wind.
+fn Station.expect_late_paths_refused(edit self, rounds: Int) {
+  @head.paths[1].forced_skips = [0, 1]
+  @head.paths[2].forced_skips = [1, 0]
+  @expect_no_wind(rounds)
+  for edit path in @head.paths { path.forced_skips = [0, 0] }
+}
+
+test "two dry paths give the wind 10 minutes after a squall that wet one and cooled the air" {
+  var station = station_on_two_paths()
+  station.head.paths[1].forced_skips = [1, 1]
+  for round in 1..=960 {
+    station.head.celsius = 10.0 - 5.0 * F64(round) / 960.0
+    station.expect_no_wind(1)
+  }
+
+  station.head.paths[1].forced_skips = [0, 0]
+  station.expect_no_wind(2_400)
+  station.expect_true_wind(2 * minute)
+  expect station.speed_and_gust() == (20, 20)
+  station.expect_true_wind(10 * minute)
+}
+
+test "two paths wait exactly 10 minutes in air that's suddenly much colder or warmer" {
+  var station = station_on_two_paths()
+  (celsius, verdict) = each((2.0, PathState.late), (22.0, PathState.inconsistent))
+  station.head.celsius = celsius
+  for _ in 0..2_400 {
+    expect station.round() == Reading { wind: none, paths: [:blocked, verdict, verdict] }
+  }
+
+  station.expect_true_wind(11 * minute)
+}
+
+test "a second blocked path pauses the wait" {
+  var station = station_on_two_paths()
+  station.head.celsius = 2.0
+  station.expect_no_wind(1_200)
+  station.head.paths[1].water = 100.0
+  station.expect_no_wind(40)
+  station.head.paths[1].water = 0.0
+  station.expect_no_wind(1_200)
+  station.expect_true_wind(minute)
+}
+
+test "a late round at the end of a wait isn't believed, and the wait starts again" {
+  var station = station_on_two_paths()
+  station.head.celsius = 2.0
+  station.expect_no_wind(2_400)
+  station.expect_late_paths_refused(1)
+  station.expect_no_wind(2_400)
+  station.expect_true_wind(1)
+}
+
+test "after a wait, late paths are judged from the new air, and have a wait of their own" {
+  var station = station_on_two_paths()
+  station.head.celsius = 2.0
+  station.expect_no_wind(10 * minute)
+  station.expect_true_wind(minute)
+  station.expect_late_paths_refused(9 * minute)
+  station.expect_true_wind(1)
+}
+
+test "a spell of hot air that's shorter than the wait leaves no trace" {
+  var station = station_on_two_paths()
+  station.head.celsius = 25.0
+  station.expect_no_wind(30 * rounds_per_second)
+  station.head.celsius = 10.0
+  station.expect_true_wind(1)
 }
