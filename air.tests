@@ -394,6 +394,24 @@ test "whatever was late or blocked before, two true paths give the wind within 1
   }
 }
 
+test "whatever the air and the paths did before, two true paths give the wind by round 2,401" (
+  history: [(SoundSpeed, Spell); 3],
+  now: Weather,
+) {
+  var air = Air.new()
+  for (sound, spell) in history {
+    pairs = spell.pairs(sound)
+    for _ in 0..=spell.minutes * rounds_per_minute { _ = air.read(pairs) }
+  }
+
+  // The third path may be heard, so long as it's left out.
+  var pairs = now.pairs()
+  path = each(0..3)
+  pairs[path] = each(Pair.blocked, now.skipping(path, one_pulse_late(true)))
+  for _ in 0..2_400 { _ = air.read(pairs) }
+  expect now.matches(air.read(pairs))
+}
+
 test "up to 75 m/s, two true paths outlast a memory of three that were late" {
   sound = each(313_000, 337_000, 366_000)
   for speed in 0..=75 by 3 {

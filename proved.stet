@@ -179,6 +179,32 @@ pub proof fn rejected_rounds_let_no_late_paths_in(
   claim read_two(air, rejected, slow).1.wind is none
 }
 
+// The speed of sound that a round shows, if just two of its paths agree.
+spec fn sound_on_two_paths(pairs: [Pair; 3]) -> Int? {
+  shown = try solve(pairs).wind
+  if solve(pairs).paths == [:good, :good, :good] { none } else { speed_of_sound(pairs, shown) }
+}
+
+// Whether just two paths agree, on air that the sensor is built for and within 1 m/s of this.
+spec fn is_two_paths_near(pairs: [Pair; 3], steady: Int) -> Bool {
+  sound_on_two_paths(pairs) is some(sound)
+    and 300_000 <= sound <= 375_000
+    and (sound - steady).abs() <= 1_000
+}
+
+// Whatever came before, two paths in steady air give the wind in their 2,401st round, and in every
+// one after it. The wind itself may change as it likes.
+pub fn two_steady_paths_come_back(air: Air, rounds: [[Pair; 3]], steady: Int) -> Reading {
+  require rounds.size >= 2_401
+  proved require every pairs in rounds { is_two_paths_near(pairs, steady) }
+
+  claim result == solve(rounds[rounds.size - 1])
+
+  var next = copy air
+  for done in 0..rounds.size - 1 { _ = next.read(rounds[done]) }
+  next.read(rounds[rounds.size - 1])
+}
+
 // The wind along a path of 200 mm.
 spec fn along(transit: Transit) -> Int {
   (200_000_000_000 / transit.out - 200_000_000_000 / transit.back) / 2
