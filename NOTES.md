@@ -3,7 +3,6 @@
 ## Open questions
 - SPEC.md doesn't describe the head. I assumed three level paths of 200 mm, 120° apart, 40 kHz transducers, and delays of up to 20 µs. Other hardware needs other constants.
 - Can the head have a thermometer? Paths that are all late have just the timings of colder air, and early ones of warmer air: 11 °C for a wave on each path. A thermometer would settle the next three questions.
-- Should two paths wait for the third for as long as it stays blocked? They do, against rule 3, if the air changes by over about 7 °C at once, cools by over 3 °C during 3 minutes or more of rejected rounds, or cools by over 14 °C during a blackout. I chose no wind over one that may be 15 m/s off. The alternative is to believe them after a fixed time, which lets in two paths that stay late for that long.
 - Is a wind wanted when the memory can't vouch for it? I chose to report it, since SPEC.md says that one blocked path is left out. The alternative is no wind until three paths agree, which only helps with two.
   - In a Sensor's first round, any paths that are equally late are believed, for as long as they stay so. The wind is 8% low for each wave that every pulse skips, or some 15 m/s off if they skip unevenly.
   - Two paths with one late pulse each pass after about 10 minutes with two paths blocked, or if the air is over 3 °C warmer than remembered (less in a storm). They're some 15 m/s off.
@@ -22,6 +21,8 @@ The open questions name the exceptions to rules 2 and 3.
 5. Swapping every pair's travel times reverses the wind components exactly, once delays are removed.
 6. A gust, of speed or of crosswind, is never stronger than the strongest reading that was accepted.
 7. A calibration at the right temperature never takes a skipped wave for part of a delay.
+8. Whatever came before, two paths that keep giving true timings in steady air give the wind by their 2,401st round.
+9. No round that waited becomes part of a gust or a mean.
 
 ## Other rules
 - A late pulse is dropped along with its pair, and is never corrected. A late or garbled path counts as a blocked one.
@@ -31,10 +32,13 @@ The open questions name the exceptions to rules 2 and 3.
   - 2 m/s, which is about 3 °C.
   - A drop that's too small to be a skipped wave. At 10 °C that's about 7 °C in 20 kt, and 4 °C in 90 kt. It shrinks by 1.2 °C for each minute of rejected rounds, in case the air has warmed.
   - 1.2 °C for each minute in which fewer than two paths were heard, up to twice a wave's allowance: about 14 °C in 20 kt, and 8 °C in 90 kt.
-  - For three paths, that limit at once, or 1.2 °C for each minute in which they've agreed on colder air. Two paths never widen the allowance, so after a larger drop they wait for the third to clear.
-- Two paths give no wind, and are called inconsistent, if sound is too much faster than in the last wind. The allowance is the larger of the first two above, or 1.2 °C for each minute that had no wind for some other reason. They wait for the third path to clear. But they're believed after 10 minutes if the memory itself may be of late paths. That's so in any of these cases:
-  - No three paths have given a wind since the start, since 3 minutes without a wind, or since a sudden change of over 3 °C.
-  - The rise is too large for one early wave, which is over about 16 °C in 20 kt. Three paths can all be two waves late.
+  - For three paths, that limit at once, or 1.2 °C for each minute in which they've agreed on colder air. Rounds with two paths don't count toward that.
+- Two paths give no wind, and are called inconsistent, if sound is too much faster than in the last wind. The allowance is the larger of the first two above, or 1.2 °C for each minute that had no wind for some other reason.
+- A round waits if just two paths agree, and it's refused only because sound has changed too much, whether slower or faster.
+  - After 2,400 waiting rounds, which is 10 minutes, the next one gives its wind, and later rounds are judged from it.
+  - A waiting round whose speed of sound is over 2 m/s from the previous waiting round's is the first of a new count, even if the old count was full.
+  - Any wind ends the count. Other rounds neither add to it nor end it.
+  - Sound outside 300 to 375 m/s is never believed.
 - The memory follows colder air at once, and warmer air by 10 °C a minute.
 - A pair that's too weak or too loud is fired again in the same round, at another gain. A bad round raises the gain by a step.
 - A path's heater comes on after 2 seconds of bad rounds, and goes off after up to 30 seconds of good ones.

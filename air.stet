@@ -23,10 +23,15 @@ const rise_per_round = 25
 // While it can't be measured, the air may be changing. This allows for 1.2 °C a minute.
 const drift_per_round = 3
 
-// If the memory may be of late paths, faster ones wait for this many rounds, which is 10 minutes.
+// The timings can't tell changed air from two late or early paths. So two paths wait for this many
+// rounds, which is 10 minutes, and are then believed.
 const max_wait = 2_400
 
-type Wait = Int where 0 <= it <= max_wait
+type Waited = Int where 0 <= it <= max_wait
+
+// A count of the rounds in which two paths were refused only for their speed of sound, and the
+// latest of those speeds.
+type Wait { rounds: Waited, sound: Sound }
 
 // How much sound may have changed since the last wind. At its limit, that's any amount.
 type Drift = Int where 0 <= it <= max_sound - min_sound
@@ -36,12 +41,10 @@ type Memory {
   // This lags behind warmer air.
   sound: Sound,
   latest: Sound,
-  // Whether it's known not to be one wave late. Three paths show that, but may be two waves late.
-  is_checked: Bool,
 }
   claim @sound <= @latest
 
-// All but the memory start again from zero with each wind.
+// All but the memory start again with each wind.
 pub type Air {
   memory: Memory?,
   // Grows while the paths are silent.
@@ -50,8 +53,7 @@ pub type Air {
   warming: Drift,
   // Grows while all three agree on air that's too cold to believe.
   insistence: Drift,
-  // The rounds in which two paths were refused for being faster than a memory that may be late.
-  waited: Wait,
+  wait: Wait?,
 }
 
 // The speed of sound in the last round that gave a wind.
@@ -68,10 +70,16 @@ pub spec fn Air.is_steady(self, sound: Int) -> Bool {
     and if @last_sound() is some(before) { (sound - before).abs() <= 2_000 }
 }
 
+// How many rounds the current count has.
+pub spec fn Air.rounds_waited(self) -> Int { @wait?.rounds else 0 }
+
+// The speed of sound in the last round that waited, if there's been no wind since.
+pub spec fn Air.waiting_sound(self) -> Sound? { @wait?.sound }
+
 pub fn Air.new() -> Air {
   claim result.last_sound() is none
 
-  Air { memory: none, cooling: 0, warming: 0, insistence: 0, waited: 0 }
+  Air { memory: none, cooling: 0, warming: 0, insistence: 0, wait: none }
 }
 
 // Works out a round's wind, and refuses it if the speed of sound can't be believed.
@@ -85,6 +93,9 @@ pub fn Air.read(edit self, pairs: [Pair; 3]) -> Reading {
       and (old self).is_steady(speed_of_sound(pairs, solved)) {
     result == solve(pairs)
   }
+
+  // No wait or allowance lets in a speed of sound that no air has.
+  claim if result.wind is some(given) { 300_000 <= speed_of_sound(pairs, given) <= 375_000 }
 
   // A round with no wind leaves the memory alone.
   claim if result.wind is some(given) {
@@ -110,39 +121,33 @@ pub fn Air.read(edit self, pairs: [Pair; 3]) -> Reading {
     return refuse(reading.paths, :garbled)
   }
 
-  memory = @memory else Memory { sound, latest: sound, is_checked: false }
-  has_three_paths = reading.paths == [:good, :good, :good]
-  if @is_too_slow(memory, sound, wind, has_three_paths) {
-    // Three paths wear the memory down, or a wrong one could silence a clear head for good. Two
-    // late paths are far likelier to give a false gust, so they get nothing from it.
-    if has_three_paths { @insistence = drifted(@insistence) }
-    @allow_for_warming()
-    return refuse(reading.paths, :late)
-  }
+  memory = @memory else Memory { sound, latest: sound }
+  if reading.paths == [:good, :good, :good] {
+    if @is_too_slow(memory, sound, wind, true) {
+      // Three paths wear the memory down, or a wrong one could silence a clear head for good.
+      @insistence = drifted(@insistence)
+      @allow_for_warming()
+      return refuse(reading.paths, :late)
+    }
+  } else if @waited_for(sound) < max_wait {
+    wait = Wait { rounds: @waited_for(sound) + 1, sound }
+    if @is_too_slow(memory, sound, wind, false) {
+      @wait = wait
+      @allow_for_warming()
+      return refuse(reading.paths, :late)
+    }
 
-  // Two early paths are as far off. But if the memory came from late ones, these may be the truth.
-  if not has_three_paths and @is_too_fast(memory, sound, wind) {
-    may_be_true =
-      not memory.is_checked or sound - memory.latest > more_than_a_wave(memory.latest, wind)
-    if not may_be_true { return refuse(reading.paths, :inconsistent) }
-    if @waited < max_wait {
-      @waited += 1
+    if @is_too_fast(memory, sound, wind) {
+      @wait = wait
       return refuse(reading.paths, :inconsistent)
     }
   }
 
-  // Two paths only stay checked while the air can't have changed enough to hide a wave.
-  is_unbroken = max((sound - memory.latest).abs(), @cooling + @warming) <= small_change
-  @memory = Memory {
-    sound: min(sound, memory.sound + rise_per_round),
-    latest: sound,
-    is_checked: has_three_paths or (memory.is_checked and is_unbroken),
-  }
-
+  @memory = Memory { sound: min(sound, memory.sound + rise_per_round), latest: sound }
   @cooling = 0
   @warming = 0
   @insistence = 0
-  @waited = 0
+  @wait = none
   reading
 }
 
@@ -151,6 +156,11 @@ pub fn after_reading(air: Air, pairs: [Pair; 3]) -> (Reading, Air) {
   var next = copy air
   reading = next.read(pairs)
   (reading, next)
+}
+
+// How many rounds two paths have waited with this speed of sound. Any other starts a new count.
+fn Air.waited_for(self, sound: Sound) -> Waited {
+  if @wait is some(wait) and (sound - wait.sound).abs() <= small_change { wait.rounds } else { 0 }
 }
 
 // The allowances aren't added. In a storm, two late paths take as little as 2.3 m/s off.
@@ -180,11 +190,6 @@ fn Air.is_too_fast(self, memory: Memory, sound: Sound, wind: Wind) -> Bool {
 // wind. This is a straight line just under that, which air.tests checks against the physics.
 fn less_than_a_wave(sound: Sound, wind: Wind) -> Int {
   sound / 27 - 5_800 - compass.speed(wind) / 20 - small_change
-}
-
-// A rise that's too large to be one early wave on each path. This line is just over the physics.
-fn more_than_a_wave(sound: Sound, wind: Wind) -> Int {
-  sound / 21 - 7_000 + compass.speed(wind) / 16
 }
 
 fn Air.allow_for_cooling(edit self) { @cooling = drifted(@cooling) }

@@ -26,6 +26,24 @@ fn every_pulse_late(weather: Weather, waves: Waves = 1) -> [Pair; 3] {
   [weather.skipping(0, both), weather.skipping(1, both), weather.skipping(2, both)]
 }
 
+// Two paths that are off in one pulse each, or in both. They change over every 2,400 rounds, just
+// before they'd be believed.
+fn restless(
+  weather: Weather,
+  round: Int,
+  one_pulse_off: [Pair; 3],
+  side: Side = :late,
+) -> [Pair; 3] {
+  if round / 2_400 % 2 == 0 { return one_pulse_off }
+  both = Skips { out: 1, back: 1 }
+  [:blocked, weather.skipping(1, both, side), weather.skipping(2, both, side)]
+}
+
+// Stands in for reading the last waiting round again and again.
+fn Air.wait_until(edit self, rounds: Waited) {
+  if edit @wait is some(wait) { wait.rounds = rounds }
+}
+
 const refused_as_late = Reading { wind: none, paths: [:blocked, :late, :late] }
 
 test "any change of wind is believed at once" (before: Weather, after: Weather) {
@@ -65,11 +83,12 @@ test "in the strongest wind from any side, two late paths beside a blocked one a
   }
 }
 
-test "two late paths are still refused after an hour" {
+test "two late paths are refused for an hour, if they're never steady for over 10 minutes" {
   var air = air_after(breeze)
   late = one_pulse_late(true)
-  for _ in 0..60 * rounds_per_minute {
-    reading = air.read([:blocked, breeze.skipping(1, late), breeze.skipping(2, late)])
+  pairs = [Pair.blocked, breeze.skipping(1, late), breeze.skipping(2, late)]
+  for round in 0..60 * rounds_per_minute {
+    reading = air.read(restless(breeze, round, pairs))
     expect reading == Reading { wind: none, paths: [:blocked, :late, :late] }
   }
 
@@ -181,7 +200,10 @@ test "nor does the end of 30 seconds of air that's 15 °C warmer" {
 
 test "one wind after a long spell of late paths is enough to believe a sudden drop again" {
   var air = air_after(breeze)
-  for _ in 0..60 * rounds_per_minute { _ = air.read(two_late_paths(breeze)) }
+  for round in 0..60 * rounds_per_minute {
+    _ = air.read(restless(breeze, round, two_late_paths(breeze)))
+  }
+
   expect breeze.matches(air.read(without_first_path(breeze)))
   colder = Weather { ..breeze, sound: 334_600 }
   expect colder.matches(air.read(without_first_path(colder)))
@@ -191,10 +213,12 @@ test "two late paths stay refused while the air warms by 7 °C" {
   var air = air_after(breeze)
   rounds = each(6, 60) * rounds_per_minute
   is_one_on_time = each(true, false)
+  start = each(0, 2_400)
   for round in 0..rounds {
     weather = Weather { ..breeze, sound: 337_000 + 4_200 * round / rounds }
     var pairs = two_late_paths(weather)
     if is_one_on_time and round < rounds - 1 { pairs[2] = :timed(weather.transit(2)) }
+    if not is_one_on_time { pairs = restless(weather, start + round, pairs) }
     expect air.read(pairs).wind is none
   }
 }
@@ -298,25 +322,27 @@ test "a path with one pulse early and the other late doesn't spoil three paths' 
   expect reading.wind is none or weather.matches(reading)
 }
 
-test "two early paths are still refused after an hour, and leave no trace" {
+test "an hour of early paths, never steady for over 10 minutes, gives no wind and leaves no trace" {
   var air = air_after(breeze)
   for _ in 0..rounds_per_minute { _ = air.read(without_first_path(breeze)) }
   early = both_off(:early, breeze)[each(0..4)]
-  for _ in 0..60 * rounds_per_minute {
-    expect air.read(early)
+  for round in 0..60 * rounds_per_minute {
+    expect air.read(restless(breeze, round, early, :early))
       == Reading { wind: none, paths: [:blocked, :inconsistent, :inconsistent] }
   }
 
   expect breeze.matches(air.read(without_first_path(breeze)))
 }
 
-test "up to 75 m/s, no wait makes a memory of three paths believe two that are a wave early" {
+test "up to 75 m/s, two paths that are a wave early are refused to the end of their wait" {
   sound = each(306_000, 337_000, 366_000)
-  remembered = Air { ..air_after(Weather { ..breeze, sound }), waited: max_wait }
+  remembered = air_after(Weather { ..breeze, sound })
   for speed in 0..=75 by 3 {
     for toward in 0..360 by 5 {
       for early in both_off(:early, Weather { speed: 1_000 * speed, toward, sound }) {
         var air = copy remembered
+        expect air.read(early).wind is none
+        air.wait_until(2_399)
         expect air.read(early).wind is none
       }
     }
@@ -412,6 +438,37 @@ test "whatever the air and the paths did before, two true paths give the wind by
   expect now.matches(air.read(pairs))
 }
 
+test "a wait goes on through a change of up to 2 m/s, and a larger one starts it again" {
+  var air = air_after(breeze)
+  sound = each(325_000, 349_000)
+  waited = each(1_200, 2_400)
+  for _ in 0..waited {
+    _ = air.read(without_first_path(Weather { ..breeze, sound }))
+  }
+
+  change = each(-2_010, -1_990, 1_990, 2_010)
+  changed = Weather { ..breeze, sound: sound + change }
+  left = if change.abs() <= 2_000 { 2_400 - waited } else { 2_400 }
+  for _ in 0..left { expect air.read(without_first_path(changed)).wind is none }
+  expect changed.matches(air.read(without_first_path(changed)))
+}
+
+test "two paths wait no longer if the air goes on cooling, but never for air that can't be" {
+  var air = air_after(breeze)
+  for round in 0..2_400 {
+    cooling = Weather { ..breeze, sound: 330_000 - 10 * round }
+    expect air.read(without_first_path(cooling)) == refused_as_late
+  }
+
+  impossible = Pair.timed(Transit { out: 667_000, back: 667_000 })
+  for _ in 0..=2_400 {
+    expect air.read([:blocked, impossible, impossible]).wind is none
+  }
+
+  cold = Weather { ..breeze, sound: 306_000 }
+  expect cold.matches(air.read(without_first_path(cold)))
+}
+
 test "up to 75 m/s, two true paths outlast a memory of three that were late" {
   sound = each(313_000, 337_000, 366_000)
   for speed in 0..=75 by 3 {
@@ -419,7 +476,8 @@ test "up to 75 m/s, two true paths outlast a memory of three that were late" {
       weather = Weather { speed: 1_000 * speed, toward, sound }
       var air = Air.new()
       expect air.read(every_pulse_late(weather)).wind is not none
-      air.waited = max_wait
+      _ = air.read(without_first_path(weather))
+      air.wait_until(2_400)
       expect weather.matches(air.read(without_first_path(weather)))
     }
   }
@@ -447,7 +505,7 @@ test "a sensor that has only ever had two paths refuses early ones for 8 minutes
   for _ in 0..8 * rounds_per_minute { expect air.read(early).wind is none }
 }
 
-// This is why a drop that large has to wait for the third path.
+// This is why a drop that large has to wait, unless the third path clears.
 test "two late paths have the very timings of air that's 11 °C colder, in another wind" {
   late = Weather { speed: 0, toward: 0, sound: 337_000 }.skipping(1, one_pulse_late(true))
   colder = Weather { speed: 13_624, toward: 0, sound: 330_400 }

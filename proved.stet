@@ -158,13 +158,50 @@ pub proof fn a_jump_is_refused(
   }
 }
 
+// The speed of sound that a round shows, if just two of its paths agree and some air has that
+// speed.
+spec fn sound_on_two_paths(pairs: [Pair; 3]) -> Int? {
+  sound = speed_of_sound(pairs, try solve(pairs).wind)
+  has_three_paths = solve(pairs).paths == [:good, :good, :good]
+  if not has_three_paths and 300_000 <= sound <= 375_000 { sound } else { none }
+}
+
+// A wind ends the count. A round that waits adds to it, or starts a new one if its speed of sound
+// is over 2 m/s from the last one's. Other rounds leave it alone.
+pub proof fn waiting_rounds_are_counted(air: Air, pairs: [Pair; 3]) {
+  spec next = after_reading(air, pairs).1
+
+  claim if after_reading(air, pairs).0.wind is not none {
+    next.rounds_waited() == 0 and next.waiting_sound() is none
+  } else if sound_on_two_paths(pairs) is some(sound) {
+    next.waiting_sound() is some(latest)
+      and latest == sound
+      and if air.waiting_sound() is some(before) and (sound - before).abs() <= 2_000 {
+        next.rounds_waited() == air.rounds_waited() + 1
+      } else {
+        next.rounds_waited() == 1
+      }
+  } else {
+    next.rounds_waited() == air.rounds_waited() and next.waiting_sound() == air.waiting_sound()
+  }
+}
+
+// Whether a round is the 2,400th to wait, with a speed of sound within 2 m/s of this one.
+spec fn ends_a_wait(air: Air, pairs: [Pair; 3], sound: Int) -> Bool {
+  air.rounds_waited() == 2_399
+    and air.waiting_sound() is some(before)
+    and sound_on_two_paths(pairs) is some(last_waiting)
+    and (last_waiting - before).abs() <= 2_000
+    and (sound - last_waiting).abs() <= 2_000
+}
+
 // Whether two paths or more were timed.
 spec fn is_heard(pairs: [Pair; 3]) -> Bool {
   Int(pairs[0] is :timed(_)) + Int(pairs[1] is :timed(_)) + Int(pairs[2] is :timed(_)) >= 2
 }
 
-// A round that's heard and rejected never helps two slow paths to be believed. This holds after any
-// history, so no number of such rounds does.
+// A round that's heard and rejected never helps two slow paths to be believed, unless it's the last
+// of a whole wait in their air. This holds after any history, so it does for any number of rounds.
 pub proof fn rejected_rounds_let_no_late_paths_in(
   air: Air,
   rejected: [Pair; 3],
@@ -177,31 +214,45 @@ pub proof fn rejected_rounds_let_no_late_paths_in(
   require after_reading(air, slow).0.wind is none
 
   claim read_two(air, rejected, slow).1.wind is none
+    or ends_a_wait(air, rejected, speed_of_sound(slow, shown))
 }
 
-// The speed of sound that a round shows, if just two of its paths agree.
-spec fn sound_on_two_paths(pairs: [Pair; 3]) -> Int? {
-  shown = try solve(pairs).wind
-  if solve(pairs).paths == [:good, :good, :good] { none } else { speed_of_sound(pairs, shown) }
-}
+// Nor does a round that waits for being too fast help any two paths, until the wait is over.
+pub proof fn early_paths_get_no_shorter_wait(air: Air, fast: [Pair; 3], next: [Pair; 3]) {
+  require sound_on_two_paths(fast) is some(sound)
+    and air.last_sound() is some(before)
+    and sound > before
+  require read_two(air, fast, next).0.wind is none
+  require after_reading(air, next).0.wind is none
 
-// Whether just two paths agree, on air that the sensor is built for and within 1 m/s of this.
-spec fn is_two_paths_near(pairs: [Pair; 3], steady: Int) -> Bool {
-  sound_on_two_paths(pairs) is some(sound)
-    and 300_000 <= sound <= 375_000
-    and (sound - steady).abs() <= 1_000
+  claim if sound_on_two_paths(next) is some(sound) {
+    read_two(air, fast, next).1.wind is none or ends_a_wait(air, fast, sound)
+  }
 }
 
 // Whatever came before, two paths in steady air give the wind in their 2,401st round, and in every
-// one after it. The wind itself may change as it likes.
+// one after it. Sound may wander by 1 m/s each way, and the wind as it likes.
 pub fn two_steady_paths_come_back(air: Air, rounds: [[Pair; 3]], steady: Int) -> Reading {
   require rounds.size >= 2_401
-  proved require every pairs in rounds { is_two_paths_near(pairs, steady) }
+  proved require every pairs in rounds {
+    sound_on_two_paths(pairs) is some(sound) and (sound - steady).abs() <= 1_000
+  }
 
   claim result == solve(rounds[rounds.size - 1])
 
   var next = copy air
-  for done in 0..rounds.size - 1 { _ = next.read(rounds[done]) }
+  for done in 0..rounds.size - 1 {
+    // Either there's been a wind in this air, or every round so far has waited.
+    invariant if done > 0 and sound_on_two_paths(rounds[done - 1]) is some(sound) {
+      (next.last_sound() is some(latest) and latest == sound)
+        or (next.waiting_sound() is some(latest)
+          and latest == sound
+          and next.rounds_waited() >= done)
+    }
+
+    _ = next.read(rounds[done])
+  }
+
   next.read(rounds[rounds.size - 1])
 }
 
