@@ -379,3 +379,12 @@ test "a spell of hot air that's shorter than the wait leaves no trace" {
   station.head.celsius = 10.0
   station.expect_true_wind(1)
 }
+
+test "two late paths make no gust just after the air has warmed" {
+  var station = station_on_two_paths(5.0)
+  station.head.celsius = each(15.0, 16.0, 17.0)
+  station.expect_true_wind(8)
+  station.expect_late_paths_refused(12)
+  station.expect_true_wind(1)
+  expect station.speed_and_gust() == (5, 5)
+}
