@@ -59,11 +59,6 @@ pub type Air {
 // The speed of sound in the last round that gave a wind.
 pub spec fn Air.last_sound(self) -> Sound? { @memory?.latest }
 
-// Whether the memory is at most one round's rise behind a speed of sound.
-pub spec fn Air.has_caught_up(self, sound: Int) -> Bool {
-  if @memory is some(memory) { sound <= memory.sound + 25 }
-}
-
 // Whether a round is in air that the sensor is built for, and within 2 m/s of the last wind's air.
 pub spec fn Air.is_steady(self, sound: Int) -> Bool {
   300_000 <= sound <= 375_000

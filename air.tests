@@ -420,15 +420,22 @@ test "whatever was late or blocked before, two true paths give the wind within 1
   }
 }
 
-test "whatever the air and the paths did before, two true paths give the wind by round 2,401" (
-  history: [(SoundSpeed, Spell); 3],
-  now: Weather,
-) {
+// Each spell has its own speed of sound.
+fn air_with(history: [(SoundSpeed, Spell)]) -> Air {
   var air = Air.new()
   for (sound, spell) in history {
     pairs = spell.pairs(sound)
     for _ in 0..=spell.minutes * rounds_per_minute { _ = air.read(pairs) }
   }
+
+  air
+}
+
+test "whatever the air and the paths did before, two true paths give the wind by round 2,401" (
+  history: [(SoundSpeed, Spell); 3],
+  now: Weather,
+) {
+  var air = air_with(history)
 
   // The third path may be heard, so long as it's left out.
   var pairs = now.pairs()
@@ -436,6 +443,28 @@ test "whatever the air and the paths did before, two true paths give the wind by
   pairs[path] = each(Pair.blocked, now.skipping(path, one_pulse_late(true)))
   for _ in 0..2_400 { _ = air.read(pairs) }
   expect now.matches(air.read(pairs))
+}
+
+test "right after a true wind, two paths that each skip a wave give none, whatever came before" (
+  history: [(SoundSpeed, Spell); 2],
+  before: Weather,
+  now: Weather,
+  skips: [Skips; 2],
+) {
+  if skips.has(on_time) { return }
+  var air = air_with(history)
+
+  // The wind may change between the two rounds, but the air doesn't.
+  last = Weather { ..before, sound: now.sound }
+  true_pairs = each(last.pairs(), without_first_path(last))
+  var reading = air.read(true_pairs)
+  for _ in 0..2 * 60 * rounds_per_minute {
+    if reading.wind is not none { break }
+    reading = air.read(true_pairs)
+  }
+
+  expect last.matches(reading)
+  expect air.read([:blocked, now.skipping(1, skips[0]), now.skipping(2, skips[1])]).wind is none
 }
 
 test "a wait goes on through a change of up to 2 m/s, and a larger one starts it again" {

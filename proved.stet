@@ -136,7 +136,7 @@ pub proof fn three_paths_outlast_a_squall(air: Air, pairs: [Pair; 3], shown: Win
 }
 
 // One wind ends all allowances for a blackout. Two paths are then refused if sound jumps by over
-// 6.1 m/s, which is about 10 °C. If it drops, the memory must have caught up with the air.
+// 6.1 m/s, which is about 10 °C.
 pub proof fn a_jump_is_refused(
   air: Air,
   first: [Pair; 3],
@@ -147,15 +147,22 @@ pub proof fn a_jump_is_refused(
   require read_two(air, first, second).0.wind == before
   require solve(second).wind == after and solve(second).paths != [:good, :good, :good]
 
-  spec sound = speed_of_sound(first, before)
-
-  claim if speed_of_sound(second, after) > sound + 6_100 {
+  claim if (speed_of_sound(second, after) - speed_of_sound(first, before)).abs() > 6_100 {
     read_two(air, first, second).1.wind is none
   }
+}
 
-  claim if speed_of_sound(second, after) < sound - 6_100 and air.has_caught_up(sound) {
-    read_two(air, first, second).1.wind is none
-  }
+// Right after a wind, two paths are judged just as by a sensor that has heard no other round. So
+// nothing that the air or the paths did earlier gives them more room, or less.
+pub proof fn two_paths_are_judged_from_the_last_wind(
+  air: Air,
+  first: [Pair; 3],
+  second: [Pair; 3],
+) {
+  require read_two(air, first, second).0.wind is not none
+  require solve(second).paths != [:good, :good, :good]
+
+  claim read_two(air, first, second).1 == read_two(Air.new(), first, second).1
 }
 
 // The speed of sound that a round shows, if just two of its paths agree and some air has that
