@@ -22,7 +22,8 @@ The open questions name the exceptions to rules 2 and 3.
 6. A gust, of speed or of crosswind, is never stronger than the strongest reading that was accepted.
 7. A calibration at the right temperature never takes a skipped wave for part of a delay.
 8. Whatever came before, two paths that keep giving true timings in steady air give the wind by their 2,401st round.
-9. No round that waited becomes part of a gust or a mean.
+9. Right after a true wind, two paths that each skip a wave in that air give no wind.
+10. No round that waited becomes part of a gust or a mean.
 
 ## Other rules
 - A late pulse is dropped along with its pair, and is never corrected. A late or garbled path counts as a blocked one.
@@ -39,7 +40,8 @@ The open questions name the exceptions to rules 2 and 3.
   - A waiting round whose speed of sound is over 2 m/s from the previous waiting round's is the first of a new count, even if the old count was full.
   - Any wind ends the count. Other rounds neither add to it nor end it.
   - Sound outside 300 to 375 m/s is never believed.
-- The memory follows colder air at once, and warmer air by 10 °C a minute.
+- Two paths are judged by the change since the last wind, slower as well as faster. So they wait if a puff of hot air ends at once.
+- Three paths are judged from a memory that follows colder air at once, and warmer air by 10 °C a minute, even after a wind that two paths waited for.
 - A pair that's too weak or too loud is fired again in the same round, at another gain. A bad round raises the gain by a step.
 - A path's heater comes on after 2 seconds of bad rounds, and goes off after up to 30 seconds of good ones.
 - Calibration is refused if a path's timings span over 2 µs. A steady draft below about 0.6 m/s passes for a delay. Calibrating leaves the heaters as they are.

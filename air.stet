@@ -16,8 +16,8 @@ type Sound = Int where min_sound <= it <= max_sound
 // A change of this much, which is about 3 °C, is believed in any wind.
 const small_change = 2_000
 
-// The memory follows warmer air by 10 °C a minute, so that a puff of engine exhaust doesn't make
-// the air after it look late.
+// For three paths, the memory follows warmer air by 10 °C a minute, so that a puff of engine
+// exhaust doesn't make the air after it look late.
 const rise_per_round = 25
 
 // While it can't be measured, the air may be changing. This allows for 1.2 °C a minute.
@@ -38,11 +38,12 @@ type Drift = Int where 0 <= it <= max_sound - min_sound
 
 // What the rounds that gave a wind said about the speed of sound.
 type Memory {
-  // This lags behind warmer air.
-  sound: Sound,
+  // Three paths are judged from this, which lags behind warmer air.
+  lagging: Sound,
+  // Two are judged from this, since a lag of a few degrees would hide a skipped wave on each.
   latest: Sound,
 }
-  claim @sound <= @latest
+  claim @lagging <= @latest
 
 // All but the memory start again with each wind.
 pub type Air {
@@ -116,9 +117,9 @@ pub fn Air.read(edit self, pairs: [Pair; 3]) -> Reading {
     return refuse(reading.paths, :garbled)
   }
 
-  memory = @memory else Memory { sound, latest: sound }
+  memory = @memory else Memory { lagging: sound, latest: sound }
   if reading.paths == [:good, :good, :good] {
-    if @is_too_slow(memory, sound, wind, true) {
+    if @is_too_slow_for_three(memory.lagging, sound, wind) {
       // Three paths wear the memory down, or a wrong one could silence a clear head for good.
       @insistence = drifted(@insistence)
       @allow_for_warming()
@@ -126,19 +127,19 @@ pub fn Air.read(edit self, pairs: [Pair; 3]) -> Reading {
     }
   } else if @waited_for(sound) < max_wait {
     wait = Wait { rounds: @waited_for(sound) + 1, sound }
-    if @is_too_slow(memory, sound, wind, false) {
+    if @is_too_slow_for_two(memory.latest, sound, wind) {
       @wait = wait
       @allow_for_warming()
       return refuse(reading.paths, :late)
     }
 
-    if @is_too_fast(memory, sound, wind) {
+    if @is_too_fast_for_two(memory.latest, sound, wind) {
       @wait = wait
       return refuse(reading.paths, :inconsistent)
     }
   }
 
-  @memory = Memory { sound: min(sound, memory.sound + rise_per_round), latest: sound }
+  @memory = Memory { lagging: min(sound, memory.lagging + rise_per_round), latest: sound }
   @cooling = 0
   @warming = 0
   @insistence = 0
@@ -158,26 +159,29 @@ fn Air.waited_for(self, sound: Sound) -> Waited {
   if @wait is some(wait) and (sound - wait.sound).abs() <= small_change { wait.rounds } else { 0 }
 }
 
-// The allowances aren't added. In a storm, two late paths take as little as 2.3 m/s off.
-fn Air.is_too_slow(self, memory: Memory, sound: Sound, wind: Wind, has_three_paths: Bool) -> Bool {
-  drop = memory.sound - sound
-
-  // Three paths that each skip one wave can't balance, so it takes two for them to be wrong.
-  two_waves = 2 * less_than_a_wave(memory.sound, wind)
-  if has_three_paths and drop <= max(two_waves, @insistence) { return false }
-
-  // A path that's drying after a blackout has both pulses late, so no silence excuses that much.
-  cooling = min(@cooling, two_waves)
-
-  // Warmer air hides that much of a skipped wave, so it comes off the last allowance.
-  drop > max(small_change, cooling) and drop > less_than_a_wave(memory.sound, wind) - @warming
+// Three paths that each skip one wave can't balance, so it takes two for them to be wrong.
+fn Air.is_too_slow_for_three(self, before: Sound, sound: Sound, wind: Wind) -> Bool {
+  drop = before - sound
+  drop > max(small_change, @insistence) and drop > 2 * less_than_a_wave(before, wind)
 }
 
-fn Air.is_too_fast(self, memory: Memory, sound: Sound, wind: Wind) -> Bool {
-  rise = sound - memory.latest
+// The allowances aren't added. In a storm, two late paths take as little as 2.3 m/s off.
+fn Air.is_too_slow_for_two(self, before: Sound, sound: Sound, wind: Wind) -> Bool {
+  drop = before - sound
+  one_wave = less_than_a_wave(before, wind)
+
+  // A path that's drying after a blackout has both pulses late, so no silence excuses that much.
+  cooling = min(@cooling, 2 * one_wave)
+
+  // Warmer air hides that much of a skipped wave, so it comes off the last allowance.
+  drop > max(small_change, cooling) and drop > one_wave - @warming
+}
+
+fn Air.is_too_fast_for_two(self, before: Sound, sound: Sound, wind: Wind) -> Bool {
+  rise = sound - before
 
   // The air may have warmed while the paths were silent, too.
-  rise > max(small_change, @cooling + @warming) and rise > less_than_a_wave(memory.latest, wind)
+  rise > max(small_change, @cooling + @warming) and rise > less_than_a_wave(before, wind)
 }
 
 // A change that's too small to be a wave on each path, even if the air made a small change too. A

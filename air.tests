@@ -190,11 +190,15 @@ test "a sudden drop of 4 °C doesn't interrupt the wind" {
   expect air.read(two_late_paths(colder)) == refused_as_late
 }
 
-test "nor does the end of 30 seconds of air that's 15 °C warmer" {
+test "when 30 seconds of air that's 15 °C warmer end, two paths only wait if it gave a wind" {
   var air = air_after(breeze)
   hot = Weather { ..breeze, sound: 345_800 }
-  pairs = each(hot.pairs(), without_first_path(hot))
+  (pairs, wait) = each((hot.pairs(), 2_400), (without_first_path(hot), 0))
   for _ in 0..rounds_per_minute / 2 { _ = air.read(pairs) }
+  for _ in 0..wait {
+    expect air.read(without_first_path(breeze)) == refused_as_late
+  }
+
   for _ in 0..rounds_per_minute { expect breeze.matches(air.read(without_first_path(breeze))) }
 }
 
