@@ -237,6 +237,15 @@ pub proof fn early_paths_get_no_shorter_wait(air: Air, fast: [Pair; 3], next: [P
   }
 }
 
+// Only three paths that agree can shorten the wait for three. No other round without a wind changes
+// the verdict on them, after any history.
+pub proof fn other_rounds_leave_three_paths_alone(air: Air, other: [Pair; 3], three: [Pair; 3]) {
+  require solve(other).paths != [:good, :good, :good] and read_two(air, other, three).0.wind is none
+  require solve(three).paths == [:good, :good, :good]
+
+  claim read_two(air, other, three).1 == after_reading(air, three).0
+}
+
 // Whatever came before, two paths in steady air give the wind in their 2,401st round, and in every
 // one after it. Sound may wander by 1 m/s each way, and the wind as it likes.
 pub fn two_steady_paths_come_back(air: Air, rounds: [[Pair; 3]], steady: Int) -> Reading {

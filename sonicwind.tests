@@ -388,3 +388,11 @@ test "two late paths make no gust just after the air has warmed" {
   station.expect_true_wind(1)
   expect station.speed_and_gust() == (5, 5)
 }
+
+test "9 minutes of two late paths don't shorten the wait for three" {
+  var station = station_on_two_paths()
+  station.expect_late_paths_refused(9 * minute)
+  station.head.paths[0].water = 0.0
+  for edit path in station.head.paths { path.forced_skips = [1, 1] }
+  station.expect_no_wind(15 * minute)
+}
