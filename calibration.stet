@@ -26,7 +26,7 @@ pub type Temperature = Int where -400 <= it <= 600
 
 pub type CalibrationFault =
   | not_heard          // A pulse was lost, or was too loud to time.
-  | not_still          // The timings wandered, or differed too much between the two directions.
+  | not_still          // The timings wandered or differed, from moving air or unequal delays.
   | implausible_delay  // A wave was skipped, or the temperature is wrong.
 
 pub data CalibrationError { path: PathIndex, fault: CalibrationFault }
@@ -35,7 +35,8 @@ CalibrationError is Shown {
   fn text(self) -> Text {
     advice = match @fault {
       :not_heard => "its pulses weren't heard clearly, so check that it's clear and dry"
-      :not_still => "the air isn't still, so cover the head"
+      :not_still => "the air isn't still, or the path's two delays differ by over 2 µs, so cover "
+        + "the head, and have it serviced if it's already covered"
       :implausible_delay => "its delay isn't plausible, so dry it and check the temperature"
     }
 

@@ -87,7 +87,14 @@ test "a temperature that's far off is refused" {
 
 test "an error says what to do" {
   error = CalibrationError { path: 1, fault: :not_still }
-  expect "{error}" == "can't calibrate path 1: the air isn't still, so cover the head"
+  expect "{error}"
+    == "can't calibrate path 1: the air isn't still, or the path's two delays differ by over 2 µs, "
+      + "so cover the head, and have it serviced if it's already covered"
+}
+
+test "a head with unequal delays is told of them, in air that's still" {
+  Head.paths[2].delays_ns = [7_000.0, 10_000.0]
+  expect calibrate(100) fails error and "{error}".contains("two delays differ by over 2 µs")
 }
 
 test "each direction loses its own delay, and an impossible time is garbled" {
