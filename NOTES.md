@@ -1,19 +1,7 @@
 # Notes
 
-## Open questions
-- SPEC.md doesn't describe the head. I assumed three level paths of 200 mm, 120° apart, 40 kHz transducers, and delays of up to 20 µs. Other hardware needs other constants.
-- Can the head have a thermometer? Paths that are all late have just the timings of colder air, and early ones of warmer air: 11 °C for a wave on each path. A thermometer would settle the next three questions.
-- Is a wind wanted when the memory can't vouch for it? I chose to report it, since SPEC.md says that one blocked path is left out. The alternative is no wind until three paths agree, which only helps with two.
-  - In a Sensor's first round, any paths that are equally late are believed, for as long as they stay so. The wind is 8% low for each wave that every pulse skips, or some 15 m/s off if they skip unevenly.
-  - Two paths with one late pulse each pass after about 10 minutes with two paths blocked, or if the air is over 3 °C warmer than remembered (less in a storm). They're some 15 m/s off.
-  - Two early paths pass after the 10 minutes' wait that's described below.
-- Should three paths that stay late ever be believed? They are after about 19 minutes, with the same errors as in a first round, and their heaters then go off. The alternative is no wind until a restart, if the air really drops by over about 14 °C, as it may after a long blast of exhaust.
-- Can the head time a pulse early without overloading? I assumed that it's rare. One early path leaves no wind, and the other two are heated in its place. If one pulse of a pair is a wave early and the other a wave late, the errors cancel in the speed of sound. With one path blocked, or a second path that's off the opposite way, the wind is then some 16 m/s off, against rule 2.
-- Can a path's two delays differ by over 2 µs? I assumed not. Such a head can't be calibrated, since it seems to be in a draft.
-- SPEC.md gives no periods. I used aviation's usual ones, which README.md lists.
-
 ## Rules that must always hold
-The open questions name the exceptions to rules 2 and 3.
+README.md's limits name the exceptions to rules 2 and 3.
 1. A rejected pulse never becomes a gust, or any other part of the wind.
 2. A timing that's a whole wave late is rejected, as long as one path was heard on time.
 3. One blocked path is left out, and the other two still give the wind.
@@ -27,20 +15,20 @@ The open questions name the exceptions to rules 2 and 3.
 
 ## Other rules
 - A late pulse is dropped along with its pair, and is never corrected. A late or garbled path counts as a blocked one.
-- The fastest path is trusted, so a path that's timed early makes the wind unavailable. Two early paths are caught by the memory, as below. Three with both pulses early pass for hot air, and the wind is about 8% high.
+- The fastest path is trusted, so a path that's timed early makes the wind unavailable. Two early paths are caught by the memory, as below.
 - A round has no wind if a path's product of travel times is 1% to 1.75% above the fastest's, which is neither on time nor a wave late, or if the three paths' winds are out of balance by over 3 m/s.
 - A round has no wind if sound is outside 300 to 375 m/s, or is too much slower than remembered. The allowance is the largest of these:
   - 2 m/s, which is about 3 °C.
   - A drop that's too small to be a skipped wave. At 10 °C that's about 7 °C in 20 kt, and 4 °C in 90 kt. It shrinks by 1.2 °C for each minute of rejected rounds, in case the air has warmed.
   - 1.2 °C for each minute in which fewer than two paths were heard, up to twice a wave's allowance: about 14 °C in 20 kt, and 8 °C in 90 kt.
   - For three paths, that limit at once, or 1.2 °C for each minute in which they've agreed on colder air. Rounds with two paths don't count toward that.
-- Two paths give no wind, and are called inconsistent, if sound is too much faster than in the last wind. The allowance is the larger of the first two above, or 1.2 °C for each minute that had no wind for some other reason.
+- Two paths give no wind, and are called inconsistent, if sound is too much faster than in the last wind. The allowance is the larger of the first two above, or 1.2 °C for each minute that had no wind for some other reason, such as waiting in slower air.
 - A round waits if just two paths agree, and it's refused only because sound has changed too much, whether slower or faster.
   - After 2,400 waiting rounds, which is 10 minutes, the next one gives its wind, and later rounds are judged from it.
   - A waiting round whose speed of sound is over 2 m/s from the previous waiting round's is the first of a new count, even if the old count was full.
   - Any wind ends the count. Other rounds neither add to it nor end it.
-  - Sound outside 300 to 375 m/s is never believed.
-- Two paths are judged by the change since the last wind, slower as well as faster. So they wait if a puff of hot air ends at once.
+  - Sound outside 300 to 375 m/s is never believed, and such a round doesn't wait.
+- Two paths are judged by the change since the last wind, slower as well as faster. Air that has lately warmed gives them no extra room.
 - Three paths are judged from a memory that follows colder air at once, and warmer air by 10 °C a minute, even after a wind that two paths waited for.
 - A pair that's too weak or too loud is fired again in the same round, at another gain. A bad round raises the gain by a step.
 - A path's heater comes on after 2 seconds of bad rounds, and goes off after up to 30 seconds of good ones.

@@ -289,7 +289,7 @@ test "whichever pulses are early, the wind is true or unavailable" (
     weather.skipping(2, skips[2], :early),
   ]
 
-  // Three paths that are early together can balance, and then pass for hot air (see NOTES.md).
+  // Three paths that are early together can balance, and then pass for hot air (see README.md).
   pairs[each(0..3)] = each(Pair.blocked, Pair.garbled)
   reading = air.read(pairs)
   expect reading.wind is none or weather.matches(reading)
@@ -312,7 +312,7 @@ test "a path that's on time beside early ones leaves no wind" (
   expect reading.wind is none or (pairs.has(:garbled) and weather.matches(reading))
 }
 
-// The two errors cancel in the speed of sound, so it takes the third path (see NOTES.md).
+// The two errors cancel in the speed of sound, so it takes the third path (see README.md).
 test "a path with one pulse early and the other late doesn't spoil three paths' wind" (
   weather: Weather,
 ) {
