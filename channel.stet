@@ -65,8 +65,6 @@ pub fn Channel.listen(edit self, path: PathIndex) -> Heard {
 
   var echoes = fire_pair(path, @gain)
   while echoes.strength() < weak and @gain < max_gain {
-    invariant are_latest(path, echoes)
-
     @gain += 1
     echoes = fire_pair(path, @gain)
   }

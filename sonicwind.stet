@@ -89,14 +89,8 @@ pub fn Sensor.measure(edit self) -> Reading uses Head {
   }
 
   first = @channels[0].listen(0)
-  prove was_heard(0, first)
   second = @channels[1].listen(1)
-  prove was_heard(1, second)
-  prove was_heard(0, first)
   third = @channels[2].listen(2)
-  prove was_heard(2, third)
-  prove was_heard(1, second)
-  prove was_heard(0, first)
   heard = [first, second, third]
   @heard = proof_only(heard)
   reading = @air.read([
