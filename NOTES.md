@@ -12,6 +12,9 @@ README.md's limits name the exceptions to rules 2 and 3.
 8. Whatever came before, two paths that keep giving true timings in steady air give the wind by their 2,401st round.
 9. Right after a true wind, two paths that each skip a wave in that air give no wind.
 10. No round that waited becomes part of a gust or a mean.
+11. A runway is never advised if its mean crosswind or tailwind, or that of any span in the last 10 minutes, is over the aircraft's limit. A span is any 3 seconds that count for a gust.
+12. A briefing is unavailable exactly when a summary of the same rounds is, for the same reason.
+13. A round with no wind never counts as calm air or as a direction, so a rejected pulse never makes a lull, a tailwind or a wider range.
 
 ## Other rules
 - A late pulse is dropped along with its pair, and is never corrected. A late or garbled path counts as a blocked one.
@@ -37,4 +40,17 @@ README.md's limits name the exceptions to rules 2 and 3.
 - Periods reach back to a multiple of 5 seconds, so they can be up to 5 seconds longer than stated.
 - A gust needs a wind in any 6 of its 12 rounds. It's always reported, however close to the mean, and is never below it.
 - The mean speed ignores direction. The direction, headwind and crosswind come from the mean vector, so winds that cancel have a speed and no direction.
-- Bearings, including the runway's, are from the head's north mark, where the first path points. North is 360.
+- A summary's bearings, including its runway's, are from the head's north mark, where the first path points. An airfield's are from the airfield's north, so the mark's bearing is added to the head's directions. North is 360.
+- An airfield has one to eight runways, in order of preference. Each end of a strip is listed by itself, and a briefing names a runway by the heading that it was given.
+- A span belongs to the periods in which it ends, even if it ends in a round with no wind. Its means are over its rounds that had a wind.
+- The lull is the lowest mean speed of a span in the gust's period, and is never above the mean speed. With no spans, it's the mean speed.
+- A span's direction is its mean vector's, and it has none if that vector's speed rounds to 0 kt. To put a direction in tens, take the whole degree with the mark added, and then the nearest ten, with 5 going up.
+- The range is the shortest clockwise arc that holds every span's direction, in tens, over the mean's period. Of equal arcs it's the one with the lowest start, where north is 360. With no directions there's no range, which counts as 0° wide.
+- The words use speeds to the nearest knot, and three-digit directions in tens. One knot is `1 knot`. The first that fits applies:
+  - `calm`, if the mean speed is 0.
+  - `variable 12 knots`, if there's no mean direction, or the range is 180° or more, or it's 60° or more and the speed is under 3.
+  - `270 degrees 20 knots`. A range of 60° or more adds `, varying between 240 and 310`.
+- Any of those adds `, maximum 33, minimum 12` if the rounded gust is 10 or more above the rounded mean speed.
+- A runway's headwind, crosswind and crosswind gust are exactly a summary's. Its tailwind gust is the strongest mean tailwind of a span in the gust's period, and is never below zero or the mean tailwind.
+- A runway is within limits if neither of those gusts is over its limit. They're compared in whole millimeters a second, as they're reported, and aren't rounded to knots.
+- The advised runway is the one within limits that has the highest headwind, to the nearest knot. The first listed wins a tie. If none is within limits, none is advised, and the rest of the briefing is still given.
