@@ -14,6 +14,7 @@ import ./channel { Channel, Heard, was_heard }
 import ./compass
 import ./head { Gain, Head, PathIndex }
 import ./summary
+import ./units
 import ./wind { solve, speed_of_sound }
 
 pub type Speed = compass.Speed
@@ -106,7 +107,5 @@ pub fn Sensor.gain(self, path: PathIndex) -> Gain { @channels[path].gain }
 
 pub fn Sensor.is_heating(self, path: PathIndex) -> Bool { @channels[path].is_heated }
 
-// Converts millimeters a second to the nearest knot, which is 1,852 meters an hour.
-pub fn knots(speed: Int) -> Int {
-  Int((i128(speed) * 3_600 + speed.sign() * 926_000) / 1_852_000)
-}
+// Converts millimeters a second to the nearest knot.
+pub fn knots(speed: Int) -> Int { units.knots(speed) }

@@ -173,6 +173,28 @@ pub fn Summary.report(self) -> Report fails Unavailable {
     }
   }
 
+  (speed, mean) = @means()
+  crosswind = @runway.crosswind(mean)
+  peak = @peak()
+
+  // Readings that are too scattered to form a gust still count toward the mean, which can put that
+  // above every gust. The wind must have been at least that strong for some 3 seconds.
+  Report {
+    speed,
+    direction: compass.direction(mean),
+    headwind: @runway.headwind(mean),
+    crosswind,
+    gust: max(peak.speed, speed),
+    crosswind_gust: max(peak.crosswind, crosswind.abs()),
+  }
+}
+
+// The mean speed and the mean vector.
+internal fn Summary.means(self) -> (Int, Wind) fails Unavailable {
+  claim every limit: Speed {
+    if succeeds and @is_within(limit) { result.0 <= limit and compass.speed(result.1) <= limit }
+  }
+
   if not @has_wind { fail :no_reading }
 
   var readings = Int(@current.readings), speed = Int(@current.speed)
@@ -208,19 +230,7 @@ pub fn Summary.report(self) -> Report fails Unavailable {
     a_mean_is_within(east, north, readings, mean.east, mean.north, limit)
   }
 
-  crosswind = @runway.crosswind(mean)
-  peak = @peak()
-
-  // Readings that are too scattered to form a gust still count toward the mean, which can put that
-  // above every gust. The wind must have been at least that strong for some 3 seconds.
-  Report {
-    speed: speed / readings,
-    direction: compass.direction(mean),
-    headwind: @runway.headwind(mean),
-    crosswind,
-    gust: max(peak.speed, speed / readings),
-    crosswind_gust: max(peak.crosswind, crosswind.abs()),
-  }
+  (speed / readings, mean)
 }
 
 fn Summary.peak(self) -> Gust {

@@ -1,0 +1,8 @@
+// The driver works in millimeters a second, and pilots in knots. A knot is 1,852 meters an hour.
+
+must not panic
+
+// The nearest knot.
+pub fn knots(speed: Int) -> Int {
+  Int((i128(speed) * 3_600 + speed.sign() * 926_000) / 1_852_000)
+}
