@@ -5,8 +5,12 @@ must not panic
 import ./vectors
 import ./wind { Wind }
 
-// Degrees clockwise from the head's north mark. As in aviation, north is 360, and 0 means it too.
+// Degrees clockwise from the head's north mark, or for an airfield from its own north. As in
+// aviation, north is 360, and 0 means it too.
 pub type Bearing = Int where 0 <= it <= 360
+
+// A bearing that's so many degrees clockwise of another, from 1 to 360.
+pub fn turned(bearing: Bearing, degrees: Bearing) -> Bearing { (bearing + degrees + 359) % 360 + 1 }
 
 const unit = 1 << 30
 
@@ -85,7 +89,9 @@ pub fn direction(wind: Wind) -> Bearing? {
   if bearing == 0 { 360 } else { bearing }
 }
 
-pub type Speed = Int where 0 <= it <= 360_000
+pub const max_speed = 360_000
+
+pub type Speed = Int where 0 <= it <= max_speed
 
 pub fn speed(wind: Wind) -> Speed {
   claim result * result

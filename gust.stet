@@ -4,11 +4,11 @@ must not panic
 
 import ./compass { Part, Speed }
 
-const window_rounds = 12
+pub const window_rounds = 12
 
 // A gust needs a wind from half of its rounds. Asking for all of them would hide the gusts in a
 // storm, when spray spoils the most rounds.
-const min_readings = window_rounds / 2
+pub const min_readings = window_rounds / 2
 
 // `crosswind` is a size, from either side.
 pub data Gust { speed: i32 = 0, crosswind: i32 = 0 }

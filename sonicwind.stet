@@ -1,14 +1,17 @@
 // A driver for an ultrasonic wind sensor with three sound paths.
 //
 // Provide a `Head`, call `calibrate` once in still air, and then call `Sensor.measure` four times a
-// second. Record each reading's wind in a `Summary`, and ask that for a report. Speeds are in
-// millimeters a second, and times in nanoseconds.
+// second. Record each reading's wind in a `Summary`, and ask that for a report, or in an
+// `Airfield`, and ask that for a briefing. Speeds are in millimeters a second, and times in
+// nanoseconds.
 
 pub module
 
 must not panic
 
 import ./air { Air }
+import ./airfield
+import ./briefing
 import ./calibration { remove_delays }
 import ./channel { Channel, Heard, was_heard }
 import ./compass
@@ -35,6 +38,9 @@ pub type Summary = summary.Summary
 pub type Report = summary.Report
 pub type Unavailable = summary.Unavailable
 pub type Bearing = compass.Bearing
+
+pub type Airfield = airfield.Airfield
+pub type Briefing = briefing.Briefing
 
 pub const rounds_per_second = summary.rounds_per_second
 

@@ -1,0 +1,69 @@
+import ./units { knots }
+
+const second = 4
+const minute = 60 * second
+const still_air = Wind { east: 0, north: 0 }
+
+// A wind as a pilot gives it: where it's from, by the head's mark, and its speed in knots.
+fn blowing(from: Int, speed: F64) -> Wind {
+  angle = F64(from).to_radians()
+  Wind { east: millimeters(-speed * angle.sin()), north: millimeters(-speed * angle.cos()) }
+}
+
+fn millimeters(speed: F64) -> Int {
+  (speed * 1_852.0 / 3.6).round().to_int() else panic("the speed is finite")
+}
+
+fn beach(mark: Bearing = 360) -> Airfield { Airfield.new(mark) }
+
+fn Airfield.after(take self, rounds: Int, wind: Wind?) -> Airfield {
+  for _ in 0..rounds { @record(wind) }
+  self
+}
+
+fn Airfield.usual(self) -> Briefing { @briefing() }
+
+test "the mark's bearing is added to the direction" {
+  expect beach(350).after(2 * minute, blowing(15, 20.0)).usual().direction == 5
+  expect beach(350).after(2 * minute, blowing(10, 20.0)).usual().direction == 360
+  expect beach(each(0, 360)).after(2 * minute, blowing(360, 20.0)).usual().direction == 360
+}
+
+test "a briefing needs a minute of winds, and one in the latest round" {
+  expect beach().usual() fails :no_reading
+  expect beach().after(minute - 1, still_air).usual() fails :too_few_readings
+  expect beach().after(minute, still_air).usual() succeeds
+  expect beach().after(minute, still_air).after(1, none).usual() fails :no_reading
+}
+
+test "a lull is a mean over 3 seconds, and is kept for 10 minutes" {
+  steady = blowing(270, 20.0)
+  airfield = beach().after(minute + each(0..20), steady).after(3 * second, blowing(270, 8.0))
+  expect knots(airfield.usual().lull) == 8
+
+  // As with a gust, the round in which it ends is the first of the 10 minutes.
+  expect knots(airfield.after(10 * minute - 1, steady).usual().lull) == 8
+  expect knots(airfield.after(10 * minute + 8 * second, steady).usual().lull) == 20
+  expect knots(beach().after(minute, steady).after(1, blowing(270, 8.0)).usual().lull) == 19
+}
+
+test "rounds with no wind make no lull" {
+  steady = blowing(290, 20.0)
+  given = beach().after(minute, steady).after(each(1..30), none).after(1, steady).usual()
+  expect given.lull == given.speed
+}
+
+// Winds that are too scattered to make a span.
+fn Airfield.after_scattered(take self, readings: Int, wind: Wind) -> Airfield {
+  for _ in 0..3 * second { @record(none) }
+  for round in 1..=3 * readings {
+    @record(if round % 3 == 0 { wind } else { none })
+  }
+
+  self
+}
+
+test "the lull is never above the mean speed" {
+  given = beach().after(minute, blowing(270, 20.0)).after_scattered(60, still_air).usual()
+  expect knots(given.speed) == 16 and given.lull == given.speed
+}

@@ -1,0 +1,35 @@
+// Keeps the extremes of the last 10 minutes' spans, in the same blocks of 5 seconds as a summary.
+
+must not panic
+
+import ./compass { Speed, max_speed }
+import ./summary { block_rounds, gust_blocks }
+
+// The extremes of some spans. The defaults are those of no spans at all.
+pub data Extremes { lull: Speed = max_speed }
+
+fn Extremes.merged(self, other: Extremes) -> Extremes { Extremes { lull: min(@lull, other.lull) } }
+
+// The gust's period is its finished blocks, and the one that's being filled.
+const ring_blocks = gust_blocks + 1
+const ring_rounds = ring_blocks * block_rounds
+
+// `round` is where in the ring the next round falls.
+pub type History { blocks: [Extremes; ring_blocks], round: Int } where 0 <= round < ring_rounds
+
+pub fn History.new() -> History { History { blocks: [Extremes {}; ring_blocks], round: 0 } }
+
+// Adds the span that ends in this round, and moves on to the next round.
+pub fn History.record(edit self, span: Extremes) {
+  @blocks[@current()] = @blocks[@current()].merged(span)
+  @round = (@round + 1) % ring_rounds
+  if @round % block_rounds == 0 { @blocks[@current()] = Extremes {} }
+}
+
+fn History.current(self) -> Int { @round / block_rounds }
+
+pub fn History.over_gust_period(self) -> Extremes {
+  var all = Extremes {}
+  for block in @blocks { all = all.merged(block) }
+  all
+}

@@ -1,0 +1,32 @@
+// A span is any 3 seconds that count for a gust.
+
+must not panic
+
+import ./compass { Speed }
+import ./gust { min_readings, window_rounds }
+import ./wind { Wind }
+
+// The last 3 seconds of rounds, oldest first.
+pub type Recent = [Wind?; window_rounds]
+
+pub fn followed_by(recent: Recent, wind: Wind?) -> Recent {
+  var next: Recent = [wind; window_rounds]
+  for at in 1..window_rounds { next[at - 1] = recent[at] }
+  next
+}
+
+pub type Span { rounds: Recent } where readings_in(rounds) >= min_readings
+
+fn readings_in(rounds: Recent) -> Int { rounds.count(round => round is not none) }
+
+// It's none if too few of the rounds had a wind.
+pub fn span_of(rounds: Recent) -> Span? {
+  if readings_in(rounds) >= min_readings { Span { rounds } } else { none }
+}
+
+pub fn Span.speed(self) -> Speed { @mean(compass.speed) }
+
+// A round with no wind is left out of both the sum and the count.
+fn Span.mean(self, part: pure fn(Wind) -> Int) -> Int {
+  @rounds.sum(round => if round is some(wind) { part(wind) } else { 0 }) / readings_in(@rounds)
+}
