@@ -2,6 +2,7 @@
 
 must not panic
 
+import ./arc { in_tens, only }
 import ./briefing { Briefing }
 import ./compass { Bearing, turned }
 import ./gust { window_rounds }
@@ -41,7 +42,12 @@ pub fn Airfield.record(edit self, wind: Wind?) {
 // A round with no wind can end a span too, as it can a gust.
 fn Airfield.latest_extremes(self) -> Extremes {
   latest = span_of(@recent) else return Extremes {}
-  Extremes { lull: latest.speed() }
+  var extremes = Extremes { lull: latest.speed() }
+  if latest.direction() is some(bearing) {
+    extremes.directions = only(in_tens(turned(bearing, @mark)))
+  }
+
+  extremes
 }
 
 pub fn Airfield.briefing(self) -> Briefing fails Unavailable {
@@ -52,5 +58,6 @@ pub fn Airfield.briefing(self) -> Briefing fails Unavailable {
     direction: report.direction.map(bearing => turned(bearing, @mark)),
     gust: report.gust,
     lull: min(extremes.lull, report.speed),
+    range: @history.over_mean_period().directions.range(),
   }
 }

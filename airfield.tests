@@ -1,3 +1,4 @@
+import ./arc { Arc }
 import ./units { knots }
 
 const second = 4
@@ -47,10 +48,10 @@ test "a lull is a mean over 3 seconds, and is kept for 10 minutes" {
   expect knots(beach().after(minute, steady).after(1, blowing(270, 8.0)).usual().lull) == 19
 }
 
-test "rounds with no wind make no lull" {
+test "rounds with no wind make no lull, and no wider range" {
   steady = blowing(290, 20.0)
   given = beach().after(minute, steady).after(each(1..30), none).after(1, steady).usual()
-  expect given.lull == given.speed
+  expect given.lull == given.speed and given.range == Arc { from: 290, to: 290 }
 }
 
 // Winds that are too scattered to make a span.
@@ -66,4 +67,21 @@ fn Airfield.after_scattered(take self, readings: Int, wind: Wind) -> Airfield {
 test "the lull is never above the mean speed" {
   given = beach().after(minute, blowing(270, 20.0)).after_scattered(60, still_air).usual()
   expect knots(given.speed) == 16 and given.lull == given.speed
+}
+
+test "the mark is added before a span's direction is put in tens" {
+  expect beach(3).after(minute, blowing(282, 20.0)).usual().range == Arc { from: 290, to: 290 }
+}
+
+test "the range forgets after 2 minutes" {
+  steady = blowing(270, 20.0)
+  airfield = beach().after(minute + each(0..20), steady).after(3 * second, blowing(360, 10.0))
+  expect airfield.after(2 * minute - 1, steady).usual().range == Arc { from: 270, to: 360 }
+  expect airfield.after(2 * minute + 8 * second, steady).usual().range == Arc { from: 270, to: 270 }
+}
+
+test "a span has no direction if its mean vector rounds to 0 knots" {
+  expect beach().after(minute, Wind { east: 257, north: 0 }).usual().range is none
+  expect beach().after(minute, Wind { east: 258, north: 0 }).usual().range
+    == Arc { from: 270, to: 270 }
 }

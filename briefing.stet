@@ -2,6 +2,7 @@
 
 must not panic
 
+import ./arc { Arc }
 import ./compass { Bearing }
 
 // Speeds are in millimeters a second, and bearings are from the airfield's north.
@@ -12,4 +13,7 @@ pub data Briefing {
   gust: Int,
   // The lowest speed over 3 seconds, in the last 10 minutes. It's never above the mean.
   lull: Int,
+  // The shortest arc that holds the direction of every 3 seconds in the last 2 minutes. It's none
+  // if they had no direction.
+  range: Arc?,
 }

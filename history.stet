@@ -2,13 +2,16 @@
 
 must not panic
 
+import ./arc { Directions, no_directions }
 import ./compass { Speed, max_speed }
-import ./summary { block_rounds, gust_blocks }
+import ./summary { block_rounds, gust_blocks, mean_blocks }
 
 // The extremes of some spans. The defaults are those of no spans at all.
-pub data Extremes { lull: Speed = max_speed }
+pub data Extremes { lull: Speed = max_speed, directions: Directions = no_directions }
 
-fn Extremes.merged(self, other: Extremes) -> Extremes { Extremes { lull: min(@lull, other.lull) } }
+fn Extremes.merged(self, other: Extremes) -> Extremes {
+  Extremes { lull: min(@lull, other.lull), directions: @directions.union(other.directions) }
+}
 
 // The gust's period is its finished blocks, and the one that's being filled.
 const ring_blocks = gust_blocks + 1
@@ -28,8 +31,17 @@ pub fn History.record(edit self, span: Extremes) {
 
 fn History.current(self) -> Int { @round / block_rounds }
 
-pub fn History.over_gust_period(self) -> Extremes {
+pub fn History.over_gust_period(self) -> Extremes { @reaching_back(gust_blocks) }
+
+pub fn History.over_mean_period(self) -> Extremes { @reaching_back(mean_blocks) }
+
+fn History.reaching_back(self, finished_blocks: Int) -> Extremes {
+  require 0 <= finished_blocks < ring_blocks
+
   var all = Extremes {}
-  for block in @blocks { all = all.merged(block) }
+  for age in 0..finished_blocks + 1 {
+    all = all.merged(@blocks[(@current() + ring_blocks - age) % ring_blocks])
+  }
+
   all
 }

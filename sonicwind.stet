@@ -11,6 +11,7 @@ must not panic
 
 import ./air { Air }
 import ./airfield
+import ./arc
 import ./briefing
 import ./calibration { remove_delays }
 import ./channel { Channel, Heard, was_heard }
@@ -41,6 +42,8 @@ pub type Bearing = compass.Bearing
 
 pub type Airfield = airfield.Airfield
 pub type Briefing = briefing.Briefing
+pub type Arc = arc.Arc
+pub type Tens = arc.Tens
 
 pub const rounds_per_second = summary.rounds_per_second
 

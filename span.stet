@@ -2,8 +2,9 @@
 
 must not panic
 
-import ./compass { Speed }
+import ./compass { Bearing, Speed }
 import ./gust { min_readings, window_rounds }
+import ./units { knots }
 import ./wind { Wind }
 
 // The last 3 seconds of rounds, oldest first.
@@ -25,6 +26,12 @@ pub fn span_of(rounds: Recent) -> Span? {
 }
 
 pub fn Span.speed(self) -> Speed { @mean(compass.speed) }
+
+// Where the mean vector comes from, by the head's mark. It's none if that rounds to 0 kt.
+pub fn Span.direction(self) -> Bearing? {
+  mean = Wind { east: @mean(wind => wind.east), north: @mean(wind => wind.north) }
+  if knots(compass.speed(mean)) == 0 { none } else { compass.direction(mean) }
+}
 
 // A round with no wind is left out of both the sum and the count.
 fn Span.mean(self, part: pure fn(Wind) -> Int) -> Int {

@@ -13,7 +13,7 @@ import ./wind { Reading, Wind }
 pub const rounds_per_second = 4
 
 pub const block_rounds = 5 * rounds_per_second
-const mean_blocks = 2 * 60 / 5
+pub const mean_blocks = 2 * 60 / 5
 pub const gust_blocks = 10 * 60 / 5
 
 // A mean needs a wind from half of its rounds, or a few readings could stand for the whole period.
