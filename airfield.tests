@@ -85,3 +85,86 @@ test "a span has no direction if its mean vector rounds to 0 knots" {
   expect beach().after(minute, Wind { east: 258, north: 0 }).usual().range
     == Arc { from: 270, to: 270 }
 }
+
+test "a steady wind is given to the nearest ten degrees" {
+  (from, words) =
+    each((284, "280 degrees 20 knots"), (285, "290 degrees 20 knots"), (4, "360 degrees 20 knots"))
+  given = beach().after(2 * minute, blowing(from, 20.0)).usual()
+  expect given.words() == words
+}
+
+test "a head that doesn't point north gives a briefing from the airfield's" {
+  given = beach(350).after(2 * minute, blowing(15, 20.0)).usual()
+  expect given.direction == 5 and given.words() == "010 degrees 20 knots"
+}
+
+fn after_a_gust_of(speed: F64) -> Briefing {
+  beach()
+    .after(2 * minute, blowing(270, 20.0))
+    .after(3 * second, blowing(270, speed))
+    .after(3 * second, blowing(270, 12.0))
+    .after(minute, blowing(270, 20.0))
+    .usual()
+}
+
+test "the gust and the lull are spoken from 10 knots above the mean, once rounded" {
+  expect after_a_gust_of(each(30.0, 29.6)).words() == "270 degrees 20 knots, maximum 30, minimum 12"
+  given = after_a_gust_of(29.0)
+  expect given.words() == "270 degrees 20 knots"
+  expect knots(given.gust) == 29 and knots(given.lull) == 12
+}
+
+fn after_a_swing(first: Int, then: Int, speed: F64) -> Airfield {
+  beach().after(minute, blowing(first, speed)).after(minute, blowing(then, speed))
+}
+
+test "a range is spoken from 60 degrees, and makes a wind under 3 knots variable" {
+  (first, speed, words) = each(
+    (340, 12.0, "010 degrees 12 knots, varying between 340 and 040"),
+    (340, 3.0, "010 degrees 3 knots, varying between 340 and 040"),
+    (340, 2.0, "variable 2 knots"),
+    (340, 1.0, "variable 1 knot"),
+    (346, 12.0, "010 degrees 12 knots"),
+    (346, 1.0, "010 degrees 1 knot"),
+  )
+  expect after_a_swing(first, 40, speed).usual().words() == words
+  expect after_a_swing(346, 40, 12.0).usual().range == Arc { from: 350, to: 40 }
+}
+
+test "a wind that flips from east to west is variable" {
+  given = after_a_swing(90, 270, 12.0).usual()
+  expect given.words() == "variable 12 knots"
+  expect given.range == Arc { from: 90, to: 270 } and knots(given.lull) == 12
+}
+
+test "a range of 180 degrees is variable even with a mean direction, and one of 170 isn't" {
+  airfield = beach().after(30 * second, blowing(90, 12.0)).after(minute, blowing(180, 12.0))
+  expect airfield.after(30 * second, blowing(270, 12.0)).usual().words() == "variable 12 knots"
+  expect airfield.after(30 * second, blowing(260, 12.0)).usual().words()
+    == "180 degrees 12 knots, varying between 090 and 260"
+}
+
+test "winds that cancel in every span have no range, and are variable unless they have a mean" {
+  (west, words) = each((6_000, "variable 12 knots"), (6_100, "270 degrees 12 knots"))
+  var airfield = beach()
+  for _ in 0..2 * minute {
+    airfield.record(Wind { east: -6_000, north: 0 })
+    airfield.record(Wind { east: west, north: 0 })
+  }
+
+  expect airfield.usual().range is none and airfield.usual().words() == words
+}
+
+test "a breath of air is calm" {
+  given = beach().after(2 * minute, blowing(70, 0.3)).usual()
+  expect given.words() == "calm" and given.range is none
+}
+
+test "a calm can have a gust" {
+  given = beach()
+    .after(minute, still_air)
+    .after(3 * second, blowing(70, 15.0))
+    .after(3 * minute, still_air)
+    .usual()
+  expect given.words() == "calm, maximum 15, minimum 0"
+}

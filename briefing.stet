@@ -2,8 +2,9 @@
 
 must not panic
 
-import ./arc { Arc }
+import ./arc { Arc, in_tens }
 import ./compass { Bearing }
+import ./units { knots }
 
 // Speeds are in millimeters a second, and bearings are from the airfield's north.
 pub data Briefing {
@@ -16,4 +17,27 @@ pub data Briefing {
   // The shortest arc that holds the direction of every 3 seconds in the last 2 minutes. It's none
   // if they had no direction.
   range: Arc?,
+}
+
+// What to say to the pilot, such as "270 degrees 20 knots, maximum 33, minimum 12".
+pub fn Briefing.words(self) -> Text {
+  var words = @mean_wind_in_words()
+  if knots(@gust) >= knots(@speed) + 10 {
+    words.add(", maximum {knots(@gust)}, minimum {knots(@lull)}")
+  }
+
+  words
+}
+
+fn Briefing.mean_wind_in_words(self) -> Text {
+  speed = knots(@speed)
+  if speed == 0 { return "calm" }
+
+  strength = speed.with_noun("knot", "knots")
+  bearing = @direction else return "variable {strength}"
+  steady = "{in_tens(bearing).zero_pad(3)} degrees {strength}"
+  range = @range else return steady
+  if range.width() < 60 { return steady }
+  if range.width() >= 180 or speed < 3 { return "variable {strength}" }
+  "{steady}, varying between {range.from.zero_pad(3)} and {range.to.zero_pad(3)}"
 }
