@@ -3,16 +3,31 @@
 must not panic
 
 import ./arc { in_tens, only }
-import ./briefing { Briefing }
-import ./compass { Bearing, turned }
+import ./briefing { Briefing, RunwayWind }
+import ./compass { Bearing, Heading, turned }
 import ./gust { window_rounds }
-import ./history { Extremes, History }
+import ./history { Extremes, History, max_runways }
 import ./span { Recent, followed_by, span_of }
 import ./summary { Summary, Unavailable }
 import ./wind { Wind }
 
+// Headings, in order of preference. Each end of a strip is a runway, as in [250, 70].
+pub type Runways = List<Bearing> where 1 <= it.size <= max_runways
+
+// Winds are kept as the head gave them, so `from_mark` is the runway's heading as the head sees it.
+type Runway { heading: Bearing, from_mark: Heading }
+
+fn Runway.new(heading: Bearing, mark: Bearing) -> Runway {
+  Runway { heading, from_mark: Heading(turned(heading, 360 - mark)) }
+}
+
+type RunwayCount = Int where 1 <= it <= max_runways
+
 pub type Airfield {
   mark: Bearing,
+  // Only the first `runway_count` are used.
+  runways: [Runway; max_runways],
+  runway_count: RunwayCount,
   // This gives the means and the gust, and says when they're unavailable. Its runway isn't used.
   summary: Summary,
   recent: Recent,
@@ -20,9 +35,14 @@ pub type Airfield {
 }
 
 // `mark` is the bearing that the head's north mark points to.
-pub fn Airfield.new(mark: Bearing) -> Airfield {
+pub fn Airfield.new(headings: Runways, mark: Bearing) -> Airfield {
+  var runways = [Runway(headings[0], mark); max_runways]
+  for at, heading in headings { runways[at] = Runway(heading, mark) }
+
   Airfield {
     mark,
+    runways,
+    runway_count: headings.size,
     summary: Summary.new(360),
     recent: [none; window_rounds],
     history: History.new(),
@@ -47,17 +67,42 @@ fn Airfield.latest_extremes(self) -> Extremes {
     extremes.directions = only(in_tens(turned(bearing, @mark)))
   }
 
+  for at in 0..@runway_count {
+    extremes.crosswinds[at] = i32(latest.crosswind(@runways[at].from_mark))
+    extremes.tailwinds[at] = i32(latest.tailwind(@runways[at].from_mark))
+  }
+
   extremes
 }
 
 pub fn Airfield.briefing(self) -> Briefing fails Unavailable {
   report = @summary.report()
+  (_, mean) = @summary.means()
   extremes = @history.over_gust_period()
+
+  var runways = List<RunwayWind>()
+  for at in 0..@runway_count {
+    headwind = @runways[at].from_mark.headwind(mean)
+    crosswind = @runways[at].from_mark.crosswind(mean)
+
+    // Winds that are too scattered to make a span still count toward the mean.
+    crosswind_gust = max(extremes.crosswinds[at], crosswind.abs())
+    tailwind_gust = max(extremes.tailwinds[at], -headwind)
+    runways.push(RunwayWind {
+      heading: @runways[at].heading,
+      headwind,
+      crosswind,
+      crosswind_gust,
+      tailwind_gust,
+    })
+  }
+
   Briefing {
     speed: report.speed,
     direction: report.direction.map(bearing => turned(bearing, @mark)),
     gust: report.gust,
     lull: min(extremes.lull, report.speed),
     range: @history.over_mean_period().directions.range(),
+    runways,
   }
 }

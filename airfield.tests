@@ -15,7 +15,7 @@ fn millimeters(speed: F64) -> Int {
   (speed * 1_852.0 / 3.6).round().to_int() else panic("the speed is finite")
 }
 
-fn beach(mark: Bearing = 360) -> Airfield { Airfield.new(mark) }
+fn beach(mark: Bearing = 360) -> Airfield { Airfield.new([250, 70, 290, 110, 330, 150], mark) }
 
 fn Airfield.after(take self, rounds: Int, wind: Wind?) -> Airfield {
   for _ in 0..rounds { @record(wind) }
@@ -96,6 +96,8 @@ test "a steady wind is given to the nearest ten degrees" {
 test "a head that doesn't point north gives a briefing from the airfield's" {
   given = beach(350).after(2 * minute, blowing(15, 20.0)).usual()
   expect given.direction == 5 and given.words() == "010 degrees 20 knots"
+  expect given.runways.map(runway => runway.heading) == [250, 70, 290, 110, 330, 150]
+  expect knots(given.runways[4].headwind) == 16 and knots(given.runways[1].crosswind) == -18
 }
 
 fn after_a_gust_of(speed: F64) -> Briefing {
@@ -131,10 +133,11 @@ test "a range is spoken from 60 degrees, and makes a wind under 3 knots variable
   expect after_a_swing(346, 40, 12.0).usual().range == Arc { from: 350, to: 40 }
 }
 
-test "a wind that flips from east to west is variable" {
+test "a wind that flips from east to west is variable, and shows its tailwinds" {
   given = after_a_swing(90, 270, 12.0).usual()
   expect given.words() == "variable 12 knots"
   expect given.range == Arc { from: 90, to: 270 } and knots(given.lull) == 12
+  expect given.runways.map(runway => knots(runway.tailwind_gust)) == [11, 11, 11, 11, 6, 6]
 }
 
 test "a range of 180 degrees is variable even with a mean direction, and one of 170 isn't" {
@@ -167,4 +170,34 @@ test "a calm can have a gust" {
     .after(3 * minute, still_air)
     .usual()
   expect given.words() == "calm, maximum 15, minimum 0"
+}
+
+test "an airfield has one to eight runways" {
+  count = each(0..=9)
+  headings = Runways.of(List.filled_by(count, at => Bearing(40 * at)))
+  expect (headings is not none) == (1 <= count <= 8)
+  if headings is some(valid) {
+    expect Airfield.new(valid, 360).after(minute, still_air).usual().runways.size == count
+  }
+}
+
+test "a headwind makes no tailwind gust" {
+  expect beach().after(minute, blowing(250, 20.0)).usual().runways[0].tailwind_gust == 0
+}
+
+test "a tailwind is seen in full if spray comes on its heels" {
+  given = beach()
+    .after(minute, blowing(250, 20.0))
+    .after(6, blowing(70, 9.0))
+    .after(6, none)
+    .after(minute, blowing(250, 20.0))
+    .usual()
+  expect knots(given.runways[0].tailwind_gust) == 9
+}
+
+test "neither gust is below its mean, though the wind was in no span" {
+  runway =
+    beach().after(minute, still_air).after_scattered(60, blowing(115, 50.0)).usual().runways[0]
+  expect knots(runway.tailwind_gust) == 7 and runway.tailwind_gust == -runway.headwind
+  expect knots(runway.crosswind_gust) == 7 and runway.crosswind_gust == -runway.crosswind
 }

@@ -17,6 +17,18 @@ pub data Briefing {
   // The shortest arc that holds the direction of every 3 seconds in the last 2 minutes. It's none
   // if they had no direction.
   range: Arc?,
+  // These are in the order that the airfield was given them.
+  runways: List<RunwayWind>,
+}
+
+pub data RunwayWind {
+  heading: Bearing,
+  // These three are as in the report of a summary of this runway.
+  headwind: Int,
+  crosswind: Int,
+  crosswind_gust: Int,
+  // The highest tailwind over 3 seconds. It's a size, and never below zero or the mean tailwind.
+  tailwind_gust: Int,
 }
 
 // What to say to the pilot, such as "270 degrees 20 knots, maximum 33, minimum 12".

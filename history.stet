@@ -6,11 +6,24 @@ import ./arc { Directions, no_directions }
 import ./compass { Speed, max_speed }
 import ./summary { block_rounds, gust_blocks, mean_blocks }
 
-// The extremes of some spans. The defaults are those of no spans at all.
-pub data Extremes { lull: Speed = max_speed, directions: Directions = no_directions }
+pub const max_runways = 8
 
-fn Extremes.merged(self, other: Extremes) -> Extremes {
-  Extremes { lull: min(@lull, other.lull), directions: @directions.union(other.directions) }
+// The extremes of some spans. The defaults are those of no spans at all.
+pub data Extremes {
+  lull: Speed = max_speed,
+  directions: Directions = no_directions,
+  // The strongest on each runway.
+  crosswinds: [i32; max_runways] = [0; max_runways],
+  tailwinds: [i32; max_runways] = [0; max_runways],
+}
+
+fn Extremes.add(edit self, other: Extremes) {
+  @lull = min(@lull, other.lull)
+  @directions = @directions.union(other.directions)
+  for at in 0..max_runways {
+    @crosswinds[at] = max(@crosswinds[at], other.crosswinds[at])
+    @tailwinds[at] = max(@tailwinds[at], other.tailwinds[at])
+  }
 }
 
 // The gust's period is its finished blocks, and the one that's being filled.
@@ -24,7 +37,7 @@ pub fn History.new() -> History { History { blocks: [Extremes {}; ring_blocks], 
 
 // Adds the span that ends in this round, and moves on to the next round.
 pub fn History.record(edit self, span: Extremes) {
-  @blocks[@current()] = @blocks[@current()].merged(span)
+  @blocks[@current()].add(span)
   @round = (@round + 1) % ring_rounds
   if @round % block_rounds == 0 { @blocks[@current()] = Extremes {} }
 }
@@ -40,7 +53,7 @@ fn History.reaching_back(self, finished_blocks: Int) -> Extremes {
 
   var all = Extremes {}
   for age in 0..finished_blocks + 1 {
-    all = all.merged(@blocks[(@current() + ring_blocks - age) % ring_blocks])
+    all.add(@blocks[(@current() + ring_blocks - age) % ring_blocks])
   }
 
   all

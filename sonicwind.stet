@@ -41,7 +41,9 @@ pub type Unavailable = summary.Unavailable
 pub type Bearing = compass.Bearing
 
 pub type Airfield = airfield.Airfield
+pub type Runways = airfield.Runways
 pub type Briefing = briefing.Briefing
+pub type RunwayWind = briefing.RunwayWind
 pub type Arc = arc.Arc
 pub type Tens = arc.Tens
 

@@ -2,7 +2,7 @@
 
 must not panic
 
-import ./compass { Bearing, Speed }
+import ./compass { Bearing, Heading, Part, Speed }
 import ./gust { min_readings, window_rounds }
 import ./units { knots }
 import ./wind { Wind }
@@ -26,6 +26,13 @@ pub fn span_of(rounds: Recent) -> Span? {
 }
 
 pub fn Span.speed(self) -> Speed { @mean(compass.speed) }
+
+// This is a size, from either side. As in a summary, it's the mean of each round's crosswind, which
+// can be 1 mm/s from the mean vector's.
+pub fn Span.crosswind(self, runway: Heading) -> Part { @mean(wind => runway.crosswind(wind)).abs() }
+
+// A headwind is negative.
+pub fn Span.tailwind(self, runway: Heading) -> Part { @mean(wind => -runway.headwind(wind)) }
 
 // Where the mean vector comes from, by the head's mark. It's none if that rounds to 0 kt.
 pub fn Span.direction(self) -> Bearing? {
