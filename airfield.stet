@@ -3,12 +3,13 @@
 must not panic
 
 import ./arc { in_tens, only }
-import ./briefing { Briefing, RunwayWind }
+import ./briefing { Briefing, Limits, RunwayWind, best_runway }
 import ./compass { Bearing, Heading, turned }
 import ./gust { window_rounds }
-import ./history { Extremes, History, max_runways }
+import ./history { Extremes, History, RunwayIndex, max_runways }
 import ./span { Recent, followed_by, span_of }
 import ./summary { Summary, Unavailable }
+import ./units { is_over }
 import ./wind { Wind }
 
 // Headings, in order of preference. Each end of a strip is a runway, as in [250, 70].
@@ -75,28 +76,12 @@ fn Airfield.latest_extremes(self) -> Extremes {
   extremes
 }
 
-pub fn Airfield.briefing(self) -> Briefing fails Unavailable {
+pub fn Airfield.briefing(self, limits: Limits) -> Briefing fails Unavailable {
   report = @summary.report()
   (_, mean) = @summary.means()
   extremes = @history.over_gust_period()
-
-  var runways = List<RunwayWind>()
-  for at in 0..@runway_count {
-    headwind = @runways[at].from_mark.headwind(mean)
-    crosswind = @runways[at].from_mark.crosswind(mean)
-
-    // Winds that are too scattered to make a span still count toward the mean.
-    crosswind_gust = max(extremes.crosswinds[at], crosswind.abs())
-    tailwind_gust = max(extremes.tailwinds[at], -headwind)
-    runways.push(RunwayWind {
-      heading: @runways[at].heading,
-      headwind,
-      crosswind,
-      crosswind_gust,
-      tailwind_gust,
-    })
-  }
-
+  runways = List.filled_by(@runway_count, at => @runway_wind(at, mean, extremes, limits))
+  advised = best_runway(runways).map(at => runways[at].heading)
   Briefing {
     speed: report.speed,
     direction: report.direction.map(bearing => turned(bearing, @mark)),
@@ -104,5 +89,31 @@ pub fn Airfield.briefing(self) -> Briefing fails Unavailable {
     lull: min(extremes.lull, report.speed),
     range: @history.over_mean_period().directions.range(),
     runways,
+    advised,
+  }
+}
+
+fn Airfield.runway_wind(
+  self,
+  at: RunwayIndex,
+  mean: Wind,
+  extremes: Extremes,
+  limits: Limits,
+) -> RunwayWind {
+  runway = @runways[at]
+  headwind = runway.from_mark.headwind(mean)
+  crosswind = runway.from_mark.crosswind(mean)
+
+  // Winds that are too scattered to make a span still count toward the mean.
+  crosswind_gust = max(extremes.crosswinds[at], crosswind.abs())
+  tailwind_gust = max(extremes.tailwinds[at], -headwind)
+  RunwayWind {
+    heading: runway.heading,
+    headwind,
+    crosswind,
+    crosswind_gust,
+    tailwind_gust,
+    is_within_limits: not is_over(crosswind_gust, limits.crosswind)
+      and not is_over(tailwind_gust, limits.tailwind),
   }
 }

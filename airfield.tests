@@ -22,7 +22,7 @@ fn Airfield.after(take self, rounds: Int, wind: Wind?) -> Airfield {
   self
 }
 
-fn Airfield.usual(self) -> Briefing { @briefing() }
+fn Airfield.usual(self) -> Briefing { @briefing(Limits { crosswind: 25, tailwind: 5 }) }
 
 test "the mark's bearing is added to the direction" {
   expect beach(350).after(2 * minute, blowing(15, 20.0)).usual().direction == 5
@@ -86,16 +86,19 @@ test "a span has no direction if its mean vector rounds to 0 knots" {
     == Arc { from: 270, to: 270 }
 }
 
-test "a steady wind is given to the nearest ten degrees" {
-  (from, words) =
-    each((284, "280 degrees 20 knots"), (285, "290 degrees 20 knots"), (4, "360 degrees 20 knots"))
+test "a steady wind is given to the nearest ten degrees, and the runway into it is advised" {
+  (from, words, advised) = each(
+    (284, "280 degrees 20 knots", 290),
+    (285, "290 degrees 20 knots", 290),
+    (4, "360 degrees 20 knots", 330),
+  )
   given = beach().after(2 * minute, blowing(from, 20.0)).usual()
-  expect given.words() == words
+  expect given.words() == words and given.advised == advised
 }
 
 test "a head that doesn't point north gives a briefing from the airfield's" {
   given = beach(350).after(2 * minute, blowing(15, 20.0)).usual()
-  expect given.direction == 5 and given.words() == "010 degrees 20 knots"
+  expect given.direction == 5 and given.words() == "010 degrees 20 knots" and given.advised == 330
   expect given.runways.map(runway => runway.heading) == [250, 70, 290, 110, 330, 150]
   expect knots(given.runways[4].headwind) == 16 and knots(given.runways[1].crosswind) == -18
 }
@@ -130,6 +133,7 @@ test "a range is spoken from 60 degrees, and makes a wind under 3 knots variable
     (346, 1.0, "010 degrees 1 knot"),
   )
   expect after_a_swing(first, 40, speed).usual().words() == words
+  expect after_a_swing(340, 40, 12.0).usual().advised == 330
   expect after_a_swing(346, 40, 12.0).usual().range == Arc { from: 350, to: 40 }
 }
 
@@ -160,7 +164,7 @@ test "winds that cancel in every span have no range, and are variable unless the
 
 test "a breath of air is calm" {
   given = beach().after(2 * minute, blowing(70, 0.3)).usual()
-  expect given.words() == "calm" and given.range is none
+  expect given.words() == "calm" and given.range is none and given.advised == 250
 }
 
 test "a calm can have a gust" {
@@ -169,7 +173,7 @@ test "a calm can have a gust" {
     .after(3 * second, blowing(70, 15.0))
     .after(3 * minute, still_air)
     .usual()
-  expect given.words() == "calm, maximum 15, minimum 0"
+  expect given.words() == "calm, maximum 15, minimum 0" and given.advised == 70
 }
 
 test "an airfield has one to eight runways" {
@@ -200,4 +204,61 @@ test "neither gust is below its mean, though the wind was in no span" {
     beach().after(minute, still_air).after_scattered(60, blowing(115, 50.0)).usual().runways[0]
   expect knots(runway.tailwind_gust) == 7 and runway.tailwind_gust == -runway.headwind
   expect knots(runway.crosswind_gust) == 7 and runway.crosswind_gust == -runway.crosswind
+}
+
+fn within_limits(given: Briefing) -> List<Bearing> {
+  given.runways.filter(runway => runway.is_within_limits).map(runway => runway.heading)
+}
+
+test "the first runway listed wins a tie of rounded headwinds" {
+  expect beach().after(2 * minute, blowing(each(270, 271), 20.0)).usual().advised == 250
+}
+
+test "after a flip, the advice depends on the aircraft's tailwind limit" {
+  airfield = after_a_swing(90, 270, 12.0)
+  expect airfield.usual().advised is none and within_limits(airfield.usual()) == []
+  given = airfield.briefing(Limits { crosswind: 25, tailwind: 10 })
+  expect within_limits(given) == [330, 150] and given.advised == 330
+}
+
+test "a gust across a runway closes it for 10 minutes" {
+  steady = blowing(290, 20.0)
+  airfield = beach().after(2 * minute, steady).after(3 * second, blowing(360, 32.0))
+
+  soon = airfield.after(minute, steady).usual()
+  expect soon.words() == "290 degrees 20 knots, varying between 290 and 360, maximum 32, minimum 20"
+  expect knots(soon.runways[2].crosswind_gust) == 30
+  expect within_limits(soon) == [330] and soon.advised == 330
+
+  later = airfield.after(595 * second, steady).usual()
+  expect later.words() == "290 degrees 20 knots, maximum 32, minimum 20" and later.advised == 330
+
+  at_last = airfield.after(610 * second, steady).usual()
+  expect at_last.words() == "290 degrees 20 knots" and at_last.advised == 290
+}
+
+fn one_runway_in(wind: Wind) -> Airfield { Airfield.new([360], 360).after(2 * minute, wind) }
+
+test "gusts are compared with the limits unrounded" {
+  expect one_runway_in(each(blowing(90, 24.9), blowing(180, 4.9))).usual().advised == 360
+  expect one_runway_in(each(blowing(90, 25.3), blowing(180, 5.3))).usual().advised is none
+}
+
+test "a gust that's just at its limit is within it" {
+  // 9 kt is exactly 4,630 mm/s.
+  limits = Limits { crosswind: 9, tailwind: 9 }
+  expect one_runway_in(Wind { east: 4_630, north: 4_630 }).briefing(limits).advised == 360
+  expect one_runway_in(Wind { east: 4_631, north: 4_630 }).briefing(limits).advised is none
+  expect one_runway_in(Wind { east: 4_630, north: 4_631 }).briefing(limits).advised is none
+}
+
+test "limits may be zero, or as large as an Int" {
+  straight_down = beach().after(minute, blowing(290, 20.0))
+  expect straight_down.briefing(Limits { crosswind: 0, tailwind: 0 }).advised == 290
+
+  across = beach().after(minute, blowing(340, 20.0)).briefing(Limits { crosswind: 25, tailwind: 0 })
+  expect within_limits(across) == [250, 70, 290, 330]
+
+  huge = Limits { crosswind: Int.max_value(), tailwind: Int.max_value() }
+  expect one_runway_in(Wind { east: 250_000, north: 250_000 }).briefing(huge).advised == 360
 }

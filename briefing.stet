@@ -4,7 +4,10 @@ must not panic
 
 import ./arc { Arc, in_tens }
 import ./compass { Bearing }
-import ./units { knots }
+import ./units { Knots, knots }
+
+// The most that an aircraft can take.
+pub data Limits { crosswind: Knots, tailwind: Knots }
 
 // Speeds are in millimeters a second, and bearings are from the airfield's north.
 pub data Briefing {
@@ -19,6 +22,8 @@ pub data Briefing {
   range: Arc?,
   // These are in the order that the airfield was given them.
   runways: List<RunwayWind>,
+  // The heading of the runway to use, or none if no runway is within limits.
+  advised: Bearing?,
 }
 
 pub data RunwayWind {
@@ -29,6 +34,24 @@ pub data RunwayWind {
   crosswind_gust: Int,
   // The highest tailwind over 3 seconds. It's a size, and never below zero or the mean tailwind.
   tailwind_gust: Int,
+  // Whether neither gust is over the aircraft's limit.
+  is_within_limits: Bool,
+}
+
+// The position of the runway within limits that has the highest headwind, to the nearest knot. The
+// first wins a tie.
+pub fn best_runway(runways: [RunwayWind]) -> Int? {
+  var best: Int? = none
+  for at, runway in runways {
+    if not runway.is_within_limits { continue }
+    if best is some(leader) and knots(runways[leader].headwind) >= knots(runway.headwind) {
+      continue
+    }
+
+    best = at
+  }
+
+  best
 }
 
 // What to say to the pilot, such as "270 degrees 20 knots, maximum 33, minimum 12".

@@ -8,6 +8,8 @@ import ./summary { block_rounds, gust_blocks, mean_blocks }
 
 pub const max_runways = 8
 
+pub type RunwayIndex = Int where 0 <= it < max_runways
+
 // The extremes of some spans. The defaults are those of no spans at all.
 pub data Extremes {
   lull: Speed = max_speed,

@@ -42,6 +42,8 @@ pub type Bearing = compass.Bearing
 
 pub type Airfield = airfield.Airfield
 pub type Runways = airfield.Runways
+pub type Limits = briefing.Limits
+pub type Knots = units.Knots
 pub type Briefing = briefing.Briefing
 pub type RunwayWind = briefing.RunwayWind
 pub type Arc = arc.Arc

@@ -396,3 +396,30 @@ test "9 minutes of two late paths don't shorten the wait for three" {
   for edit path in station.head.paths { path.forced_skips = [1, 1] }
   station.expect_no_wind(15 * minute)
 }
+
+test "late pulses leave a briefing unavailable, and then no trace in it" {
+  var sensor = new_sensor(), beach = Airfield.new([250, 70, 290, 110, 330, 150], 360)
+  limits = Limits { crosswind: 25, tailwind: 5 }
+  Head.blow(290.0, 20.0 * 1_852.0 / 3_600.0)
+  for round in 1..=120 * rounds_per_second {
+    beach.record(sensor.measure().wind)
+    if round == 239 { expect beach.briefing(limits) fails :too_few_readings }
+    if round == 240 { expect beach.briefing(limits) succeeds }
+  }
+
+  Head.paths[0].water = 100.0
+  Head.paths[1].forced_skips = [0, 1]
+  Head.paths[2].forced_skips = [1, 0]
+  for _ in 0..20 * rounds_per_second {
+    beach.record(sensor.measure().wind)
+    expect beach.briefing(limits) fails :no_reading
+  }
+
+  Head.paths[0].water = each(100.0, 0.0)
+  for edit path in Head.paths { path.forced_skips = [0, 0] }
+  beach.record(sensor.measure().wind)
+  given = beach.briefing(limits)
+  expect given.words() == "290 degrees 20 knots" and given.advised == 290
+  expect knots(given.gust) == 20 and knots(given.lull) == 20
+  expect given.range == Arc { from: 290, to: 290 } and given.runways[2].tailwind_gust == 0
+}

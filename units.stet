@@ -2,7 +2,12 @@
 
 must not panic
 
+pub type Knots = Int where 0 <= it
+
 // The nearest knot.
 pub fn knots(speed: Int) -> Int {
   Int((i128(speed) * 3_600 + speed.sign() * 926_000) / 1_852_000)
 }
+
+// Neither side is rounded.
+pub fn is_over(speed: Int, limit: Knots) -> Bool { i128(speed) * 3_600 > i128(limit) * 1_852_000 }
