@@ -2,9 +2,12 @@
 
 import ../head { Head }
 import ../simulator { SimulatedHead }
-import ../sonicwind { Report, Sensor, Summary, calibrate, knots, rounds_per_second }
+import ../sonicwind {
+  Airfield, Briefing, Limits, Report, Sensor, Summary, calibrate, knots, rounds_per_second,
+}
 
 const runway = 330
+const limits = Limits { crosswind: 25, tailwind: 5 }
 
 // What the weather does in each round.
 fn stir(edit head: SimulatedHead, round: Int) {
@@ -25,21 +28,31 @@ fn describe(report: Report) -> Text {
     + "crosswind {knots(report.crosswind).abs()} from the {side}, gusts {knots(report.crosswind_gust)}"
 }
 
+fn announce(briefing: Briefing) -> Text {
+  heading = briefing.advised else return "{briefing.words()}; no runway is within limits"
+  "{briefing.words()}; use runway {heading.zero_pad(3)}"
+}
+
 fn main() {
   var head = SimulatedHead { celsius: 10.0, jitter_ns: 50.0 }
   var sensor = Sensor.new(with Head = edit head { calibrate(100) })
   var summary = Summary.new(runway)
+  var airfield = Airfield.new([250, 70, 290, 110, 330, 150], mark: 360)
 
   for round in 0..=360 * rounds_per_second {
     stir(edit head, round)
     reading = with Head = edit head { sensor.measure() }
     summary.record(reading.wind)
+    airfield.record(reading.wind)
 
     if round % (30 * rounds_per_second) == 0 {
       seconds = round / rounds_per_second
       paths = reading.paths.map(state => state.name.pad_end(7)).join(" ")
       text = describe(summary.report()) catch e { "{e}" }
       Console.print("{seconds / 60}:{(seconds % 60).zero_pad(2)}  {paths}  {text}")
+
+      advice = announce(airfield.briefing(limits)) catch e { "{e}" }
+      Console.print("      briefing: {advice}")
     }
   }
 }

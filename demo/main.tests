@@ -10,3 +10,12 @@ test "the wind outlasts one blocked path, but not two" {
   )
   expect text.contains("4:30  good    blocked blocked  wind unavailable")
 }
+
+test "a briefing tells of the squall, and names a runway" {
+  var stdout = FakeStdout.new()
+  code = with Console = edit stdout, Log = FakeLog.new() { main() }
+  expect code == 0
+  text = stdout.out.utf8_lossy()
+  expect text.contains("briefing: 270 degrees 18 knots, maximum 33, minimum 15; use runway 250")
+  expect text.contains("briefing: wind unavailable: fewer than two sound paths are working")
+}
