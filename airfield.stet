@@ -3,7 +3,7 @@
 must not panic
 
 import ./arc { in_tens, only }
-import ./briefing { Briefing, Limits, RunwayWind, best_runway }
+import ./briefing { Briefing, Limits, RunwayWind, best_runway, is_best }
 import ./compass { Bearing, Heading, turned }
 import ./gust { window_rounds }
 import ./history { Extremes, History, RunwayIndex, max_runways }
@@ -69,14 +69,30 @@ fn Airfield.latest_extremes(self) -> Extremes {
   }
 
   for at in 0..@runway_count {
-    extremes.crosswinds[at] = i32(latest.crosswind(@runways[at].from_mark))
-    extremes.tailwinds[at] = i32(latest.tailwind(@runways[at].from_mark))
+    extremes.crosswinds[at] = u32(latest.crosswind(@runways[at].from_mark))
+    extremes.tailwinds[at] = u32(latest.tailwind(@runways[at].from_mark))
   }
 
   extremes
 }
 
 pub fn Airfield.briefing(self, limits: Limits) -> Briefing fails Unavailable {
+  claim if succeeds {
+    result.lull <= result.speed
+      and result.runways.size == @runway_count
+      and every at, runway in result.runways {
+        runway.heading == @runways[at].heading and runway.is_judged_by(limits)
+      }
+  }
+
+  claim if succeeds {
+    if result.advised is some(heading) {
+      any at, runway in result.runways { runway.heading == heading and is_best(result.runways, at) }
+    } else {
+      result.runways.all(runway => not runway.is_within_limits)
+    }
+  }
+
   report = @summary.report()
   (_, mean) = @summary.means()
   extremes = @history.over_gust_period()
@@ -100,6 +116,8 @@ fn Airfield.runway_wind(
   extremes: Extremes,
   limits: Limits,
 ) -> RunwayWind {
+  claim result.heading == @runways[at].heading and result.is_judged_by(limits)
+
   runway = @runways[at]
   headwind = runway.from_mark.headwind(mean)
   crosswind = runway.from_mark.crosswind(mean)

@@ -38,11 +38,40 @@ pub data RunwayWind {
   is_within_limits: Bool,
 }
 
-// The position of the runway within limits that has the highest headwind, to the nearest knot. The
+// Whether the gusts cover the means, and the verdict follows from the gusts. A knot is 4,630 / 9
+// millimeters a second.
+internal spec fn RunwayWind.is_judged_by(self, limits: Limits) -> Bool {
+  @crosswind.abs() <= @crosswind_gust
+    and max(-@headwind, 0) <= @tailwind_gust
+    and @is_within_limits
+      == (9 * @crosswind_gust <= 4_630 * limits.crosswind
+        and 9 * @tailwind_gust <= 4_630 * limits.tailwind)
+}
+
+// Whether a runway is the one within limits that has the highest headwind, to the nearest knot. The
 // first wins a tie.
+pub spec fn is_best(runways: [RunwayWind], chosen: Int) -> Bool {
+  0 <= chosen < runways.size and runways[chosen].is_within_limits and every at, other in runways {
+    if other.is_within_limits {
+      knots(other.headwind) < knots(runways[chosen].headwind)
+        or (knots(other.headwind) == knots(runways[chosen].headwind) and chosen <= at)
+    }
+  }
+}
+
+// The position of the runway to advise.
 pub fn best_runway(runways: [RunwayWind]) -> Int? {
+  claim (result is none) == runways.all(runway => not runway.is_within_limits)
+  claim if result is some(chosen) { is_best(runways, chosen) }
+
   var best: Int? = none
   for at, runway in runways {
+    invariant if best is some(leader) {
+      is_best(runways[..at], leader)
+    } else {
+      runways[..at].all(earlier => not earlier.is_within_limits)
+    }
+
     if not runway.is_within_limits { continue }
     if best is some(leader) and knots(runways[leader].headwind) >= knots(runway.headwind) {
       continue

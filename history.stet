@@ -15,8 +15,8 @@ pub data Extremes {
   lull: Speed = max_speed,
   directions: Directions = no_directions,
   // The strongest on each runway.
-  crosswinds: [i32; max_runways] = [0; max_runways],
-  tailwinds: [i32; max_runways] = [0; max_runways],
+  crosswinds: [u32; max_runways] = [0; max_runways],
+  tailwinds: [u32; max_runways] = [0; max_runways],
 }
 
 fn Extremes.add(edit self, other: Extremes) {

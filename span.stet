@@ -31,8 +31,10 @@ pub fn Span.speed(self) -> Speed { @mean(compass.speed) }
 // can be 1 mm/s from the mean vector's.
 pub fn Span.crosswind(self, runway: Heading) -> Part { @mean(wind => runway.crosswind(wind)).abs() }
 
-// A headwind is negative.
-pub fn Span.tailwind(self, runway: Heading) -> Part { @mean(wind => -runway.headwind(wind)) }
+// This is a size too, so it's zero in a headwind.
+pub fn Span.tailwind(self, runway: Heading) -> Part {
+  max(@mean(wind => -runway.headwind(wind)), 0)
+}
 
 // Where the mean vector comes from, by the head's mark. It's none if that rounds to 0 kt.
 pub fn Span.direction(self) -> Bearing? {

@@ -6,6 +6,8 @@ pub type Knots = Int where 0 <= it
 
 // The nearest knot.
 pub fn knots(speed: Int) -> Int {
+  claim 2 * (result * 1_852_000 - speed * 3_600).abs() <= 1_852_000
+
   Int((i128(speed) * 3_600 + speed.sign() * 926_000) / 1_852_000)
 }
 
