@@ -7,7 +7,7 @@ import ./briefing { Briefing, Limits, RunwayWind, best_runway, is_best }
 import ./compass { Bearing, Heading, turned }
 import ./gust { window_rounds }
 import ./history { Extremes, History, RunwayIndex, max_runways }
-import ./span { Recent, followed_by, span_of }
+import ./span { Recent, followed_by, mean_crosswind, mean_tailwind, span_of }
 import ./summary { Summary, Unavailable }
 import ./units { is_over }
 import ./wind { Wind }
@@ -35,8 +35,36 @@ pub type Airfield {
   history: History,
 }
 
+// Whether these are its runways, for a head whose mark points to that bearing.
+internal spec fn Airfield.has_runways(self, headings: [Bearing], mark: Bearing) -> Bool {
+  @runway_count == headings.size and every at, heading in headings {
+    @runways[at].heading == heading
+      and identical(@runways[at].from_mark, as_the_head_sees(heading, mark))
+  }
+}
+
+pub spec fn as_the_head_sees(heading: Bearing, mark: Bearing) -> Heading {
+  Heading((heading - mark - 1).floor_mod(360) + 1)
+}
+
+internal spec fn Airfield.last_rounds(self) -> Recent { @recent }
+
+// Whether a span that ended so many rounds ago still counts on every runway.
+internal spec fn Airfield.remembers(self, earlier: Recent, age: Int) -> Bool {
+  @is_counted_in(earlier, @history.block_at(age))
+}
+
+spec fn Airfield.is_counted_in(self, counted: Recent, extremes: Extremes) -> Bool {
+  every at in 0..@runway_count {
+    mean_crosswind(counted, @runways[at].from_mark).abs() <= extremes.crosswinds[at]
+      and mean_tailwind(counted, @runways[at].from_mark) <= extremes.tailwinds[at]
+  }
+}
+
 // `mark` is the bearing that the head's north mark points to.
 pub fn Airfield.new(headings: Runways, mark: Bearing) -> Airfield {
+  claim result.has_runways(headings, mark)
+
   var runways = [Runway(headings[0], mark); max_runways]
   for at, heading in headings { runways[at] = Runway(heading, mark) }
 
@@ -54,6 +82,13 @@ pub fn Airfield.new(headings: Runways, mark: Bearing) -> Airfield {
 // none for a round that had no wind or that was missed.
 pub fn Airfield.record(edit self, wind: Wind?) {
   claim never allocates
+  claim @recent == followed_by(old @recent, wind)
+  claim if span_of(@recent) is not none { @remembers(@recent, 1) }
+  claim every earlier: Recent {
+    every age in 1..2_400 {
+      if (old self).remembers(earlier, age) { @remembers(earlier, age + 1) }
+    }
+  }
 
   @summary.record(wind)
   @recent = followed_by(@recent, wind)
@@ -62,6 +97,8 @@ pub fn Airfield.record(edit self, wind: Wind?) {
 
 // A round with no wind can end a span too, as it can a gust.
 fn Airfield.latest_extremes(self) -> Extremes {
+  claim if span_of(@recent) is not none { @is_counted_in(@recent, result) }
+
   latest = span_of(@recent) else return Extremes {}
   var extremes = Extremes { lull: latest.speed() }
   if latest.direction() is some(bearing) {
@@ -93,6 +130,17 @@ pub fn Airfield.briefing(self, limits: Limits) -> Briefing fails Unavailable {
     }
   }
 
+  claim every earlier: Recent {
+    every age in 1..=2_400 {
+      if succeeds and @remembers(earlier, age) {
+        every at, runway in result.runways {
+          mean_crosswind(earlier, @runways[at].from_mark).abs() <= runway.crosswind_gust
+            and mean_tailwind(earlier, @runways[at].from_mark) <= runway.tailwind_gust
+        }
+      }
+    }
+  }
+
   report = @summary.report()
   (_, mean) = @summary.means()
   extremes = @history.over_gust_period()
@@ -117,6 +165,8 @@ fn Airfield.runway_wind(
   limits: Limits,
 ) -> RunwayWind {
   claim result.heading == @runways[at].heading and result.is_judged_by(limits)
+  claim result.crosswind_gust >= extremes.crosswinds[at]
+    and result.tailwind_gust >= extremes.tailwinds[at]
 
   runway = @runways[at]
   headwind = runway.from_mark.headwind(mean)

@@ -19,7 +19,16 @@ pub data Extremes {
   tailwinds: [u32; max_runways] = [0; max_runways],
 }
 
+// Whether these have at least as low a lull as others, and as strong a wind on every runway.
+pub spec fn Extremes.covers(self, other: Extremes) -> Bool {
+  @lull <= other.lull and every at in 0..max_runways {
+    @crosswinds[at] >= other.crosswinds[at] and @tailwinds[at] >= other.tailwinds[at]
+  }
+}
+
 fn Extremes.add(edit self, other: Extremes) {
+  claim @covers(old self) and @covers(other)
+
   @lull = min(@lull, other.lull)
   @directions = @directions.union(other.directions)
   for at in 0..max_runways {
@@ -35,10 +44,18 @@ const ring_rounds = ring_blocks * block_rounds
 // `round` is where in the ring the next round falls.
 pub type History { blocks: [Extremes; ring_blocks], round: Int } where 0 <= round < ring_rounds
 
+// The block that a round fell in. The latest round has an age of 1.
+pub spec fn History.block_at(self, age: Int) -> Extremes {
+  @blocks[(@round - age).floor_mod(ring_rounds) / block_rounds]
+}
+
 pub fn History.new() -> History { History { blocks: [Extremes {}; ring_blocks], round: 0 } }
 
 // Adds the span that ends in this round, and moves on to the next round.
 pub fn History.record(edit self, span: Extremes) {
+  claim @block_at(1).covers(span)
+  claim every age in 1..2_400 { @block_at(age + 1).covers((old self).block_at(age)) }
+
   @blocks[@current()].add(span)
   @round = (@round + 1) % ring_rounds
   if @round % block_rounds == 0 { @blocks[@current()] = Extremes {} }
@@ -46,15 +63,22 @@ pub fn History.record(edit self, span: Extremes) {
 
 fn History.current(self) -> Int { @round / block_rounds }
 
-pub fn History.over_gust_period(self) -> Extremes { @reaching_back(gust_blocks) }
-
-pub fn History.over_mean_period(self) -> Extremes { @reaching_back(mean_blocks) }
-
-fn History.reaching_back(self, finished_blocks: Int) -> Extremes {
-  require 0 <= finished_blocks < ring_blocks
+pub fn History.over_gust_period(self) -> Extremes {
+  claim every age in 1..=2_400 { result.covers(@block_at(age)) }
 
   var all = Extremes {}
-  for age in 0..finished_blocks + 1 {
+  for at, block in @blocks {
+    invariant every earlier in 0..at { all.covers(@blocks[earlier]) }
+
+    all.add(block)
+  }
+
+  all
+}
+
+pub fn History.over_mean_period(self) -> Extremes {
+  var all = Extremes {}
+  for age in 0..=mean_blocks {
     all.add(@blocks[(@current() + ring_blocks - age) % ring_blocks])
   }
 

@@ -1,10 +1,13 @@
 // Laws that compare several calls. This file is only here for its proofs.
 
 import ./air { Air, after_reading }
+import ./airfield { Airfield, Runways, as_the_head_sees }
+import ./briefing { Briefing, Limits }
 import ./calibration { Calibration, Delays, remove_delays }
 import ./channel { Heard }
-import ./compass { Bearing, Speed }
+import ./compass { Bearing, Heading, Speed }
 import ./sonicwind { Sensor }
+import ./span { Recent, mean_crosswind, mean_tailwind }
 import ./summary { Report, Summary }
 import ./wind { Pair, PathState, Reading, Transit, Wind, solve, speed_of_sound }
 
@@ -315,6 +318,50 @@ pub fn report_after_a_gap(edit summary: Summary) -> Report {
 
   summary.record(none)
   summary.report()
+}
+
+// Whether these are the 12 rounds up to and including one. Before the first there was no wind.
+spec fn ends_at(seconds: Recent, rounds: [Wind?], last: Int) -> Bool {
+  every at in 0..12 {
+    seconds[at] == if last - 11 + at < 0 { none } else { rounds[last - 11 + at] }
+  }
+}
+
+// Whether 3 seconds had a mean crosswind and tailwind that an aircraft can take. A knot is
+// 4,630 / 9 millimeters a second.
+spec fn can_land_in(seconds: Recent, runway: Heading, limits: Limits) -> Bool {
+  9 * mean_crosswind(seconds, runway).abs() <= 4_630 * limits.crosswind
+    and 9 * mean_tailwind(seconds, runway) <= 4_630 * limits.tailwind
+}
+
+// Take any 3 seconds that ended in the last 10 minutes, and count for a gust. The runway that's
+// advised was within the aircraft's limits in them, whatever came before or since.
+pub fn briefing_after(
+  headings: Runways,
+  mark: Bearing,
+  rounds: [Wind?],
+  limits: Limits,
+  seconds: Recent,
+  last: Size,
+) -> Briefing {
+  proved require rounds.size - 2_400 <= last < rounds.size and ends_at(seconds, rounds, last)
+  proved require seconds.count(round => round is not none) >= 6
+
+  claim if succeeds and result.advised is some(heading) {
+    can_land_in(seconds, as_the_head_sees(heading, mark), limits)
+  }
+
+  var beach = Airfield.new(headings, mark)
+  for done, round in rounds {
+    invariant beach.has_runways(headings, mark)
+    invariant ends_at(beach.last_rounds(), rounds, done - 1)
+    invariant if done > last { beach.remembers(seconds, done - last) }
+
+    beach.record(round)
+    prove if done == last { identical(beach.last_rounds(), seconds) }
+  }
+
+  beach.briefing(limits)
 }
 
 // The rest follow a pulse from the head to a report.

@@ -11,6 +11,9 @@ import ./wind { Wind }
 pub type Recent = [Wind?; window_rounds]
 
 pub fn followed_by(recent: Recent, wind: Wind?) -> Recent {
+  claim result[window_rounds - 1] == wind
+  claim every at in 0..window_rounds - 1 { result[at] == recent[at + 1] }
+
   var next: Recent = [wind; window_rounds]
   for at in 1..window_rounds { next[at - 1] = recent[at] }
   next
@@ -29,10 +32,16 @@ pub fn Span.speed(self) -> Speed { @mean(compass.speed) }
 
 // This is a size, from either side. As in a summary, it's the mean of each round's crosswind, which
 // can be 1 mm/s from the mean vector's.
-pub fn Span.crosswind(self, runway: Heading) -> Part { @mean(wind => runway.crosswind(wind)).abs() }
+pub fn Span.crosswind(self, runway: Heading) -> Part {
+  claim result == mean_crosswind(@rounds, runway).abs()
+
+  @mean(wind => runway.crosswind(wind)).abs()
+}
 
 // This is a size too, so it's zero in a headwind.
 pub fn Span.tailwind(self, runway: Heading) -> Part {
+  claim result == max(mean_tailwind(@rounds, runway), 0)
+
   max(@mean(wind => -runway.headwind(wind)), 0)
 }
 
@@ -45,4 +54,14 @@ pub fn Span.direction(self) -> Bearing? {
 // A round with no wind is left out of both the sum and the count.
 fn Span.mean(self, part: pure fn(Wind) -> Int) -> Int {
   @rounds.sum(round => if round is some(wind) { part(wind) } else { 0 }) / readings_in(@rounds)
+}
+
+pub spec fn mean_crosswind(rounds: Recent, runway: Heading) -> Int {
+  total = rounds.sum(round => if round is some(wind) { runway.crosswind(wind) } else { 0 })
+  total / max(rounds.count(round => round is not none), 1)
+}
+
+pub spec fn mean_tailwind(rounds: Recent, runway: Heading) -> Int {
+  total = rounds.sum(round => if round is some(wind) { -runway.headwind(wind) } else { 0 })
+  total / max(rounds.count(round => round is not none), 1)
 }
