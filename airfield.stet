@@ -47,6 +47,8 @@ pub spec fn as_the_head_sees(heading: Bearing, mark: Bearing) -> Heading {
   Heading((heading - mark - 1).floor_mod(360) + 1)
 }
 
+internal spec fn Airfield.own_summary(self) -> Summary { @summary }
+
 internal spec fn Airfield.last_rounds(self) -> Recent { @recent }
 
 // Whether a span that ended so many rounds ago still counts on every runway.
@@ -114,6 +116,8 @@ fn Airfield.latest_extremes(self) -> Extremes {
 }
 
 pub fn Airfield.briefing(self, limits: Limits) -> Briefing fails Unavailable {
+  claim (fails :no_reading) == (@summary.refusal() is some(:no_reading))
+  claim fails == (@summary.refusal() is not none)
   claim if succeeds {
     result.lull <= result.speed
       and result.runways.size == @runway_count

@@ -8,7 +8,7 @@ import ./channel { Heard }
 import ./compass { Bearing, Heading, Speed }
 import ./sonicwind { Sensor }
 import ./span { Recent, mean_crosswind, mean_tailwind }
-import ./summary { Report, Summary }
+import ./summary { Report, Summary, Unavailable, like_counts_refuse_alike }
 import ./wind { Pair, PathState, Reading, Transit, Wind, solve, speed_of_sound }
 
 spec fn is_swap_of(swapped: Pair, pair: Pair) -> Bool {
@@ -362,6 +362,31 @@ pub fn briefing_after(
   }
 
   beach.briefing(limits)
+}
+
+// A briefing is unavailable just when the report for any runway is, and for the same reason.
+pub fn refusals_after(
+  headings: Runways,
+  mark: Bearing,
+  runway: Bearing,
+  rounds: [Wind?],
+  limits: Limits,
+) -> (Unavailable?, Unavailable?) {
+  claim result.0 == result.1
+
+  var beach = Airfield.new(headings, mark), tower = Summary.new(runway)
+  for round in rounds {
+    invariant beach.own_summary().counts_like(tower)
+
+    beach.record(round)
+    tower.record(round)
+  }
+
+  proof like_counts_refuse_alike(beach.own_summary(), tower)
+  var no_briefing: Unavailable? = none, no_report: Unavailable? = none
+  _ = beach.briefing(limits) catch reason { no_briefing = reason }
+  _ = tower.report() catch reason { no_report = reason }
+  (no_briefing, no_report)
 }
 
 // The rest follow a pulse from the head to a report.

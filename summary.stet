@@ -88,6 +88,47 @@ spec fn Block.is_within(self, limit: Speed) -> Bool {
     and is_sum_within(@east, @north, @readings, limit)
 }
 
+// Why there's no report, if there's none.
+internal spec fn Summary.refusal(self) -> Unavailable? {
+  if not @has_wind {
+    :no_reading
+  } else if @readings_back(mean_blocks) < min_mean_readings {
+    :too_few_readings
+  } else {
+    none
+  }
+}
+
+spec fn Summary.readings_back(self, blocks: Int) -> Int {
+  if blocks <= 0 { return Int(@current.readings) }
+  @readings_back(blocks - 1) + @past[(@next - blocks).floor_mod(gust_blocks)].readings
+}
+
+// Whether two summaries have counted the same rounds, and the same winds among them.
+internal spec fn Summary.counts_like(self, other: Summary) -> Bool {
+  @has_wind == other.has_wind
+    and @next == other.next
+    and @current.rounds == other.current.rounds
+    and @current.readings == other.current.readings
+    and every at in 0..gust_blocks { @past[at].readings == other.past[at].readings }
+}
+
+pub proof fn like_counts_refuse_alike(a: Summary, b: Summary) {
+  require a.counts_like(b)
+
+  claim a.refusal() == b.refusal()
+
+  like_counts_add_up_alike(a, b, mean_blocks)
+}
+
+proof fn like_counts_add_up_alike(a: Summary, b: Summary, blocks: Int) {
+  require a.counts_like(b)
+
+  claim a.readings_back(blocks) == b.readings_back(blocks)
+
+  if blocks > 0 { like_counts_add_up_alike(a, b, blocks - 1) }
+}
+
 // `runway` is the heading of an aircraft on it, such as 250 for runway 25.
 pub fn Summary.new(runway: Bearing) -> Summary {
   claim every limit: Speed { result.is_within(limit) }
@@ -166,6 +207,8 @@ fn Block.with_wind(self, wind: Wind, speed: Speed) -> Block {
 pub fn Summary.report(self) -> Report fails Unavailable {
   claim never allocates
   claim if not @has_wind { fails }
+  claim (fails :no_reading) == (@refusal() is some(:no_reading))
+  claim fails == (@refusal() is not none)
   claim every limit: Speed {
     if succeeds and @is_within(limit) {
       result.speed <= result.gust <= limit
@@ -191,6 +234,8 @@ pub fn Summary.report(self) -> Report fails Unavailable {
 
 // The mean speed and the mean vector.
 internal fn Summary.means(self) -> (Int, Wind) fails Unavailable {
+  claim (fails :no_reading) == (@refusal() is some(:no_reading))
+  claim fails == (@refusal() is not none)
   claim every limit: Speed {
     if succeeds and @is_within(limit) { result.0 <= limit and compass.speed(result.1) <= limit }
   }
@@ -200,6 +245,7 @@ internal fn Summary.means(self) -> (Int, Wind) fails Unavailable {
   var readings = Int(@current.readings), speed = Int(@current.speed)
   var east = Int(@current.east), north = Int(@current.north)
   for age in 0..mean_blocks {
+    invariant readings == @readings_back(age)
     invariant every limit: Speed {
       if @is_within(limit) {
         speed <= limit * readings and is_sum_within(east, north, readings, limit)
