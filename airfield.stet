@@ -4,10 +4,13 @@ must not panic
 
 import ./arc { in_tens, only }
 import ./briefing { Briefing, Limits, RunwayWind, best_runway, is_best }
-import ./compass { Bearing, Heading, turned }
+import ./compass { Bearing, Heading, Speed, turned }
 import ./gust { window_rounds }
 import ./history { Extremes, History, RunwayIndex, max_runways }
-import ./span { Recent, followed_by, mean_crosswind, mean_tailwind, span_of }
+import ./span {
+  Recent, followed_by, mean_crosswind, mean_tailwind, no_tailwind_is_above, no_wind_is_below,
+  span_of,
+}
 import ./summary { Summary, Unavailable }
 import ./units { is_over }
 import ./wind { Wind }
@@ -63,6 +66,15 @@ spec fn Airfield.is_counted_in(self, counted: Recent, extremes: Extremes) -> Boo
   }
 }
 
+internal spec fn Airfield.has_no_lull_below(self, least: Speed) -> Bool {
+  no_wind_is_below(@recent, least) and @history.has_no_lull_below(least)
+}
+
+internal spec fn Airfield.has_no_tailwind_above(self, at: RunwayIndex, most: Speed) -> Bool {
+  no_tailwind_is_above(@recent, @runways[at].from_mark, most)
+    and @history.has_no_tailwind_above(at, most)
+}
+
 // `mark` is the bearing that the head's north mark points to.
 pub fn Airfield.new(headings: Runways, mark: Bearing) -> Airfield {
   claim result.has_runways(headings, mark)
@@ -100,6 +112,17 @@ pub fn Airfield.record(edit self, wind: Wind?) {
 // A round with no wind can end a span too, as it can a gust.
 fn Airfield.latest_extremes(self) -> Extremes {
   claim if span_of(@recent) is not none { @is_counted_in(@recent, result) }
+  claim every least: Speed {
+    if no_wind_is_below(@recent, least) { result.lull >= least }
+  }
+
+  claim every at: RunwayIndex {
+    every most: Speed {
+      if no_tailwind_is_above(@recent, @runways[at].from_mark, most) {
+        result.tailwinds[at] <= most
+      }
+    }
+  }
 
   latest = span_of(@recent) else return Extremes {}
   var extremes = Extremes { lull: latest.speed() }
@@ -169,6 +192,7 @@ fn Airfield.runway_wind(
   limits: Limits,
 ) -> RunwayWind {
   claim result.heading == @runways[at].heading and result.is_judged_by(limits)
+  claim result.tailwind_gust <= max(extremes.tailwinds[at], -result.headwind)
   claim result.crosswind_gust >= extremes.crosswinds[at]
     and result.tailwind_gust >= extremes.tailwinds[at]
 

@@ -28,6 +28,10 @@ pub spec fn Extremes.covers(self, other: Extremes) -> Bool {
 
 fn Extremes.add(edit self, other: Extremes) {
   claim @covers(old self) and @covers(other)
+  claim @lull == min(old @lull, other.lull)
+  claim every at in 0..max_runways {
+    @tailwinds[at] == max((old self).tailwinds[at], other.tailwinds[at])
+  }
 
   @lull = min(@lull, other.lull)
   @directions = @directions.union(other.directions)
@@ -49,12 +53,43 @@ pub spec fn History.block_at(self, age: Int) -> Extremes {
   @blocks[(@round - age).floor_mod(ring_rounds) / block_rounds]
 }
 
+pub spec fn History.has_no_lull_below(self, least: Speed) -> Bool {
+  every block in @blocks { block.lull >= least }
+}
+
+pub spec fn History.has_no_tailwind_above(self, at: RunwayIndex, most: Speed) -> Bool {
+  every block in @blocks { block.tailwinds[at] <= most }
+}
+
+// Whether a lull and some tailwinds go no further than those that are remembered.
+pub spec fn History.accounts_for(self, extremes: Extremes) -> Bool {
+  (every least: Speed {
+    if @has_no_lull_below(least) { extremes.lull >= least }
+  })
+    and every at: RunwayIndex {
+      every most: Speed {
+        if @has_no_tailwind_above(at, most) { extremes.tailwinds[at] <= most }
+      }
+    }
+}
+
 pub fn History.new() -> History { History { blocks: [Extremes {}; ring_blocks], round: 0 } }
 
 // Adds the span that ends in this round, and moves on to the next round.
 pub fn History.record(edit self, span: Extremes) {
   claim @block_at(1).covers(span)
   claim every age in 1..2_400 { @block_at(age + 1).covers((old self).block_at(age)) }
+  claim every least: Speed {
+    if (old self).has_no_lull_below(least) and span.lull >= least { @has_no_lull_below(least) }
+  }
+
+  claim every at: RunwayIndex {
+    every most: Speed {
+      if (old self).has_no_tailwind_above(at, most) and span.tailwinds[at] <= most {
+        @has_no_tailwind_above(at, most)
+      }
+    }
+  }
 
   @blocks[@current()].add(span)
   @round = (@round + 1) % ring_rounds
@@ -65,10 +100,12 @@ fn History.current(self) -> Int { @round / block_rounds }
 
 pub fn History.over_gust_period(self) -> Extremes {
   claim every age in 1..=2_400 { result.covers(@block_at(age)) }
+  claim @accounts_for(result)
 
   var all = Extremes {}
   for at, block in @blocks {
     invariant every earlier in 0..at { all.covers(@blocks[earlier]) }
+    invariant @accounts_for(all)
 
     all.add(block)
   }

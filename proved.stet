@@ -2,12 +2,12 @@
 
 import ./air { Air, after_reading }
 import ./airfield { Airfield, Runways, as_the_head_sees }
-import ./briefing { Briefing, Limits }
+import ./briefing { Briefing, Limits, RunwayWind }
 import ./calibration { Calibration, Delays, remove_delays }
 import ./channel { Heard }
 import ./compass { Bearing, Heading, Speed }
 import ./sonicwind { Sensor }
-import ./span { Recent, mean_crosswind, mean_tailwind }
+import ./span { Recent, mean_crosswind, mean_tailwind, no_tailwind_is_above, no_wind_is_below }
 import ./summary { Report, Summary, Unavailable, like_counts_refuse_alike }
 import ./wind { Pair, PathState, Reading, Transit, Wind, solve, speed_of_sound }
 
@@ -387,6 +387,52 @@ pub fn refusals_after(
   _ = beach.briefing(limits) catch reason { no_briefing = reason }
   _ = tower.report() catch reason { no_report = reason }
   (no_briefing, no_report)
+}
+
+// However the gaps fall, no span makes a lull that's below every wind that was recorded.
+pub fn lull_after(
+  headings: Runways,
+  mark: Bearing,
+  rounds: [Wind?],
+  limits: Limits,
+  least: Speed,
+) -> Briefing {
+  proved require no_wind_is_below(rounds, least)
+
+  claim if succeeds { result.lull >= min(least, result.speed) }
+
+  var beach = Airfield.new(headings, mark)
+  for round in rounds {
+    invariant beach.has_no_lull_below(least)
+
+    beach.record(round)
+  }
+
+  beach.briefing(limits)
+}
+
+// Nor does one make a tailwind that's above all of theirs.
+pub fn tailwind_after(
+  headings: Runways,
+  mark: Bearing,
+  rounds: [Wind?],
+  limits: Limits,
+  at: Size,
+  most: Speed,
+) -> RunwayWind {
+  proved require at < headings.size
+    and no_tailwind_is_above(rounds, as_the_head_sees(headings[at], mark), most)
+
+  claim if succeeds { result.tailwind_gust <= max(most, -result.headwind) }
+
+  var beach = Airfield.new(headings, mark)
+  for round in rounds {
+    invariant beach.has_runways(headings, mark) and beach.has_no_tailwind_above(at, most)
+
+    beach.record(round)
+  }
+
+  beach.briefing(limits).runways[at]
 }
 
 // The rest follow a pulse from the head to a report.

@@ -28,7 +28,13 @@ pub fn span_of(rounds: Recent) -> Span? {
   if readings_in(rounds) >= min_readings { Span { rounds } } else { none }
 }
 
-pub fn Span.speed(self) -> Speed { @mean(compass.speed) }
+pub fn Span.speed(self) -> Speed {
+  claim every least: Speed {
+    if no_wind_is_below(@rounds, least) { result >= least }
+  }
+
+  @mean(compass.speed)
+}
 
 // This is a size, from either side. As in a summary, it's the mean of each round's crosswind, which
 // can be 1 mm/s from the mean vector's.
@@ -41,6 +47,9 @@ pub fn Span.crosswind(self, runway: Heading) -> Part {
 // This is a size too, so it's zero in a headwind.
 pub fn Span.tailwind(self, runway: Heading) -> Part {
   claim result == max(mean_tailwind(@rounds, runway), 0)
+  claim every most: Speed {
+    if no_tailwind_is_above(@rounds, runway, most) { result <= most }
+  }
 
   max(@mean(wind => -runway.headwind(wind)), 0)
 }
@@ -64,4 +73,16 @@ pub spec fn mean_crosswind(rounds: Recent, runway: Heading) -> Int {
 pub spec fn mean_tailwind(rounds: Recent, runway: Heading) -> Int {
   total = rounds.sum(round => if round is some(wind) { -runway.headwind(wind) } else { 0 })
   total / max(rounds.count(round => round is not none), 1)
+}
+
+pub spec fn no_wind_is_below(rounds: [Wind?], least: Speed) -> Bool {
+  every round in rounds {
+    if round is some(wind) { compass.speed(wind) >= least }
+  }
+}
+
+pub spec fn no_tailwind_is_above(rounds: [Wind?], runway: Heading, most: Speed) -> Bool {
+  every round in rounds {
+    if round is some(wind) { -runway.headwind(wind) <= most }
+  }
 }
