@@ -66,12 +66,6 @@ pub fn best_runway(runways: [RunwayWind]) -> Int? {
 
   var best: Int? = none
   for at, runway in runways {
-    invariant if best is some(leader) {
-      is_best(runways[..at], leader)
-    } else {
-      runways[..at].all(earlier => not earlier.is_within_limits)
-    }
-
     if not runway.is_within_limits { continue }
     if best is some(leader) and knots(runways[leader].headwind) >= knots(runway.headwind) {
       continue

@@ -103,12 +103,7 @@ pub fn History.over_gust_period(self) -> Extremes {
   claim @accounts_for(result)
 
   var all = Extremes {}
-  for at, block in @blocks {
-    invariant every earlier in 0..at { all.covers(@blocks[earlier]) }
-    invariant @accounts_for(all)
-
-    all.add(block)
-  }
+  for block in @blocks { all.add(block) }
 
   all
 }

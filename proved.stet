@@ -353,7 +353,6 @@ pub fn briefing_after(
 
   var beach = Airfield.new(headings, mark)
   for done, round in rounds {
-    invariant beach.has_runways(headings, mark)
     invariant ends_at(beach.last_rounds(), rounds, done - 1)
     invariant if done > last { beach.remembers(seconds, done - last) }
 

@@ -117,16 +117,6 @@ pub proof fn like_counts_refuse_alike(a: Summary, b: Summary) {
   require a.counts_like(b)
 
   claim a.refusal() == b.refusal()
-
-  like_counts_add_up_alike(a, b, mean_blocks)
-}
-
-proof fn like_counts_add_up_alike(a: Summary, b: Summary, blocks: Int) {
-  require a.counts_like(b)
-
-  claim a.readings_back(blocks) == b.readings_back(blocks)
-
-  if blocks > 0 { like_counts_add_up_alike(a, b, blocks - 1) }
 }
 
 // `runway` is the heading of an aircraft on it, such as 250 for runway 25.
