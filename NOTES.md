@@ -1,5 +1,8 @@
 # Notes
 
+## Open question
+- Should a runway in use that's over the aircraft's limits ever be advised? The ticket that added it says to stay for any gain under 5 kt, and doesn't mention limits. That would break rule 11, as after a gust across the runway. So rule 11 wins, and the advice is then as if none were in use.
+
 ## Rules that must always hold
 README.md's limits name the exceptions to rules 2 and 3.
 1. A rejected pulse never becomes a gust, or any other part of the wind.
@@ -15,6 +18,8 @@ README.md's limits name the exceptions to rules 2 and 3.
 11. A runway is never advised if its mean crosswind or tailwind, or that of any span in the last 10 minutes, is over the aircraft's limit. A span is any 3 seconds that count for a gust.
 12. A briefing is unavailable exactly when a summary of the same rounds is, for the same reason.
 13. A round with no wind never counts as calm air or as a direction, so a rejected pulse never makes a lull, a tailwind or a wider range.
+14. Only staff change the runway in use. No wind, blackout or briefing does.
+15. With no runway in use, the best runway is advised.
 
 ## Other rules
 - A late pulse is dropped along with its pair, and is never corrected. A late or garbled path counts as a blocked one.
@@ -53,4 +58,8 @@ README.md's limits name the exceptions to rules 2 and 3.
 - Any of those adds `, maximum 33, minimum 12` if the rounded gust is 10 or more above the rounded mean speed.
 - A runway's headwind, crosswind and crosswind gust are exactly a summary's. Its tailwind gust is the strongest mean tailwind of a span in the gust's period, and is never below zero or the mean tailwind.
 - A runway is within limits if neither of those gusts is over its limit. They're compared in whole millimeters a second, as they're reported, and aren't rounded to knots.
-- The advised runway is the one within limits that has the highest headwind, to the nearest knot. The first listed wins a tie. If none is within limits, none is advised, and the rest of the briefing is still given.
+- The best runway is the one within limits that has the highest headwind, to the nearest knot. The first listed wins a tie. If none is within limits, none is advised, and the rest of the briefing is still given.
+- The best runway is advised, unless the one in use is within limits and the best has less than 5 kt more headwind. Then the one in use is advised. Each headwind is rounded to the nearest knot first, and a tailwind is negative.
+- A new airfield has no runway in use. Staff can put one in use, or none, at any time, even while the wind is unavailable, and no recorded wind is lost.
+- Staff name a runway by its heading, where 0 and 360 are the same. If it's listed twice, the first is meant. Any other number is refused with an error, even one that's not a bearing, and nothing changes.
+- A briefing names the runway in use by the heading in the airfield's list, even if it's over the limits or no runway is advised.
