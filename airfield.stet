@@ -25,6 +25,18 @@ fn Runway.new(heading: Bearing, mark: Bearing) -> Runway {
   Runway { heading, from_mark: Heading(turned(heading, 360 - mark)) }
 }
 
+fn Runway.is_named(self, heading: Int) -> Bool {
+  heading == @heading or (heading is 0 | 360 and @heading is 0 | 360)
+}
+
+pub data UnknownRunway { heading: Int }
+
+UnknownRunway is Shown {
+  fn text(self) -> Text {
+    "the airfield has no runway with the heading {@heading.zero_pad(3)}"
+  }
+}
+
 type RunwayCount = Int where 1 <= it <= max_runways
 
 pub type Airfield {
@@ -32,11 +44,12 @@ pub type Airfield {
   // Only the first `runway_count` are used.
   runways: [Runway; max_runways],
   runway_count: RunwayCount,
+  in_use: RunwayIndex?,
   // This gives the means and the gust, and says when they're unavailable. Its runway isn't used.
   summary: Summary,
   recent: Recent,
   history: History,
-}
+} where if in_use is some(at) { at < runway_count }
 
 // Whether these are its runways, for a head whose mark points to that bearing.
 internal spec fn Airfield.has_runways(self, headings: [Bearing], mark: Bearing) -> Bool {
@@ -86,11 +99,22 @@ pub fn Airfield.new(headings: Runways, mark: Bearing) -> Airfield {
     mark,
     runways,
     runway_count: headings.size,
+    in_use: none,
     summary: Summary.new(360),
     recent: [none; window_rounds],
     history: History.new(),
   }
 }
+
+// Puts a runway in use, until staff say otherwise. It takes any number, so that a mistyped heading
+// such as 2500 is an error to show them, and not a panic.
+pub fn Airfield.use_runway(edit self, heading: Int) fails UnknownRunway {
+  at = @runways[..@runway_count].find_where(runway => runway.is_named(heading))
+    else fail UnknownRunway { heading }
+  @in_use = at
+}
+
+pub fn Airfield.use_no_runway(edit self) { @in_use = none }
 
 // Adds a round, and moves time on by a quarter of a second. Pass the wind as the sensor gave it, or
 // none for a round that had no wind or that was missed.
@@ -180,6 +204,7 @@ pub fn Airfield.briefing(self, limits: Limits) -> Briefing fails Unavailable {
     lull: min(extremes.lull, report.speed),
     range: @history.over_mean_period().directions.range(),
     runways,
+    in_use: @in_use.map(at => runways[at].heading),
     advised,
   }
 }

@@ -262,3 +262,55 @@ test "limits may be zero, or as large as an Int" {
   huge = Limits { crosswind: Int.max_value(), tailwind: Int.max_value() }
   expect one_runway_in(Wind { east: 250_000, north: 250_000 }).briefing(huge).advised == 360
 }
+
+fn Airfield.using(take self, heading: Int) -> Airfield {
+  @use_runway(heading)
+  self
+}
+
+test "a briefing names the runway that staff last put in use" {
+  var airfield = beach(each(360, 350)).after(2 * minute, blowing(275, 20.0))
+  expect airfield.usual().in_use is none
+  for heading in [250, 70, 290, 110, 330, 150, 150] {
+    airfield.use_runway(heading)
+    expect airfield.usual().in_use == heading
+  }
+
+  airfield.use_no_runway()
+  expect airfield.usual().in_use is none
+}
+
+test "a heading that isn't the airfield's is refused, and nothing changes" {
+  var airfield = each(beach(), beach().using(70)).after(2 * minute, blowing(275, 20.0))
+  before = airfield.usual()
+  heading = each(180, 251, 25, 0, 360, 610, -110, Int.min_value(), Int.max_value())
+  expect airfield.use_runway(heading) fails UnknownRunway { .. }
+  expect airfield.usual() == before
+}
+
+test "a refusal says which heading it was" {
+  var message = ""
+  _ = beach().using(90) catch e { message = "{e}" }
+  expect message == "the airfield has no runway with the heading 090"
+}
+
+test "0 and 360 name the same runway, and a briefing names it as it's first listed" {
+  (listed, named) = (each(0, 360), each(0, 360))
+  headings: Runways = each([40, listed], [40, listed, 360 - listed])
+  airfield = Airfield.new(headings, 360).after(minute, still_air)
+  expect airfield.using(named).usual().in_use == listed
+  expect airfield.using(each(720, -360)) fails UnknownRunway { .. }
+}
+
+test "staff can change the runway in use while the wind is unavailable, and no wind is lost" {
+  steady = blowing(290, 20.0)
+  untold = beach().after(2 * minute, steady).after(3 * second, blowing(360, 32.0)).after(5, none)
+  expected = untold.after(1, steady).usual()
+
+  var told = untold.using(70)
+  expect told.usual() fails :no_reading
+  expect told.after(1, steady).usual() == Briefing { ..expected, in_use: 70 }
+
+  told.use_no_runway()
+  expect told.after(1, steady).usual() == expected
+}

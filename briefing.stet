@@ -22,6 +22,8 @@ pub data Briefing {
   range: Arc?,
   // These are in the order that the airfield was given them.
   runways: List<RunwayWind>,
+  // The heading of the runway that staff have put in use, if any, as it is in `runways`.
+  in_use: Bearing? = none,
   // The heading of the runway to use, or none if no runway is within limits.
   advised: Bearing?,
 }

@@ -42,6 +42,7 @@ pub type Bearing = compass.Bearing
 
 pub type Airfield = airfield.Airfield
 pub type Runways = airfield.Runways
+pub type UnknownRunway = airfield.UnknownRunway
 pub type Limits = briefing.Limits
 pub type Knots = units.Knots
 pub type Briefing = briefing.Briefing
