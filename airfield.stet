@@ -3,7 +3,7 @@
 must not panic
 
 import ./arc { in_tens, only }
-import ./briefing { Briefing, Limits, RunwayWind, best_runway, is_best }
+import ./briefing { Briefing, Limits, RunwayWind, is_best, runway_to_advise }
 import ./compass { Bearing, Heading, Speed, turned }
 import ./gust { window_rounds }
 import ./history { Extremes, History, RunwayIndex, max_runways }
@@ -196,7 +196,7 @@ pub fn Airfield.briefing(self, limits: Limits) -> Briefing fails Unavailable {
   (_, mean) = @summary.means()
   extremes = @history.over_gust_period()
   runways = List.filled_by(@runway_count, at => @runway_wind(at, mean, extremes, limits))
-  advised = best_runway(runways).map(at => runways[at].heading)
+  advised = runway_to_advise(runways, @in_use).map(at => runways[at].heading)
   Briefing {
     speed: report.speed,
     direction: report.direction.map(bearing => turned(bearing, @mark)),

@@ -314,3 +314,102 @@ test "staff can change the runway in use while the wind is unavailable, and no w
   told.use_no_runway()
   expect told.after(1, steady).usual() == expected
 }
+
+// A steady wind for 2 minutes, with runway 250 in use.
+fn on_250_in(from: Int, speed: F64, mark: Bearing = 360) -> Airfield {
+  beach(mark).using(250).after(2 * minute, blowing(from, speed))
+}
+
+fn headwinds(given: Briefing) -> List<Int> { given.runways.map(runway => knots(runway.headwind)) }
+
+test "a knot more of headwind is no reason to change, until no runway is in use" {
+  var airfield = each(on_250_in(275, 20.0), on_250_in(285, 20.0, mark: 350))
+  given = airfield.usual()
+  expect headwinds(given) == [18, -18, 19, -19, 11, -11]
+  expect given.in_use == 250 and given.advised == 250
+
+  airfield.use_no_runway()
+  expect airfield.usual() == Briefing { ..given, in_use: none, advised: 290 }
+}
+
+test "a change is advised from a gain of 5 knots, once each headwind is rounded" {
+  short = on_250_in(288, 20.0).usual()
+  expect headwinds(short) == [16, -16, 20, -20, 15, -15] and short.advised == 250
+
+  // Unrounded, this gain is 4.7.
+  enough = on_250_in(290, 20.0).usual()
+  expect headwinds(enough) == [15, -15, 20, -20, 15, -15] and enough.advised == 290
+
+  // And this one is 4.8.
+  rounded_away = on_250_in(290, 20.4).usual()
+  expect headwinds(rounded_away) == [16, -16, 20, -20, 16, -16] and rounded_away.advised == 250
+}
+
+test "a change is to the best runway, and the first listed wins a tie" {
+  veered = on_250_in(325, 20.0).usual()
+  expect headwinds(veered) == [5, -5, 16, -16, 20, -20] and veered.advised == 330
+
+  tied = on_250_in(310, 20.0).usual()
+  expect headwinds(tied) == [10, -10, 19, -19, 19, -19] and tied.advised == 290
+}
+
+test "the runway in use wins a tie, wherever it's listed" {
+  expect beach().using(290).after(2 * minute, blowing(270, 20.0)).usual().advised == 290
+  expect beach().using(150).after(2 * minute, still_air).usual().advised == 150
+}
+
+test "a tailwind on the runway in use counts toward the gain" {
+  given = on_250_in(70, 2.0).usual()
+  expect headwinds(given)[..2] == [-2, 2] and given.advised == 250
+  expect on_250_in(70, 3.0).usual().advised == 70
+}
+
+test "advice to change doesn't change the runway in use" {
+  airfield = on_250_in(300, 20.0)
+  expect airfield.usual().advised == 290 and airfield.usual().in_use == 250
+  expect airfield.after(3 * minute, blowing(275, 20.0)).usual().advised == 250
+}
+
+test "the runway in use outlasts a blackout" {
+  given = on_250_in(275, 20.0).after(15 * minute, none).after(minute, blowing(275, 20.0)).usual()
+  expect given.in_use == 250 and given.advised == 250
+}
+
+test "a runway that was put in use as 0 is still advised as 360 after a refusal" {
+  var airfield = Airfield.new([40, 360], 360).after(2 * minute, blowing(25, 20.0))
+  airfield.use_runway(0)
+  expect airfield.use_runway(180) fails UnknownRunway { heading: 180 }
+  given = airfield.usual()
+  expect headwinds(given) == [19, 18] and given.in_use == 360 and given.advised == 360
+}
+
+test "a gust across the runway in use closes it for 10 minutes, however small the gain" {
+  steady = blowing(275, 20.0)
+  airfield = on_250_in(275, 20.0).after(3 * second, blowing(330, 30.0)).after(minute, steady)
+  given = airfield.usual()
+  expect headwinds(given)[..3] == [18, -18, 19] and within_limits(given) == [290, 330]
+  expect given.in_use == 250 and given.advised == 290
+
+  expect airfield.briefing(Limits { crosswind: 30, tailwind: 5 }).advised == 250
+  expect airfield.after(535 * second, steady).usual().advised == 290
+  expect airfield.after(550 * second, steady).usual().advised == 250
+}
+
+test "a runway in use that's over the limits is left even for less headwind" {
+  given = on_250_in(250, 20.0).after(3 * second, blowing(330, 30.0)).usual()
+  expect headwinds(given)[..3] == [20, -20, 16] and given.advised == 290
+}
+
+test "the runway in use isn't advised over the tailwind limit" {
+  expect on_250_in(70, 2.0).briefing(Limits { crosswind: 25, tailwind: 1 }).advised == 70
+}
+
+test "more headwind on a runway that's over the limits is no reason to change" {
+  given = on_250_in(295, 20.0).after(3 * second, blowing(210, 30.0)).usual()
+  expect headwinds(given)[..3] == [14, -14, 20] and given.advised == 250
+}
+
+test "with no runway within limits, the one in use is named and none is advised" {
+  given = after_a_swing(90, 270, 12.0).using(250).usual()
+  expect given.in_use == 250 and given.advised is none
+}

@@ -24,7 +24,8 @@ pub data Briefing {
   runways: List<RunwayWind>,
   // The heading of the runway that staff have put in use, if any, as it is in `runways`.
   in_use: Bearing? = none,
-  // The heading of the runway to use, or none if no runway is within limits.
+  // The heading of the runway to use, or none if no runway is within limits. It's the one in use,
+  // unless that's over the limits or a change is worth making.
   advised: Bearing?,
 }
 
@@ -61,8 +62,8 @@ pub spec fn is_best(runways: [RunwayWind], chosen: Int) -> Bool {
   }
 }
 
-// The position of the runway to advise.
-pub fn best_runway(runways: [RunwayWind]) -> Int? {
+// The position of the best runway, whichever is in use.
+fn best_runway(runways: [RunwayWind]) -> Int? {
   claim (result is none) == runways.all(runway => not runway.is_within_limits)
   claim if result is some(chosen) { is_best(runways, chosen) }
 
@@ -77,6 +78,20 @@ pub fn best_runway(runways: [RunwayWind]) -> Int? {
   }
 
   best
+}
+
+// A change of runway means a new circuit for the pilots, so it has to gain this much headwind.
+const worthwhile_gain: Knots = 5
+
+// The position of the runway to advise. One that's over the aircraft's limits is never stayed on,
+// however small the gain.
+pub fn runway_to_advise(runways: [RunwayWind], in_use: Int?) -> Int? {
+  proved require if in_use is some(current) { 0 <= current < runways.size }
+
+  best = try best_runway(runways)
+  current = in_use else return best
+  gain = knots(runways[best].headwind) - knots(runways[current].headwind)
+  if runways[current].is_within_limits and gain < worthwhile_gain { current } else { best }
 }
 
 // What to say to the pilot, such as "270 degrees 20 knots, maximum 33, minimum 12".

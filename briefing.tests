@@ -1,6 +1,6 @@
 // Compares briefings with a plain version, which keeps every round and works in floats.
 
-import ./airfield { Airfield, Runways }
+import ./airfield { Airfield, Runways, UnknownRunway }
 import ./summary { Summary }
 import ./wind { Wind }
 
@@ -85,9 +85,13 @@ fn plain_words(given: Briefing) -> Text {
   "{wind}, maximum {rounded(given.gust)}, minimum {rounded(given.lull)}"
 }
 
-fn plain_advice(runways: [RunwayWind]) -> Bearing? {
+fn plain_advice(runways: [RunwayWind], in_use: Bearing?) -> Bearing? {
   usable = runways.filter(runway => runway.is_within_limits)
   best = try usable.map(runway => rounded(runway.headwind)).max()
+  if usable.any(runway => runway.heading == in_use and rounded(runway.headwind) + 5 > best) {
+    return in_use
+  }
+
   usable.first_where(runway => rounded(runway.headwind) == best)?.heading
 }
 
@@ -97,6 +101,7 @@ type PlainAirfield {
   summaries: List<Summary>,
   rounds: List<Wind?> = [],
   spans: List<Mean> = [],
+  in_use: Bearing? = none,
 }
 
 fn PlainAirfield.record(edit self, wind: Wind?) {
@@ -121,7 +126,7 @@ fn PlainAirfield.check(self, given: Briefing, limits: Limits) {
     spans.filter(span => span.end >= start_of(2, now)).filter_map(span => span.tens(@mark))
   expect given.range == plain_range(Set.of(directions))
   expect given.words() == plain_words(given)
-  expect given.advised == plain_advice(given.runways)
+  expect given.in_use == @in_use and given.advised == plain_advice(given.runways, @in_use)
   expect given.runways.map(runway => runway.heading) == @headings
 
   for at, runway in given.runways {
@@ -162,18 +167,41 @@ fn SpellAir.wind(self, prevailing: Bearing) -> Wind? {
   Wind { east: nearest(-speed * from.sin()), north: nearest(-speed * from.cos()) }
 }
 
+// What staff say after a spell. A bearing that's drawn at random is seldom one of the airfield's.
+type Order = nothing | use_listed(u8) | use_heading(Bearing) | use_none
+
+fn Order.give(self, edit airfield: Airfield, edit plain: PlainAirfield) {
+  heading = match self {
+    :nothing => return
+    :use_listed(pick) => plain.headings[pick % plain.headings.size]
+    :use_heading(bearing) => bearing
+    :use_none => {
+      airfield.use_no_runway()
+      plain.in_use = none
+      return
+    }
+  }
+
+  if plain.headings.first_where(listed => listed % 360 == heading % 360) is some(listed) {
+    airfield.use_runway(heading)
+    plain.in_use = listed
+  } else {
+    expect airfield.use_runway(heading) fails UnknownRunway { .. }
+  }
+}
+
 type Limit = Int where 0 <= it <= 40
 
 test "briefings agree with a plain version, and exactly with each runway's summary" (
   headings: Runways,
   mark: Bearing,
   prevailing: Bearing,
-  spells: [(Spell, Limit, Limit); 12],
+  spells: [(Spell, Order, Limit, Limit); 12],
 ) {
   set_time_limit(120s)
   summaries = headings.map(heading => Summary.new(on_the_compass(heading - mark)))
   var airfield = Airfield.new(headings, mark), plain = PlainAirfield { headings, mark, summaries }
-  for (spell, crosswind, tailwind) in spells {
+  for (spell, order, crosswind, tailwind) in spells {
     rounds: Int = match spell.length {
       :flurry(few) => few
       :lasting(many) => many
@@ -186,6 +214,7 @@ test "briefings agree with a plain version, and exactly with each runway's summa
       plain.record(wind)
     }
 
+    order.give(edit airfield, edit plain)
     limits = Limits { crosswind, tailwind }
     _ = plain.summaries[0].report() catch reason {
       expect (airfield.briefing(limits).words() catch e { e.name }) == reason.name
