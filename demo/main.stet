@@ -29,8 +29,13 @@ fn describe(report: Report) -> Text {
 }
 
 fn announce(briefing: Briefing) -> Text {
-  heading = briefing.advised else return "{briefing.words()}; no runway is within limits"
-  "{briefing.words()}; use runway {heading.zero_pad(3)}"
+  advice = match briefing.advised {
+    some(heading) => "use runway {heading.zero_pad(3)}"
+    none => "no runway is within limits"
+  }
+
+  in_use = briefing.in_use.map(heading => heading.zero_pad(3)) else "none"
+  "{briefing.words()}; {advice} ({in_use} is in use)"
 }
 
 fn main() {
@@ -38,6 +43,7 @@ fn main() {
   var sensor = Sensor.new(with Head = edit head { calibrate(100) })
   var summary = Summary.new(runway)
   var airfield = Airfield.new([250, 70, 290, 110, 330, 150], mark: 360)
+  airfield.use_runway(250)
 
   for round in 0..=360 * rounds_per_second {
     stir(edit head, round)

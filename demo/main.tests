@@ -19,3 +19,12 @@ test "a briefing tells of the squall, and names a runway" {
   expect text.contains("briefing: 270 degrees 18 knots, maximum 33, minimum 15; use runway 250")
   expect text.contains("briefing: wind unavailable: fewer than two sound paths are working")
 }
+
+test "the advice stays on the runway in use, though the wind wanders toward another" {
+  var stdout = FakeStdout.new()
+  code = with Console = edit stdout, Log = FakeLog.new() { main() }
+  expect code == 0
+  text = stdout.out.utf8_lossy()
+  expect text.contains("briefing: 270 degrees 18 knots; use runway 250 (250 is in use)")
+  expect text.count("use runway 250") == text.count("use runway")
+}
