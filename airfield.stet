@@ -3,7 +3,7 @@
 must not panic
 
 import ./arc { in_tens, only }
-import ./briefing { Briefing, Limits, RunwayWind, is_best, runway_to_advise }
+import ./briefing { Briefing, Limits, RunwayWind, is_best, is_worth_keeping, runway_to_advise }
 import ./compass { Bearing, Heading, Speed, turned }
 import ./gust { window_rounds }
 import ./history { Extremes, History, RunwayIndex, max_runways }
@@ -50,6 +50,18 @@ pub type Airfield {
   recent: Recent,
   history: History,
 } where if in_use is some(at) { at < runway_count }
+  // Only staff change the runway in use.
+  claim every method except [use_runway, use_no_runway] {
+    @in_use == old @in_use and @heading_in_use() == (old self).heading_in_use()
+  }
+
+spec fn Airfield.heading_in_use(self) -> Bearing? {
+  if @in_use is some(at) { @runways[at].heading } else { none }
+}
+
+spec fn is_same_bearing(listed: Bearing, named: Int) -> Bool {
+  0 <= named <= 360 and named % 360 == listed % 360
+}
 
 // Whether these are its runways, for a head whose mark points to that bearing.
 internal spec fn Airfield.has_runways(self, headings: [Bearing], mark: Bearing) -> Bool {
@@ -91,6 +103,7 @@ internal spec fn Airfield.has_no_tailwind_above(self, at: RunwayIndex, most: Spe
 // `mark` is the bearing that the head's north mark points to.
 pub fn Airfield.new(headings: Runways, mark: Bearing) -> Airfield {
   claim result.has_runways(headings, mark)
+  claim result.in_use is none
 
   var runways = [Runway(headings[0], mark); max_runways]
   for at, heading in headings { runways[at] = Runway(heading, mark) }
@@ -109,12 +122,24 @@ pub fn Airfield.new(headings: Runways, mark: Bearing) -> Airfield {
 // Puts a runway in use, until staff say otherwise. It takes any number, so that a mistyped heading
 // such as 2500 is an error to show them, and not a panic.
 pub fn Airfield.use_runway(edit self, heading: Int) fails UnknownRunway {
+  claim fails == every at in 0..@runway_count { not is_same_bearing(@runways[at].heading, heading) }
+  claim if succeeds {
+    @heading_in_use() is some(listed) and is_same_bearing(listed, heading)
+  }
+
+  claim if fails { identical(self, old self) }
+  claim identical(self, Airfield { ..old self, in_use: @in_use })
+
   at = @runways[..@runway_count].find_where(runway => runway.is_named(heading))
     else fail UnknownRunway { heading }
   @in_use = at
 }
 
-pub fn Airfield.use_no_runway(edit self) { @in_use = none }
+pub fn Airfield.use_no_runway(edit self) {
+  claim identical(self, Airfield { ..old self, in_use: none })
+
+  @in_use = none
+}
 
 // Adds a round, and moves time on by a quarter of a second. Pass the wind as the sensor gave it, or
 // none for a round that had no wind or that was missed.
@@ -173,8 +198,11 @@ pub fn Airfield.briefing(self, limits: Limits) -> Briefing fails Unavailable {
       }
   }
 
+  claim if succeeds { result.in_use == @heading_in_use() }
   claim if succeeds {
-    if result.advised is some(heading) {
+    if @in_use is some(kept) and is_worth_keeping(result.runways, kept) {
+      result.advised == result.in_use
+    } else if result.advised is some(heading) {
       any at, runway in result.runways { runway.heading == heading and is_best(result.runways, at) }
     } else {
       result.runways.all(runway => not runway.is_within_limits)

@@ -62,6 +62,14 @@ pub spec fn is_best(runways: [RunwayWind], chosen: Int) -> Bool {
   }
 }
 
+// Whether a runway is within limits, and no other that is has 5 kt more headwind, to the nearest
+// knot.
+pub spec fn is_worth_keeping(runways: [RunwayWind], kept: Int) -> Bool {
+  0 <= kept < runways.size and runways[kept].is_within_limits and every other in runways {
+    if other.is_within_limits { knots(other.headwind) < knots(runways[kept].headwind) + 5 }
+  }
+}
+
 // The position of the best runway, whichever is in use.
 fn best_runway(runways: [RunwayWind]) -> Int? {
   claim (result is none) == runways.all(runway => not runway.is_within_limits)
@@ -87,6 +95,23 @@ const worthwhile_gain: Knots = 5
 // however small the gain.
 pub fn runway_to_advise(runways: [RunwayWind], in_use: Int?) -> Int? {
   proved require if in_use is some(current) { 0 <= current < runways.size }
+
+  claim (result is none) == runways.all(runway => not runway.is_within_limits)
+  claim if result is some(chosen) {
+    if in_use is some(kept) and is_worth_keeping(runways, kept) {
+      chosen == kept
+    } else {
+      is_best(runways, chosen)
+    }
+  }
+
+  // Whichever is in use, a pilot is never sent over a limit, or made to give up over 5 kt of
+  // headwind, unrounded.
+  claim if result is some(chosen) {
+    runways[chosen].is_within_limits and every other in runways {
+      if other.is_within_limits { 9 * (other.headwind - runways[chosen].headwind) <= 4_630 * 5 }
+    }
+  }
 
   best = try best_runway(runways)
   current = in_use else return best

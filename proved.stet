@@ -334,12 +334,27 @@ spec fn can_land_in(seconds: Recent, runway: Heading, limits: Limits) -> Bool {
     and 9 * mean_tailwind(seconds, runway) <= 4_630 * limits.tailwind
 }
 
+// What staff say about the runway in use. In the laws below, they may give an order before each
+// round, and another before the briefing.
+pub type Order = nothing | use_runway(Int) | use_no_runway
+
+fn follow(edit beach: Airfield, order: Order?) {
+  match order else :nothing {
+    :nothing => {}
+    // The laws hold after a refusal too.
+    :use_runway(heading) => beach.use_runway(heading) catch _ {}
+    :use_no_runway => beach.use_no_runway()
+  }
+}
+
 // Take any 3 seconds that ended in the last 10 minutes, and count for a gust. The runway that's
-// advised was within the aircraft's limits in them, whatever came before or since.
+// advised was within the aircraft's limits in them, whatever came before or since, and whichever
+// runway is in use.
 pub fn briefing_after(
   headings: Runways,
   mark: Bearing,
   rounds: [Wind?],
+  orders: [Order],
   limits: Limits,
   seconds: Recent,
   last: Size,
@@ -356,10 +371,12 @@ pub fn briefing_after(
     invariant ends_at(beach.last_rounds(), rounds, done - 1)
     invariant if done > last { beach.remembers(seconds, done - last) }
 
+    follow(edit beach, orders.get(done))
     beach.record(round)
     prove if done == last { identical(beach.last_rounds(), seconds) }
   }
 
+  follow(edit beach, orders.get(rounds.size))
   beach.briefing(limits)
 }
 
@@ -369,18 +386,21 @@ pub fn refusals_after(
   mark: Bearing,
   runway: Bearing,
   rounds: [Wind?],
+  orders: [Order],
   limits: Limits,
 ) -> (Unavailable?, Unavailable?) {
   claim result.0 == result.1
 
   var beach = Airfield.new(headings, mark), tower = Summary.new(runway)
-  for round in rounds {
+  for done, round in rounds {
     invariant beach.own_summary().counts_like(tower)
 
+    follow(edit beach, orders.get(done))
     beach.record(round)
     tower.record(round)
   }
 
+  follow(edit beach, orders.get(rounds.size))
   proof like_counts_refuse_alike(beach.own_summary(), tower)
   var no_briefing: Unavailable? = none, no_report: Unavailable? = none
   _ = beach.briefing(limits) catch reason { no_briefing = reason }
@@ -393,6 +413,7 @@ pub fn lull_after(
   headings: Runways,
   mark: Bearing,
   rounds: [Wind?],
+  orders: [Order],
   limits: Limits,
   least: Speed,
 ) -> Briefing {
@@ -401,12 +422,14 @@ pub fn lull_after(
   claim if succeeds { result.lull >= min(least, result.speed) }
 
   var beach = Airfield.new(headings, mark)
-  for round in rounds {
+  for done, round in rounds {
     invariant beach.has_no_lull_below(least)
 
+    follow(edit beach, orders.get(done))
     beach.record(round)
   }
 
+  follow(edit beach, orders.get(rounds.size))
   beach.briefing(limits)
 }
 
@@ -415,6 +438,7 @@ pub fn tailwind_after(
   headings: Runways,
   mark: Bearing,
   rounds: [Wind?],
+  orders: [Order],
   limits: Limits,
   at: Size,
   most: Speed,
@@ -425,12 +449,14 @@ pub fn tailwind_after(
   claim if succeeds { result.tailwind_gust <= max(most, -result.headwind) }
 
   var beach = Airfield.new(headings, mark)
-  for round in rounds {
+  for done, round in rounds {
     invariant beach.has_runways(headings, mark) and beach.has_no_tailwind_above(at, most)
 
+    follow(edit beach, orders.get(done))
     beach.record(round)
   }
 
+  follow(edit beach, orders.get(rounds.size))
   beach.briefing(limits).runways[at]
 }
 
