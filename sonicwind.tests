@@ -280,11 +280,17 @@ const minute = 60 * rounds_per_second
 // A sensor on runway 33, with its own head and the summary of its readings.
 type Station { head: SimulatedHead, sensor: Sensor, tower: Summary }
 
-// It has had 2 minutes of three dry paths at 10 °C, and then a second with the first one blocked.
-fn station_on_two_paths(wind_knots: F64 = 20.0) -> Station {
+// It has had 2 minutes of three dry paths at 10 °C.
+fn station_on_three_paths(wind_knots: F64 = 20.0) -> Station {
   var station = Station { head: SimulatedHead {}, sensor: new_sensor(), tower: Summary.new(330) }
   station.head.blow(270.0, wind_knots * 1_852.0 / 3_600.0)
   station.expect_true_wind(2 * minute)
+  station
+}
+
+// It has then had a second with the first one blocked.
+fn station_on_two_paths(wind_knots: F64 = 20.0) -> Station {
+  var station = station_on_three_paths(wind_knots)
   station.head.paths[0].water = 100.0
   station.expect_true_wind(rounds_per_second)
   station
@@ -361,6 +367,62 @@ test "a late round at the end of a wait isn't believed, and the wait starts agai
   station.expect_late_paths_refused(1)
   station.expect_no_wind(2_400)
   station.expect_true_wind(1)
+}
+
+// The first path has just been blocked, in air that's suddenly 8 °C colder, so the others wait.
+fn waiting_station() -> Station {
+  var station = station_on_three_paths()
+  station.head.paths[0].water = 100.0
+  station.head.celsius = 2.0
+  station
+}
+
+// Plays some rounds, numbered from 1. In a late one, every pulse skips a wave and there must be no
+// wind. The others must give the true wind from the round `first` on, and none before it.
+fn Station.expect_wind_from(edit self, first: Int?, rounds: Int, is_late: fn(Int) -> Bool) {
+  for round in 1..=rounds {
+    waves = u8(Int(is_late(round)))
+    for edit path in @head.paths { path.forced_skips = [waves, waves] }
+    if waves == 0 and first is some(from) and round >= from {
+      @expect_true_wind(1)
+    } else {
+      @expect_no_wind(1)
+    }
+  }
+}
+
+test "a splash every 8 minutes only puts the wind off by 5 rounds" {
+  set_time_limit(120s)
+  var station = waiting_station()
+  station.expect_wind_from(2_406, 6 * 60 * minute, round => round % 1_920 == 0)
+}
+
+test "a wait ends though 3 seconds of each minute are late" {
+  var station = waiting_station()
+  station.expect_wind_from(3_181, 15 * minute, round => (round - 1) % minute >= 228)
+}
+
+test "a late round at the end of a wait isn't believed, and takes 4 off the count" {
+  var station = waiting_station()
+  station.expect_wind_from(2_406, 11 * minute, round => round == 2_401)
+}
+
+test "air that drops again at the end of a wait gives the wind in its 3,000th round" {
+  var station = waiting_station()
+  station.expect_no_wind(2_400)
+  station.head.celsius = -6.0
+  station.expect_no_wind(2_999)
+  station.expect_true_wind(minute)
+}
+
+test "late rounds count for nothing toward the wait of the true ones after them" {
+  var station = waiting_station()
+  station.expect_wind_from(4_401, 19 * minute, round => round <= 2_000)
+}
+
+test "one true round in 20 keeps late paths from being believed" {
+  var station = waiting_station()
+  station.expect_wind_from(none, 60 * minute, round => round % 20 != 0)
 }
 
 test "after a wait, late paths are judged from the new air, and have a wait of their own" {
