@@ -449,6 +449,43 @@ test "whatever the air and the paths did before, two true paths give the wind by
   expect now.matches(air.read(pairs))
 }
 
+// A run of late rounds, and then enough true ones to outweigh it.
+type Splash { late: SplashRounds, waves: SplashWaves, spare: SpareRounds }
+type SplashRounds = Int where 1 <= it <= 100
+type SplashWaves = Int where 1 <= it <= 2
+type SpareRounds = Int where 20 <= it <= 1_900
+
+test "each late round puts off the end of a wait by just 5 rounds, and never gives a wind" (
+  speed: WindSpeed,
+  toward: Bearing,
+  splashes: [Splash; 3],
+) {
+  var air = air_after(Weather { ..breeze, sound: 349_000 }), true_rounds = 0, late_rounds = 0
+  now = Weather { speed, toward, sound: 337_000 }
+  true_pairs = without_first_path(now)
+  loop {
+    for splash in splashes {
+      for _ in 0..4 * splash.late + splash.spare {
+        reading = air.read(true_pairs)
+        true_rounds += 1
+        if true_rounds - 4 * late_rounds > 2_400 {
+          expect now.matches(reading)
+          return
+        }
+
+        expect reading.wind is none
+      }
+
+      var late_pairs = every_pulse_late(now, splash.waves)
+      late_pairs[0] = :blocked
+      for _ in 0..splash.late { expect air.read(late_pairs).wind is none }
+
+      // In a storm two late paths may disagree, and such a round doesn't wait.
+      late_rounds += splash.late * Int(solve(late_pairs).wind is not none)
+    }
+  }
+}
+
 test "right after a true wind, two paths that each skip a wave give none, whatever came before" (
   history: [(SoundSpeed, Spell); 2],
   before: Weather,

@@ -275,6 +275,51 @@ pub fn two_steady_paths_come_back(air: Air, rounds: [[Pair; 3]], steady: Int) ->
   next.read(rounds[rounds.size - 1])
 }
 
+// Whether a round is on two paths, in air that's within 1 m/s of a steady speed of sound.
+spec fn is_in_steady_air(pairs: [Pair; 3], steady: Int) -> Bool {
+  sound_on_two_paths(pairs) is some(sound) and (sound - steady).abs() <= 1_000
+}
+
+// Whether a round is on two paths, and over 2 m/s slower than any in that air, as late ones are.
+spec fn is_slower_than(pairs: [Pair; 3], steady: Int) -> Bool {
+  sound_on_two_paths(pairs) is some(sound) and sound < steady - 3_000
+}
+
+// The rounds in steady air, less 4 for each slower one.
+spec fn lead_over_spray(rounds: [[Pair; 3]], steady: Int) -> Int {
+  rounds.count(pairs => is_in_steady_air(pairs, steady))
+    - 4 * rounds.count(pairs => is_slower_than(pairs, steady))
+}
+
+// Whatever came before, spray can't stop the wind for good unless it makes one round in five late.
+// There's a wind by the time that the steady rounds lead by 3,000, however the late ones fall, and
+// however many rounds are spoiled outright.
+pub fn spray_only_puts_the_wind_off(air: Air, rounds: [[Pair; 3]], steady: Int) -> Bool {
+  proved require every pairs in rounds {
+    is_in_steady_air(pairs, steady) or is_slower_than(pairs, steady) or solve(pairs).wind is none
+  }
+
+  claim if lead_over_spray(rounds, steady) >= 3_000 { result }
+
+  var next = copy air
+  for done, pairs in rounds {
+    // Up to 599 rounds go on wearing down a count that was running in faster air.
+    spec lead = lead_over_spray(rounds[..done], steady)
+
+    invariant if next.waiting_sound() is some(latest) and (latest - steady).abs() <= 1_000 {
+      lead <= 599 + next.rounds_waited()
+    } else if next.waiting_sound() is some(latest) and latest > steady {
+      lead <= 599 and 4 * lead <= 2_400 - next.rounds_waited()
+    } else {
+      lead <= 599
+    }
+
+    if next.read(pairs).wind is not none { return true }
+  }
+
+  false
+}
+
 // The wind along a path of 200 mm.
 spec fn along(transit: Transit) -> Int {
   (200_000_000_000 / transit.out - 200_000_000_000 / transit.back) / 2
