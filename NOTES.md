@@ -12,7 +12,7 @@ README.md's limits name the exceptions to rules 2 and 3.
 5. Swapping every pair's travel times reverses the wind components exactly, once delays are removed.
 6. A gust, of speed or of crosswind, is never stronger than the strongest reading that was accepted.
 7. A calibration at the right temperature never takes a skipped wave for part of a delay.
-8. Whatever came before, two paths that keep giving true timings in steady air give the wind by their 2,401st round.
+8. Whatever came before, two paths that keep giving true timings in steady air give the wind by their 3,000th round.
 9. Right after a true wind, two paths that each skip a wave in that air give no wind.
 10. No round that waited becomes part of a gust or a mean.
 11. A runway is never advised if its mean crosswind or tailwind, or that of any span in the last 10 minutes, is over the aircraft's limit. A span is any 3 seconds that count for a gust.
@@ -32,8 +32,9 @@ README.md's limits name the exceptions to rules 2 and 3.
   - For three paths, that limit at once, or 1.2 °C for each minute in which they've agreed on colder air. Rounds with two paths don't count toward that.
 - Two paths give no wind, and are called inconsistent, if sound is too much faster than in the last wind. The allowance is the larger of the first two above, or 1.2 °C for each minute that had no wind for some other reason, such as waiting in slower air.
 - A round waits if just two paths agree, and it's refused only because sound has changed too much, whether slower or faster.
-  - After 2,400 waiting rounds, which is 10 minutes, the next one gives its wind, and later rounds are judged from it.
-  - A waiting round whose speed of sound is over 2 m/s from the previous waiting round's is the first of a new count, even if the old count was full.
+  - A waiting round whose speed of sound is within 2 m/s of the count's latest round adds one to the count, and becomes its latest. Once the count is 2,400, which is 10 minutes, the next such round gives its wind, and later rounds are judged from it.
+  - One that's over 2 m/s slower gives no wind, even if the count is full. It takes 4 off the count, and doesn't become its latest round. If the count is 4 or less, it's the first of a new one.
+  - One that's over 2 m/s faster is the first of a new count, even if the old one was full.
   - Any wind ends the count. Other rounds neither add to it nor end it.
   - Sound outside 300 to 375 m/s is never believed, and such a round doesn't wait.
 - Two paths are judged by the change since the last wind, slower as well as faster. Air that has lately warmed gives them no extra room.

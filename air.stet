@@ -29,8 +29,12 @@ const max_wait = 2_400
 
 type Waited = Int where 0 <= it <= max_wait
 
+// A waiting round that's too slow to add to the count takes this much off it. Spray only makes
+// sound seem slower, so starting again would let a splash now and then stop the wind for good.
+const setback = 4
+
 // A count of the rounds in which two paths were refused only for their speed of sound, and the
-// latest of those speeds.
+// speed in the latest one that added to it.
 type Wait { rounds: Waited, sound: Sound }
 
 // How much sound may have changed since the last wind. At its limit, that's any amount.
@@ -69,7 +73,7 @@ pub spec fn Air.is_steady(self, sound: Int) -> Bool {
 // How many rounds the current count has.
 pub spec fn Air.rounds_waited(self) -> Int { @wait?.rounds else 0 }
 
-// The speed of sound in the last round that waited, if there's been no wind since.
+// The speed of sound in the count's latest round, if there's been no wind since.
 pub spec fn Air.waiting_sound(self) -> Sound? { @wait?.sound }
 
 pub fn Air.new() -> Air {
@@ -126,7 +130,7 @@ pub fn Air.read(edit self, pairs: [Pair; 3]) -> Reading {
       return refuse(reading.paths, :late)
     }
   } else if @waited_for(sound) < max_wait {
-    wait = Wait { rounds: @waited_for(sound) + 1, sound }
+    wait = @wait_after(sound)
     if @is_too_slow_for_two(memory.latest, sound, wind) {
       @wait = wait
       @allow_for_warming()
@@ -154,9 +158,21 @@ pub fn after_reading(air: Air, pairs: [Pair; 3]) -> (Reading, Air) {
   (reading, next)
 }
 
-// How many rounds two paths have waited with this speed of sound. Any other starts a new count.
+// How many rounds two paths have waited with this speed of sound.
 fn Air.waited_for(self, sound: Sound) -> Waited {
   if @wait is some(wait) and (sound - wait.sound).abs() <= small_change { wait.rounds } else { 0 }
+}
+
+// The count after one more round has waited. A faster one starts it again, since the rounds so far
+// may all have been late.
+fn Air.wait_after(self, sound: Sound) -> Wait {
+  require @waited_for(sound) < max_wait
+
+  if @wait is some(wait) and wait.sound - sound > small_change and wait.rounds > setback {
+    Wait { ..wait, rounds: wait.rounds - setback }
+  } else {
+    Wait { rounds: @waited_for(sound) + 1, sound }
+  }
 }
 
 // Three paths that each skip one wave can't balance, so it takes two for them to be wrong.

@@ -435,7 +435,7 @@ fn air_with(history: [(SoundSpeed, Spell)]) -> Air {
   air
 }
 
-test "whatever the air and the paths did before, two true paths give the wind by round 2,401" (
+test "whatever the air and the paths did before, two true paths give the wind by round 3,000" (
   history: [(SoundSpeed, Spell); 3],
   now: Weather,
 ) {
@@ -445,7 +445,10 @@ test "whatever the air and the paths did before, two true paths give the wind by
   var pairs = now.pairs()
   path = each(0..3)
   pairs[path] = each(Pair.blocked, now.skipping(path, one_pulse_late(true)))
-  for _ in 0..2_400 { _ = air.read(pairs) }
+
+  // It's round 2,401, unless a count in faster air has to be worn down first.
+  is_behind = air.wait is some(wait) and wait.sound > now.sound + 1_000
+  for _ in 0..if is_behind { 2_999 } else { 2_400 } { _ = air.read(pairs) }
   expect now.matches(air.read(pairs))
 }
 
@@ -508,7 +511,7 @@ test "right after a true wind, two paths that each skip a wave give none, whatev
   expect air.read([:blocked, now.skipping(1, skips[0]), now.skipping(2, skips[1])]).wind is none
 }
 
-test "a wait goes on through a change of up to 2 m/s, and a larger one starts it again" {
+test "a wait goes on through a change of up to 2 m/s, and a larger one needs a new count" {
   var air = air_after(breeze)
   sound = each(325_000, 349_000)
   waited = each(1_200, 2_400)
@@ -518,9 +521,29 @@ test "a wait goes on through a change of up to 2 m/s, and a larger one starts it
 
   change = each(-2_010, -1_990, 1_990, 2_010)
   changed = Weather { ..breeze, sound: sound + change }
-  left = if change.abs() <= 2_000 { 2_400 - waited } else { 2_400 }
+  left = match change {
+    -2_010 => waited / 4 - 1 + 2_400  // The old count is first worn down to 4.
+    2_010 => 2_400
+    else => 2_400 - waited
+  }
+
   for _ in 0..left { expect air.read(without_first_path(changed)).wind is none }
   expect changed.matches(air.read(without_first_path(changed)))
+}
+
+test "a slower round starts a new count only if the old one is 4 or less" {
+  var air = air_after(breeze)
+  (waited, left) = each((1, 2_400), (4, 2_400), (5, 2_401), (8, 2_401), (9, 2_402))
+  for _ in 0..waited {
+    _ = air.read(without_first_path(Weather { ..breeze, sound: 325_000 }))
+  }
+
+  colder = Weather { ..breeze, sound: 320_000 }
+  for _ in 0..left {
+    expect air.read(without_first_path(colder)) == refused_as_late
+  }
+
+  expect colder.matches(air.read(without_first_path(colder)))
 }
 
 test "two paths wait no longer if the air goes on cooling, but never for air that can't be" {

@@ -176,8 +176,9 @@ spec fn sound_on_two_paths(pairs: [Pair; 3]) -> Int? {
   if not has_three_paths and 300_000 <= sound <= 375_000 { sound } else { none }
 }
 
-// A wind ends the count. A round that waits adds to it, or starts a new one if its speed of sound
-// is over 2 m/s from the last one's. Other rounds leave it alone.
+// A wind ends the count. A round that waits adds to it, if its speed of sound is within 2 m/s of
+// the latest one's. A slower one takes 4 off a count that's over 4, and any other starts a new one.
+// Rounds that don't wait leave it alone.
 pub proof fn waiting_rounds_are_counted(air: Air, pairs: [Pair; 3]) {
   spec next = after_reading(air, pairs).1
 
@@ -185,11 +186,12 @@ pub proof fn waiting_rounds_are_counted(air: Air, pairs: [Pair; 3]) {
     next.rounds_waited() == 0 and next.waiting_sound() is none
   } else if sound_on_two_paths(pairs) is some(sound) {
     next.waiting_sound() is some(latest)
-      and latest == sound
       and if air.waiting_sound() is some(before) and (sound - before).abs() <= 2_000 {
-        next.rounds_waited() == air.rounds_waited() + 1
+        next.rounds_waited() == air.rounds_waited() + 1 and latest == sound
+      } else if air.waiting_sound() is some(before) and sound < before and air.rounds_waited() > 4 {
+        next.rounds_waited() == air.rounds_waited() - 4 and latest == before
       } else {
-        next.rounds_waited() == 1
+        next.rounds_waited() == 1 and latest == sound
       }
   } else {
     next.rounds_waited() == air.rounds_waited() and next.waiting_sound() == air.waiting_sound()
@@ -249,35 +251,42 @@ pub proof fn other_rounds_leave_three_paths_alone(air: Air, other: [Pair; 3], th
   claim read_two(air, other, three).1 == after_reading(air, three).0
 }
 
-// Whatever came before, two paths in steady air give the wind in their 2,401st round, and in every
-// one after it. Sound may wander by 1 m/s each way, and the wind as it likes.
+// Whether a round is on two paths, in air that's within 1 m/s of a steady speed of sound.
+spec fn is_in_steady_air(pairs: [Pair; 3], steady: Int) -> Bool {
+  sound_on_two_paths(pairs) is some(sound) and (sound - steady).abs() <= 1_000
+}
+
+// Whatever came before, two paths in steady air give the wind in their 3,000th round, and in every
+// one after it. Sound may wander by 1 m/s each way, and the wind as it likes. It's their 2,401st,
+// unless a count was running in faster air.
 pub fn two_steady_paths_come_back(air: Air, rounds: [[Pair; 3]], steady: Int) -> Reading {
-  require rounds.size >= 2_401
-  proved require every pairs in rounds {
-    sound_on_two_paths(pairs) is some(sound) and (sound - steady).abs() <= 1_000
-  }
+  spec delay = if air.waiting_sound() is some(latest) and latest > steady + 1_000 { 599 } else { 0 }
+
+  proved require rounds.size >= 2_401 + delay
+  proved require every pairs in rounds { is_in_steady_air(pairs, steady) }
 
   claim result == solve(rounds[rounds.size - 1])
 
   var next = copy air
   for done in 0..rounds.size - 1 {
-    // Either there's been a wind in this air, or every round so far has waited.
-    invariant if done > 0 and sound_on_two_paths(rounds[done - 1]) is some(sound) {
-      (next.last_sound() is some(latest) and latest == sound)
-        or (next.waiting_sound() is some(latest)
-          and latest == sound
-          and next.rounds_waited() >= done)
+    // There's been a wind in this air, or it has the count, or a faster one is being worn down.
+    invariant if done == 0 {
+      next.waiting_sound() == air.waiting_sound()
+    } else if next.last_sound() is some(latest) and (latest - steady).abs() <= 1_000 {
+      true
+    } else if next.waiting_sound() is some(latest) and (latest - steady).abs() <= 1_000 {
+      done <= delay + next.rounds_waited()
+    } else {
+      next.waiting_sound() is some(latest)
+        and latest > steady
+        and done <= delay
+        and 4 * done <= 2_400 - next.rounds_waited()
     }
 
     _ = next.read(rounds[done])
   }
 
   next.read(rounds[rounds.size - 1])
-}
-
-// Whether a round is on two paths, in air that's within 1 m/s of a steady speed of sound.
-spec fn is_in_steady_air(pairs: [Pair; 3], steady: Int) -> Bool {
-  sound_on_two_paths(pairs) is some(sound) and (sound - steady).abs() <= 1_000
 }
 
 // Whether a round is on two paths, and over 2 m/s slower than any in that air, as late ones are.

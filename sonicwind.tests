@@ -360,12 +360,12 @@ test "a second blocked path pauses the wait" {
   station.expect_true_wind(minute)
 }
 
-test "a late round at the end of a wait isn't believed, and the wait starts again" {
+test "a round with one late pulse on each path isn't believed at the end of a wait" {
   var station = station_on_two_paths()
   station.head.celsius = 2.0
   station.expect_no_wind(2_400)
   station.expect_late_paths_refused(1)
-  station.expect_no_wind(2_400)
+  station.expect_no_wind(4)
   station.expect_true_wind(1)
 }
 
@@ -400,6 +400,13 @@ test "a splash every 8 minutes only puts the wind off by 5 rounds" {
 test "a wait ends though 3 seconds of each minute are late" {
   var station = waiting_station()
   station.expect_wind_from(3_181, 15 * minute, round => (round - 1) % minute >= 228)
+}
+
+test "one late round in six makes a wait last an hour, and one in five keeps it from ending" {
+  set_time_limit(120s)
+  var station = waiting_station()
+  (period, first) = each((6, some(14_381)), (5, none))
+  station.expect_wind_from(first, 90 * minute, round => round % period == 0)
 }
 
 test "a late round at the end of a wait isn't believed, and takes 4 off the count" {
