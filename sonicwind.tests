@@ -466,6 +466,43 @@ test "9 minutes of two late paths don't shorten the wait for three" {
   station.expect_no_wind(15 * minute)
 }
 
+// Moves both of the first path's timings.
+fn Station.shift_first_path(edit self, nanoseconds: F64) {
+  for edit delay in @head.paths[0].delays_ns { delay += nanoseconds }
+}
+
+test "a slightly late path is left out, and only it is heated" {
+  var station = station_on_three_paths()
+  station.shift_first_path(each(3_000.0, 4_000.0, 5_000.0, 6_000.0))
+  for _ in 0..11 * minute {
+    reading = station.round()
+    expect is_near(reading, station.head.east, station.head.north)
+    expect reading.paths == [:late, :good, :good]
+  }
+
+  expect station.head.paths.map(path => path.is_heated) == [true, false, false]
+}
+
+test "a slightly early path leaves no wind, and so does a slightly late one beside a blocked one" {
+  var station = station_on_three_paths()
+  (shift, water, second) =
+    each((-4_000.0, 0.0, PathState.inconsistent), (4_000.0, 100.0, PathState.blocked))
+  station.shift_first_path(shift)
+  station.head.paths[1].water = water
+  for _ in 0..13 * minute {
+    expect station.round() == Reading { wind: none, paths: [:inconsistent, second, :inconsistent] }
+  }
+}
+
+test "two paths that skip a wave are called late beside a third that's slightly later" {
+  var station = station_on_three_paths()
+  station.shift_first_path(4_000.0)
+  for edit path in station.head.paths { path.forced_skips = [1, 1] }
+  for _ in 0..3 * rounds_per_second {
+    expect station.round() == Reading { wind: none, paths: [:late, :late, :late] }
+  }
+}
+
 test "late pulses leave a briefing unavailable, and then no trace in it" {
   var sensor = new_sensor(), beach = Airfield.new([250, 70, 290, 110, 330, 150], 360)
   limits = Limits { crosswind: 25, tailwind: 5 }
