@@ -1,5 +1,6 @@
 import ./weather {
-  Bearing, Side, Skips, SoundSpeed, Waves, Weather, WindSpeed, on_time, one_pulse_late,
+  Bearing, Lag, Side, Skips, SoundSpeed, Waves, Weather, WindSpeed, lagging, on_time,
+  one_pulse_late,
 }
 import ./wind { Flight, Transit }
 
@@ -438,13 +439,18 @@ fn air_with(history: [(SoundSpeed, Spell)]) -> Air {
 test "whatever the air and the paths did before, two true paths give the wind by round 3,000" (
   history: [(SoundSpeed, Spell); 3],
   now: Weather,
+  lag: Lag,
 ) {
   var air = air_with(history)
 
   // The third path may be heard, so long as it's left out.
   var pairs = now.pairs()
   path = each(0..3)
-  pairs[path] = each(Pair.blocked, now.skipping(path, one_pulse_late(true)))
+  pairs[path] = each(
+    Pair.blocked,
+    now.skipping(path, one_pulse_late(true)),
+    lagging(now.transit(path), now.transit(path), lag),
+  )
 
   // It's round 2,401, unless a count in faster air has to be worn down first.
   is_behind = air.wait is some(wait) and wait.sound > now.sound + 1_000
@@ -494,6 +500,7 @@ test "right after a true wind, two paths that each skip a wave give none, whatev
   before: Weather,
   now: Weather,
   skips: [Skips; 2],
+  lag: Lag,
 ) {
   if skips.has(on_time) { return }
   var air = air_with(history)
@@ -508,7 +515,14 @@ test "right after a true wind, two paths that each skip a wave give none, whatev
   }
 
   expect last.matches(reading)
-  expect air.read([:blocked, now.skipping(1, skips[0]), now.skipping(2, skips[1])]).wind is none
+  var pairs = [Pair.blocked, now.skipping(1, skips[0]), now.skipping(2, skips[1])]
+  expect after_reading(air, pairs).0.wind is none
+
+  // Nor do they beside a third that's slightly later than either.
+  for pair in [pairs[1], pairs[2]] {
+    if pair is :timed(late) { pairs[0] = lagging(now.transit(0), late, lag) }
+    expect after_reading(air, pairs).0.wind is none
+  }
 }
 
 test "a wait goes on through a change of up to 2 m/s, and a larger one needs a new count" {

@@ -104,6 +104,48 @@ pub proof fn one_blocked_path_is_left_out(a: Transit, b: Transit) {
   claim solve([:timed(a), :timed(b), :blocked]).wind is not none
 }
 
+// Whether the product of a path's times is over 1% above another's.
+spec fn is_behind(a: Transit, b: Transit) -> Bool { a.out * a.back * 100 > b.out * b.back * 101 }
+
+// Beside two paths that agree, a third that's over 1% slower than the faster of them is called
+// late, and does no more harm than a blocked one. That's to this round or any later one, and
+// however little or much it's late.
+pub proof fn a_slow_path_counts_as_blocked(
+  air: Air,
+  pairs: [Pair; 3],
+  without: [Pair; 3],
+  slow: Int,
+) {
+  require 0 <= slow < 3
+  require pairs[(slow + 1) % 3] is :timed(a)
+    and pairs[(slow + 2) % 3] is :timed(b)
+    and pairs[slow] is :timed(third)
+    and agree(a, b)
+    and (is_behind(third, a) or is_behind(third, b))
+  require every path in 0..3 {
+    without[path] == if path == slow { :blocked } else { pairs[path] }
+  }
+
+  spec heard = after_reading(air, pairs)
+  spec unheard = after_reading(air, without)
+
+  claim solve(pairs).wind is not none and solve(pairs).wind == solve(without).wind
+  claim heard.0.wind == unheard.0.wind and heard.1 == unheard.1
+  claim every path in 0..3 {
+    heard.0.paths[path] == if path == slow { :late } else { unheard.0.paths[path] }
+  }
+}
+
+// Slower paths never outvote the fastest, even if it's early.
+pub proof fn a_lone_fast_path_leaves_no_wind(pairs: [Pair; 3], fast: Int) {
+  require 0 <= fast < 3
+  require pairs[fast] is :timed(fastest) and every path in 0..3 {
+    if path != fast and pairs[path] is :timed(other) { is_behind(other, fastest) }
+  }
+
+  claim solve(pairs).wind is none
+}
+
 // Reads two rounds in a row, after any history.
 fn read_two(air: Air, first: [Pair; 3], second: [Pair; 3]) -> (Reading, Reading) {
   var next = copy air

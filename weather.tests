@@ -49,4 +49,18 @@ pub fn Weather.skipping(self, path: Int, skips: Skips, side: Side = :late) -> Pa
   :timed(Transit { out, back })
 }
 
+// How much more a path's product of travel times is than another's, in hundredths of a percent.
+pub type Lag = Int where 101 <= it <= 300
+
+// A path whose pulses are both late, by enough to be that much slower than another.
+pub fn lagging(transit: Transit, behind: Transit, lag: Lag) -> Pair {
+  product = F64(behind.out * behind.back) * (1.0 + F64(lag) / 10_000.0)
+  stretch = (product / F64(transit.out * transit.back)).sqrt()
+  out = Flight.of((F64(transit.out) * stretch).to_int() else panic("it's finite"))
+    else return :garbled
+  back =
+    Flight.of((F64(transit.back) * stretch).to_int() else panic("it's finite")) else return :garbled
+  :timed(Transit { out, back })
+}
+
 pub fn one_pulse_late(is_out: Bool) -> Skips { Skips { out: Int(is_out), back: Int(not is_out) } }
