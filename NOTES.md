@@ -4,16 +4,16 @@
 - Should a runway in use that's over the aircraft's limits ever be advised? The ticket that added it says to stay for any gain under 5 kt, and doesn't mention limits. That would break rule 11, as after a gust across the runway. So rule 11 wins, and the advice is then as if none were in use.
 
 ## Rules that must always hold
-README.md's limits name the exceptions to rules 2 and 3.
+README.md's limits name the exceptions to rules 2, 3 and 9.
 1. A rejected pulse never becomes a gust, or any other part of the wind.
 2. A timing that's a whole wave late is rejected, as long as one path was heard on time.
-3. One blocked path is left out, and the other two still give the wind.
+3. One blocked path is left out, and the other two still give the wind. An early path isn't left out, and leaves no wind.
 4. With two paths blocked, the wind is reported as unavailable, and never as calm or as the last value.
 5. Swapping every pair's travel times reverses the wind components exactly, once delays are removed.
 6. A gust, of speed or of crosswind, is never stronger than the strongest reading that was accepted.
 7. A calibration at the right temperature never takes a skipped wave for part of a delay.
-8. Whatever came before, two paths that keep giving true timings in steady air give the wind by their 3,000th round.
-9. Right after a true wind, two paths that each skip a wave in that air give no wind.
+8. Whatever came before, two paths that keep giving true timings in steady air give the wind by their 3,000th round, if the third is blocked or left out as late. If it's early, there's no wind for as long as that lasts.
+9. Right after a true wind, two paths that each skip a wave in that air give no wind, even beside a slightly later third.
 10. No round that waited becomes part of a gust or a mean.
 11. A runway is never advised if its mean crosswind or tailwind, or that of any span in the last 10 minutes, is over the aircraft's limit. A span is any 3 seconds that count for a gust.
 12. A briefing is unavailable exactly when a summary of the same rounds is, for the same reason.
@@ -24,7 +24,9 @@ README.md's limits name the exceptions to rules 2 and 3.
 ## Other rules
 - A late pulse is dropped along with its pair, and is never corrected. A late or garbled path counts as a blocked one.
 - The fastest path is trusted, so a path that's timed early makes the wind unavailable. Two early paths are caught by the memory, as below.
-- A round has no wind if a path's product of travel times is 1% to 1.75% above the fastest's, which is neither on time nor a wave late, or if the three paths' winds are out of balance by over 3 m/s.
+- A path is on time if its product of travel times is within 1% of the fastest's. When two are, a third that's slower is called late, and the two are judged as if it were blocked.
+- When only the fastest is on time, there's no wind. A path that's over 1.75% slower is called late. One that's 1% to 1.75% slower is called inconsistent, and so is the fastest.
+- A round has no wind if three paths are on time, and their winds are out of balance by over 3 m/s.
 - A round has no wind if sound is outside 300 to 375 m/s, or is too much slower than remembered. The allowance is the largest of these:
   - 2 m/s, which is about 3 °C.
   - A drop that's too small to be a skipped wave. At 10 °C that's about 7 °C in 20 kt, and 4 °C in 90 kt. It shrinks by 1.2 °C for each minute of rejected rounds, in case the air has warmed.

@@ -84,6 +84,24 @@ test "in the strongest wind from any side, two late paths beside a blocked one a
   }
 }
 
+test "in a storm from any side, one late pulse on every path leaves no wind" {
+  sound = each(306_000, 325_309, 337_000, 366_000)
+  remembered = air_after(Weather { ..breeze, sound })
+  for speed in [45_000, 50_000, 57_013, 65_000, 75_000] {
+    for toward in 0..360 {
+      weather = Weather { speed, toward, sound }
+      for choice in 0..8 {
+        var late = [Pair.blocked; 3]
+        for path in 0..3 {
+          late[path] = weather.skipping(path, one_pulse_late(((choice >> path) & 1) == 1))
+        }
+
+        expect after_reading(remembered, late).0.wind is none
+      }
+    }
+  }
+}
+
 test "two late paths are refused for an hour, if they're never steady for over 10 minutes" {
   var air = air_after(breeze)
   late = one_pulse_late(true)

@@ -76,7 +76,8 @@ test "spray on one path never interrupts the wind, and the heater clears it" {
 test "a path is heated whatever is wrong with it" {
   var sensor = running_sensor()
   (error_ns, state) = each(
-    (8_000.0, PathState.inconsistent),
+    (-8_000.0, PathState.inconsistent),
+    (8_000.0, PathState.late),
     (25_000.0, PathState.late),
     (400_000.0, PathState.garbled),
   )

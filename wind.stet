@@ -67,17 +67,20 @@ fn Pair.slowness(self) -> Slowness {
   if self is :timed(transit) { transit.slowness() } else { max_flight * max_flight }
 }
 
-// A path within 1% of the fastest, which is about 3 °C, is on time. A skipped wave adds at least
-// 2.8%. A path in between may be one of several late ones, since a wave is a different share of
-// each travel time in a strong wind.
-fn Transit.state(self, least: Slowness) -> PathState {
-  if @slowness() * 100 <= least * 101 { return :good }
-  if @slowness() * 400 <= least * 407 { :inconsistent } else { :late }
+// A path within 1% of the fastest, which is about 3 °C, is on time.
+fn Transit.is_on_time(self, least: Slowness) -> Bool { @slowness() * 100 <= least * 101 }
+
+// A skipped wave adds at least 2.8%. A path that's slower by less is only called late beside two
+// that are on time, since a lone fast one may be early. Those two may have skipped a wave as well,
+// which it takes the remembered speed of sound to tell.
+fn Transit.state(self, least: Slowness, on_time: Int) -> PathState {
+  if @is_on_time(least) { return :good }
+  if on_time < 2 and @slowness() * 400 <= least * 407 { :inconsistent } else { :late }
 }
 
-fn Pair.state(self, least: Slowness) -> PathState {
+fn Pair.state(self, least: Slowness, on_time: Int) -> PathState {
   match self {
-    :timed(transit) => transit.state(least)
+    :timed(transit) => transit.state(least, on_time)
     :blocked => :blocked
     :garbled => :garbled
   }
@@ -121,7 +124,12 @@ fn PathState.blamed(self, blame: PathState) -> PathState {
 
 pub fn solve(pairs: [Pair; 3]) -> Reading {
   least = least_slowness(pairs)
-  paths = [pairs[0].state(least), pairs[1].state(least), pairs[2].state(least)]
+  on_time = pairs.count(pair => pair is :timed(transit) and transit.is_on_time(least))
+  paths = [
+    pairs[0].state(least, on_time),
+    pairs[1].state(least, on_time),
+    pairs[2].state(least, on_time),
+  ]
   a = pairs[0].accepted(paths[0])
   b = pairs[1].accepted(paths[1])
   c = pairs[2].accepted(paths[2])

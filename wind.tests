@@ -51,14 +51,23 @@ test "a late path beside a blocked one leaves no wind" (weather: Weather, skips:
   expect solve([:blocked, weather.skipping(1, skips), weather.skipping(2, on_time)]).wind is none
 }
 
-test "one late pulse on every path leaves no wind" (weather: Weather, is_out: [Bool; 3]) {
+// In a storm, late paths differ enough that one may be left out. air.tests has the other two
+// refused.
+fn is_caught(weather: Weather, reading: Reading) -> Bool {
+  reading.wind is none or (weather.speed > 45_000 and reading.paths.has(:late))
+}
+
+test "one late pulse on every path leaves no wind, or in a storm no more than two paths" (
+  weather: Weather,
+  is_out: [Bool; 3],
+) {
   pairs = [
     weather.skipping(0, one_pulse_late(is_out[0])),
     weather.skipping(1, one_pulse_late(is_out[1])),
     weather.skipping(2, one_pulse_late(is_out[2])),
   ]
 
-  expect solve(pairs).wind is none
+  expect is_caught(weather, solve(pairs))
 }
 
 test "a path that's 2 °C colder than the others isn't late" {
@@ -76,20 +85,39 @@ test "an eddy of under 3 m/s along one path doesn't cost the wind" {
   expect (solve(pairs).wind is not none) == is_kept
 }
 
-test "a path is on time up to 1% slower than the fastest, and late from 1.75%" {
-  (back, paths) = each(
-    (606_000, [PathState.good, :good, :good]),
-    (606_001, [PathState.inconsistent, :inconsistent, :inconsistent]),
-    (610_500, [PathState.inconsistent, :inconsistent, :inconsistent]),
-    (610_501, [PathState.good, :good, :late]),
+test "beside two that are on time, a path is late from 1% slower than the fastest" {
+  (back, state) = each(
+    (606_000, PathState.good),
+    (606_001, PathState.late),
+    (610_500, PathState.late),
+    (610_501, PathState.late),
   )
   still = Pair.timed(Transit { out: 600_000, back: 600_000 })
-  expect solve([still, still, :timed(Transit { out: 600_000, back })]).paths == paths
+  expect solve([still, still, :timed(Transit { out: 600_000, back })]).paths
+    == [:good, :good, state]
 }
 
-// In a strong wind, late paths differ enough that one could be left out and the other two believed.
-test "in a storm from any side, one late pulse on every path leaves no wind" {
-  for (speed, sound) in [(57_013, 325_309), (75_000, 306_000), (75_000, 366_000)] {
+test "beside just one, a path is on time up to 1% slower, and late from 1.75%" {
+  (back, paths) = each(
+    (606_000, [PathState.good, :good]),
+    (606_001, [PathState.inconsistent, :inconsistent]),
+    (610_500, [PathState.inconsistent, :inconsistent]),
+    (610_501, [PathState.good, :late]),
+  )
+  still = Pair.timed(Transit { out: 600_000, back: 600_000 })
+  slow = Pair.timed(Transit { out: 600_000, back })
+  balancing = Pair.timed(Transit { out: back, back: 600_000 })
+  third = each(Pair.blocked, balancing, Pair.timed(Transit { out: 600_000, back: 625_000 }))
+  expect solve([still, slow, third]).paths[..2] == paths
+}
+
+test "in a storm from any side, one late pulse on every path leaves no more than two paths" {
+  for (speed, sound) in [
+    (45_000, 306_000),
+    (57_013, 325_309),
+    (75_000, 306_000),
+    (75_000, 366_000),
+  ] {
     for toward in 0..360 {
       weather = Weather { speed, toward, sound }
       for choice in 0..8 {
@@ -98,7 +126,7 @@ test "in a storm from any side, one late pulse on every path leaves no wind" {
           late[path] = weather.skipping(path, one_pulse_late(((choice >> path) & 1) == 1))
         }
 
-        expect solve(late).wind is none
+        expect is_caught(weather, solve(late))
       }
     }
   }
