@@ -413,3 +413,10 @@ test "with no runway within limits, the one in use is named and none is advised"
   given = after_a_swing(90, 270, 12.0).using(250).usual()
   expect given.in_use == 250 and given.advised is none
 }
+
+test "a squall that went unmeasured doesn't leave the same briefing as no squall" {
+  steady = blowing(250, 15.0)
+  before = beach().using(250).after(10 * minute, steady)
+  blind = before.after(30 * second, none).after(3 * second, steady)
+  expect blind.usual() != before.after(33 * second, steady).usual()
+}
