@@ -15,6 +15,8 @@ pub data Briefing {
   speed: Int,
   direction: Bearing?,
   gust: Int,
+  // So is the number of rounds that were missed, in which a gust may be hidden.
+  missed: Int = 0,
   // The lowest speed over 3 seconds, in the last 10 minutes. It's never above the mean.
   lull: Int,
   // The shortest arc that holds the direction of every 3 seconds in the last 2 minutes. It's none

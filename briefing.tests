@@ -132,6 +132,7 @@ fn PlainAirfield.check(self, given: Briefing, limits: Limits) {
   for at, runway in given.runways {
     report = @summaries[at].report()
     expect given.speed == report.speed and given.gust == report.gust
+    expect given.missed == report.missed
     expect given.direction == report.direction.map(bearing => on_the_compass(bearing + @mark))
     expect runway.headwind == report.headwind and runway.crosswind == report.crosswind
     expect runway.crosswind_gust == report.crosswind_gust

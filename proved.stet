@@ -504,6 +504,43 @@ pub fn refusals_after(
   (no_briefing, no_report)
 }
 
+// The rounds with no wind since the start of the gust's period, which reaches back to a multiple of
+// 20 rounds, and any that are still to come of the first 2,400.
+spec fn missed_in(rounds: [Wind?]) -> Int {
+  start = max(rounds.size - 2_400, 0) / 20 * 20
+  rounds[start..].count(round => round is none) + max(2_400 - rounds.size, 0)
+}
+
+// A report and a briefing say just how many rounds were missed.
+pub fn missed_after(
+  headings: Runways,
+  mark: Bearing,
+  runway: Bearing,
+  rounds: [Wind?],
+  orders: [Order],
+  limits: Limits,
+) -> (Report, Briefing) {
+  claim if succeeds {
+    result.0.missed == missed_in(rounds) and result.1.missed == missed_in(rounds)
+  }
+
+  // So nobody is told that more of the last 10 minutes was measured than really was.
+  claim if succeeds {
+    2_400 - result.1.missed
+      <= rounds[max(rounds.size - 2_400, 0)..].count(round => round is not none)
+  }
+
+  var beach = Airfield.new(headings, mark), tower = Summary.new(runway)
+  for done, round in rounds {
+    follow(edit beach, orders.get(done))
+    beach.record(round)
+    tower.record(round)
+  }
+
+  follow(edit beach, orders.get(rounds.size))
+  (tower.report(), beach.briefing(limits))
+}
+
 // However the gaps fall, no span makes a lull that's below every wind that was recorded.
 pub fn lull_after(
   headings: Runways,

@@ -34,6 +34,9 @@ pub data Report {
   gust: Int,
   // The highest crosswind over 3 seconds, from either side. It needn't be in the strongest gust.
   crosswind_gust: Int,
+  // How many rounds of the gust's 10 minutes had no wind, so that a gust may be hidden in them. Any
+  // part of the 10 minutes that came before the first round counts too.
+  missed: Int = 0,
 }
 
 pub type Unavailable =

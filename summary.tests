@@ -134,6 +134,10 @@ fn peak_of(rounds: [Wind?], part: fn(Wind) -> F64) -> F64 {
   peak
 }
 
+fn missed_in(rounds: [Wind?]) -> Int {
+  rounds[start_of(10, rounds.size)..].count(round => round is none) + max(2_400 - rounds.size, 0)
+}
+
 fn is_near(actual: Int, expected: F64) -> Bool { (F64(actual) - expected).abs() < 2.5 }
 
 // A spell of one wind, in which every nth round may be lost.
@@ -156,6 +160,7 @@ test "reports agree with a plain version" (runway: Bearing, spells: [Spell; 12])
       expect summary.report() fails :too_few_readings
     } else {
       report = summary.report()
+      expect report.missed == missed_in(rounds)
       expect is_near(report.speed, mean_of(winds, whole))
       expect is_near(report.headwind, mean_of(winds, wind => part_from(wind, runway)))
       expect is_near(report.crosswind, mean_of(winds, wind => part_from(wind, runway + 90)))
