@@ -20,6 +20,7 @@ README.md's limits name the exceptions to rules 2, 3 and 9.
 13. A round with no wind never counts as calm air or as a direction, so a rejected pulse never makes a lull, a tailwind or a wider range.
 14. Only staff change the runway in use. No wind, blackout or briefing does.
 15. With no runway in use, the best runway is advised.
+16. Every round with no wind in the last 10 minutes counts as missed.
 
 ## Other rules
 - A late pulse is dropped along with its pair, and is never corrected. A late or garbled path counts as a blocked one.
@@ -47,6 +48,7 @@ README.md's limits name the exceptions to rules 2, 3 and 9.
 - A report needs a wind in the latest round, and in 60 seconds of the last 2 minutes, so the first comes after a minute.
 - Periods reach back to a multiple of 5 seconds, so they can be up to 5 seconds longer than stated.
 - A gust needs a wind in any 6 of its 12 rounds. It's always reported, however close to the mean, and is never below it.
+- The rounds missed are those in the gust's period that had no wind, and any that are still to come of the first 2,400. The gusts, the words and the advice don't depend on them.
 - The mean speed ignores direction. The direction, headwind and crosswind come from the mean vector, so winds that cancel have a speed and no direction.
 - A summary's bearings, including its runway's, are from the head's north mark, where the first path points. An airfield's are from the airfield's north, so the mark's bearing is added to the head's directions. North is 360.
 - An airfield has one to eight runways, in order of preference. Each end of a strip is listed by itself, and a briefing names a runway by the heading that it was given.

@@ -198,6 +198,7 @@ pub fn Airfield.briefing(self, limits: Limits) -> Briefing fails Unavailable {
       }
   }
 
+  claim if succeeds { result.missed == @summary.missed() }
   claim if succeeds { result.in_use == @heading_in_use() }
   claim if succeeds {
     if @in_use is some(kept) and is_worth_keeping(result.runways, kept) {
@@ -229,6 +230,7 @@ pub fn Airfield.briefing(self, limits: Limits) -> Briefing fails Unavailable {
     speed: report.speed,
     direction: report.direction.map(bearing => turned(bearing, @mark)),
     gust: report.gust,
+    missed: report.missed,
     lull: min(extremes.lull, report.speed),
     range: @history.over_mean_period().directions.range(),
     runways,

@@ -1,4 +1,5 @@
 import ./arc { Arc }
+import ./summary { Summary }
 import ./units { knots }
 
 const second = 4
@@ -419,4 +420,30 @@ test "a squall that went unmeasured doesn't leave the same briefing as no squall
   before = beach().using(250).after(10 * minute, steady)
   blind = before.after(30 * second, none).after(3 * second, steady)
   expect blind.usual() != before.after(33 * second, steady).usual()
+}
+
+test "a squall that's heard too seldom to make a gust shows in the rounds that were missed" {
+  steady = blowing(250, 15.0)
+  squall = List<Wind?>.filled(5, blowing(340, 45.0)) + List<Wind?>.filled(7, none)
+  var rounds = List<Wind?>.filled(2_400, steady) + List<Wind?>.filled(12, none)
+  for _ in 0..10 { rounds.extend(squall) }
+  rounds.grow_by(12, steady)
+
+  var airfield = beach().using(250), tower = Summary.new(250)
+  for round in rounds {
+    airfield.record(round)
+    tower.record(round)
+  }
+
+  given = airfield.usual()
+  expect given.words() == "270 degrees 19 knots" and given.advised == 250
+  expect given.missed == 82 and tower.report().missed == 82
+
+  for _ in 0..2_420 { tower.record(steady) }
+  expect airfield.after(2_420, steady).usual().missed == 0 and tower.report().missed == 0
+}
+
+test "a new airfield has missed the rest of its first 10 minutes" {
+  (rounds, missed) = each((480, 1_920), (2_399, 1), (2_400, 0), (2_401, 0))
+  expect beach().after(rounds, blowing(250, 15.0)).usual().missed == missed
 }

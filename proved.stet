@@ -8,7 +8,7 @@ import ./channel { Heard }
 import ./compass { Bearing, Heading, Speed }
 import ./sonicwind { Sensor }
 import ./span { Recent, mean_crosswind, mean_tailwind, no_tailwind_is_above, no_wind_is_below }
-import ./summary { Report, Summary, Unavailable, like_counts_refuse_alike }
+import ./summary { Report, Summary, Unavailable, like_counts_refuse_alike, winds_add_up }
 import ./wind { Pair, PathState, Reading, Transit, Wind, solve, speed_of_sound }
 
 spec fn is_swap_of(swapped: Pair, pair: Pair) -> Bool {
@@ -532,12 +532,18 @@ pub fn missed_after(
 
   var beach = Airfield.new(headings, mark), tower = Summary.new(runway)
   for done, round in rounds {
+    invariant tower.has_counted(rounds, done) and beach.own_summary().has_counted(rounds, done)
+
     follow(edit beach, orders.get(done))
     beach.record(round)
     tower.record(round)
   }
 
   follow(edit beach, orders.get(rounds.size))
+  spec recent = max(rounds.size - 2_400, 0)
+  proof winds_add_up(rounds, recent, rounds.size)
+  proof winds_add_up(rounds, recent / 20 * 20, rounds.size)
+  proof winds_add_up(rounds, recent / 20 * 20, recent)
   (tower.report(), beach.briefing(limits))
 }
 

@@ -122,9 +122,43 @@ pub proof fn like_counts_refuse_alike(a: Summary, b: Summary) {
   claim a.refusal() == b.refusal()
 }
 
+// How many of the rounds before one had a wind. There were none before the first.
+pub spec fn winds_before(rounds: [Wind?], end: Int) -> Int {
+  if end <= 0 { return 0 }
+  winds_before(rounds, end - 1) + Int(end <= rounds.size and rounds[end - 1] is not none)
+}
+
+pub proof fn winds_add_up(rounds: [Wind?], start: Int, end: Int) {
+  require 0 <= start <= end <= rounds.size
+
+  spec winds = winds_before(rounds, end) - winds_before(rounds, start)
+
+  claim rounds[start..end].count(round => round is not none) == winds
+  claim rounds[start..end].count(round => round is none) == end - start - winds
+
+  if start < end { winds_add_up(rounds, start, end - 1) }
+}
+
+// Whether its counts are those of the first so many rounds.
+internal spec fn Summary.has_counted(self, rounds: [Wind?], done: Int) -> Bool {
+  start = done - @current.rounds
+  @current.rounds == done % 20
+    and @current.readings == winds_before(rounds, done) - winds_before(rounds, start)
+    and @past_readings() == winds_before(rounds, start) - winds_before(rounds, start - 2_400)
+    and every at, block in @past {
+      block.has_counted(rounds, start - 20 * if at < @next { @next - at } else { @next - at + 120 })
+    }
+}
+
+spec fn Block.has_counted(self, rounds: [Wind?], start: Int) -> Bool {
+  (@rounds > 0) == (start >= 0)
+    and @readings == winds_before(rounds, start + 20) - winds_before(rounds, start)
+}
+
 // `runway` is the heading of an aircraft on it, such as 250 for runway 25.
 pub fn Summary.new(runway: Bearing) -> Summary {
   claim every limit: Speed { result.is_within(limit) }
+  claim every rounds: List<Wind?> { result.has_counted(rounds, 0) }
 
   Summary {
     runway: Heading(runway),
@@ -145,6 +179,14 @@ pub fn Summary.record(edit self, wind: Wind?) {
     if (old self).is_within(limit)
         and (if wind is some(accepted) { compass.speed(accepted) <= limit }) {
       @is_within(limit)
+    }
+  }
+
+  claim every rounds: List<Wind?> {
+    every done in 0..rounds.size {
+      if (old self).has_counted(rounds, done) and rounds[done] == wind {
+        @has_counted(rounds, done + 1)
+      }
     }
   }
 
@@ -200,6 +242,7 @@ fn Block.with_wind(self, wind: Wind, speed: Speed) -> Block {
 pub fn Summary.report(self) -> Report fails Unavailable {
   claim never allocates
   claim if not @has_wind { fails }
+  claim if succeeds { result.missed == @missed() }
   claim (fails :no_reading) == (@refusal() is some(:no_reading))
   claim fails == (@refusal() is not none)
   claim every limit: Speed {
@@ -222,8 +265,28 @@ pub fn Summary.report(self) -> Report fails Unavailable {
     crosswind,
     gust: max(peak.speed, speed),
     crosswind_gust: max(peak.crosswind, crosswind.abs()),
+    missed: @missed(),
   }
 }
+
+// A young summary's period is taken as a whole 10 minutes, since nobody measured the rest of them.
+internal fn Summary.missed(self) -> Int {
+  claim every rounds: List<Wind?> {
+    if @has_counted(rounds, rounds.size) {
+      start = max(rounds.size - 2_400, 0) / 20 * 20
+      result
+        == max(rounds.size - start, 2_400)
+          - winds_before(rounds, rounds.size)
+          + winds_before(rounds, start)
+    }
+  }
+
+  is_ring_full = @past[@next].rounds > 0
+  period = gust_blocks * block_rounds + if is_ring_full { Int(@current.rounds) } else { 0 }
+  period - @current.readings - @past_readings()
+}
+
+fn Summary.past_readings(self) -> Int { @past.sum(block => Int(block.readings)) }
 
 // The mean speed and the mean vector.
 internal fn Summary.means(self) -> (Int, Wind) fails Unavailable {
