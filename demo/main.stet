@@ -21,7 +21,14 @@ fn stir(edit head: SimulatedHead, round: Int) {
   if seconds == 265.0 { head.paths[2].water = 100.0 }
 }
 
-fn describe(report: Report) -> Text {
+// A gust may be hidden in the time that was missed, so staff are told of any.
+fn time_missed(rounds: Int) -> Text {
+  if rounds == 0 { "" } else { "; {F64(rounds) / F64(rounds_per_second)} s missed" }
+}
+
+fn describe(report: Report) -> Text { describe_wind(report) + time_missed(report.missed) }
+
+fn describe_wind(report: Report) -> Text {
   bearing = report.direction else return "calm"
   side = if report.crosswind < 0 { "left" } else { "right" }
   "{bearing.zero_pad(3)}° {knots(report.speed)} kt, gusts {knots(report.gust)}, "
@@ -35,7 +42,7 @@ fn announce(briefing: Briefing) -> Text {
   }
 
   in_use = briefing.in_use.map(heading => heading.zero_pad(3)) else "none"
-  "{briefing.words()}; {advice} ({in_use} is in use)"
+  "{briefing.words()}; {advice} ({in_use} is in use){time_missed(briefing.missed)}"
 }
 
 fn main() {

@@ -1,4 +1,5 @@
 import system { FakeLog, FakeStdout }
+import ../sonicwind { Wind }
 
 test "the wind outlasts one blocked path, but not two" {
   var stdout = FakeStdout.new()
@@ -27,4 +28,20 @@ test "the advice stays on the runway in use, though the wind wanders toward anot
   text = stdout.out.utf8_lossy()
   expect text.contains("briefing: 270 degrees 18 knots; use runway 250 (250 is in use)")
   expect text.count("use runway 250") == text.count("use runway")
+}
+
+test "both lines say how many seconds were missed, if any were" {
+  (gaps, ending) =
+    each((0, ""), (1, "; 0.25 s missed"), (82, "; 20.5 s missed"), (120, "; 30 s missed"))
+  var summary = Summary.new(270), airfield = Airfield.new([270], 360)
+  for round in 0..2_400 {
+    wind = if round < gaps { none } else { some(Wind { east: 5_144, north: 0 }) }
+    summary.record(wind)
+    airfield.record(wind)
+  }
+
+  expect describe(summary.report())
+    == "270° 10 kt, gusts 10, crosswind 0 from the right, gusts 0{ending}"
+  expect announce(airfield.briefing(limits))
+    == "270 degrees 10 knots; use runway 270 (none is in use){ending}"
 }
