@@ -253,6 +253,17 @@ test "a gust that's just at its limit is within it" {
   expect one_runway_in(Wind { east: 4_630, north: 4_631 }).briefing(limits).advised is none
 }
 
+test "a wind that rounds to 0 knots is within a limit of 0, and other limits have no such room" {
+  (limit, most) = each((0, 257), (1, 514), (5, 2_572))
+  speed = each(most, most + 1)
+  (wind, limits) = each(
+    (Wind { east: 0, north: speed }, Limits { crosswind: 25, tailwind: limit }),
+    (Wind { east: speed, north: 0 }, Limits { crosswind: limit, tailwind: 5 }),
+    (Wind { east: -speed, north: 0 }, Limits { crosswind: limit, tailwind: 5 }),
+  )
+  expect one_runway_in(wind).briefing(limits).runways[0].is_within_limits == (speed == most)
+}
+
 test "limits may be zero, or as large as an Int" {
   straight_down = beach().after(minute, blowing(290, 20.0))
   expect straight_down.briefing(Limits { crosswind: 0, tailwind: 0 }).advised == 290

@@ -530,3 +530,13 @@ test "late pulses leave a briefing unavailable, and then no trace in it" {
   expect knots(given.gust) == 20 and knots(given.lull) == 20
   expect given.range == Arc { from: 290, to: 290 } and given.runways[2].tailwind_gust == 0
 }
+
+test "a calm with a little noise is within limits of 0" {
+  var sensor = new_sensor(), beach = Airfield.new([250, 70, 290, 110, 330, 150], 360)
+  beach.use_runway(250)
+  Head.blow(0.0, 0.0)
+  Head.jitter_ns = 50.0
+  for _ in 0..2 * minute { beach.record(sensor.measure().wind) }
+  given = beach.briefing(Limits { crosswind: 0, tailwind: 0 })
+  expect given.words() == "calm" and given.advised == 250
+}
