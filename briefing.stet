@@ -43,14 +43,19 @@ pub data RunwayWind {
   is_within_limits: Bool,
 }
 
-// Whether the gusts cover the means, and the verdict follows from the gusts. A knot is 4,630 / 9
+// Whether a crosswind or a tailwind is within a limit, or under half a knot. A knot is 4,630 / 9
 // millimeters a second.
+pub spec fn is_allowed(speed: Int, limit: Knots) -> Bool {
+  9 * speed <= 4_630 * limit or 18 * speed < 4_630
+}
+
+// Whether the gusts cover the means, and the verdict follows from the gusts.
 internal spec fn RunwayWind.is_judged_by(self, limits: Limits) -> Bool {
   @crosswind.abs() <= @crosswind_gust
     and max(-@headwind, 0) <= @tailwind_gust
     and @is_within_limits
-      == (9 * @crosswind_gust <= 4_630 * limits.crosswind
-        and 9 * @tailwind_gust <= 4_630 * limits.tailwind)
+      == (is_allowed(@crosswind_gust, limits.crosswind)
+        and is_allowed(@tailwind_gust, limits.tailwind))
 }
 
 // Whether a runway is the one within limits that has the highest headwind, to the nearest knot. The

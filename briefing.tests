@@ -113,6 +113,8 @@ fn PlainAirfield.record(edit self, wind: Wind?) {
 
 fn is_near(actual: Int, expected: F64) -> Bool { (F64(actual) - expected).abs() < 2.5 }
 
+fn can_take(speed: Int, limit: Int) -> Bool { rounded(speed) == 0 or in_knots(speed) <= F64(limit) }
+
 fn PlainAirfield.check(self, given: Briefing, limits: Limits) {
   now = @rounds.size
   mean = mean_of(@rounds[start_of(2, now)..].filter_map(round => round), now - 1)
@@ -144,8 +146,8 @@ fn PlainAirfield.check(self, given: Briefing, limits: Limits) {
 
     expect is_near(runway.tailwind_gust, tailwind)
     expect runway.is_within_limits
-      == (in_knots(runway.crosswind_gust) <= F64(limits.crosswind)
-        and in_knots(runway.tailwind_gust) <= F64(limits.tailwind))
+      == (can_take(runway.crosswind_gust, limits.crosswind)
+        and can_take(runway.tailwind_gust, limits.tailwind))
   }
 }
 
@@ -224,4 +226,23 @@ test "briefings agree with a plain version, and exactly with each runway's summa
 
     plain.check(airfield.briefing(limits), limits)
   }
+}
+
+// In millimeters a second. No wind with two such parts reaches half a knot.
+type Stir = Int where -182 <= it <= 182
+
+test "air that never stirs to half a knot closes no runway to any aircraft" (
+  headings: Runways,
+  mark: Bearing,
+  stirs: [(Stir, Stir); 6],
+  limits: Limits,
+) {
+  var airfield = Airfield.new(headings, mark)
+  for (east, north) in stirs {
+    for _ in 0..40 { airfield.record(Wind { east, north }) }
+  }
+
+  given = airfield.briefing(each(limits, Limits { crosswind: 0, tailwind: 0 }))
+  expect given.words() == "calm" and given.advised == headings[0]
+  expect given.runways.all(runway => runway.is_within_limits)
 }

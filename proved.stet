@@ -2,7 +2,7 @@
 
 import ./air { Air, after_reading }
 import ./airfield { Airfield, Runways, as_the_head_sees }
-import ./briefing { Briefing, Limits, RunwayWind }
+import ./briefing { Briefing, Limits, RunwayWind, is_allowed }
 import ./calibration { Calibration, Delays, remove_delays }
 import ./channel { Heard }
 import ./compass { Bearing, Heading, Speed }
@@ -423,11 +423,10 @@ spec fn ends_at(seconds: Recent, rounds: [Wind?], last: Int) -> Bool {
   }
 }
 
-// Whether 3 seconds had a mean crosswind and tailwind that an aircraft can take. A knot is
-// 4,630 / 9 millimeters a second.
+// Whether 3 seconds had a mean crosswind and tailwind that an aircraft can take.
 spec fn can_land_in(seconds: Recent, runway: Heading, limits: Limits) -> Bool {
-  9 * mean_crosswind(seconds, runway).abs() <= 4_630 * limits.crosswind
-    and 9 * mean_tailwind(seconds, runway) <= 4_630 * limits.tailwind
+  is_allowed(mean_crosswind(seconds, runway).abs(), limits.crosswind)
+    and is_allowed(mean_tailwind(seconds, runway), limits.tailwind)
 }
 
 // What staff say about the runway in use. In the laws below, they may give an order before each
