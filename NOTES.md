@@ -15,7 +15,7 @@ README.md's limits name the exceptions to rules 2, 3 and 9.
 8. Whatever came before, two paths that keep giving true timings in steady air give the wind by their 3,000th round, if the third is blocked or left out as late. If it's early, there's no wind for as long as that lasts.
 9. Right after a true wind, two paths that each skip a wave in that air give no wind, even beside a slightly later third.
 10. No round that waited becomes part of a gust or a mean.
-11. A runway is never advised if its mean crosswind or tailwind, or that of any span in the last 10 minutes, is over the aircraft's limit. A span is any 3 seconds that count for a gust.
+11. A runway is never advised if its mean crosswind or tailwind, or that of any span in the last 10 minutes, is over the aircraft's limit. One that rounds to 0 kt is never over a limit. A span is any 3 seconds that count for a gust.
 12. A briefing is unavailable exactly when a summary of the same rounds is, for the same reason.
 13. A round with no wind never counts as calm air or as a direction, so a rejected pulse never makes a lull, a tailwind or a wider range.
 14. Only staff change the runway in use. No wind, blackout or briefing does.
@@ -62,7 +62,7 @@ README.md's limits name the exceptions to rules 2, 3 and 9.
   - `270 degrees 20 knots`. A range of 60° or more adds `, varying between 240 and 310`.
 - Any of those adds `, maximum 33, minimum 12` if the rounded gust is 10 or more above the rounded mean speed.
 - A runway's headwind, crosswind and crosswind gust are exactly a summary's. Its tailwind gust is the strongest mean tailwind of a span in the gust's period, and is never below zero or the mean tailwind.
-- A runway is within limits if neither of those gusts is over its limit. They're compared in whole millimeters a second, as they're reported, and aren't rounded to knots.
+- A runway is within limits if neither of those gusts is over its limit. They're compared in whole millimeters a second, as they're reported, and aren't rounded to knots. But up to 257 mm/s rounds to 0 kt, and is within a limit of 0.
 - The best runway is the one within limits that has the highest headwind, to the nearest knot. The first listed wins a tie. If none is within limits, none is advised, and the rest of the briefing is still given.
 - The best runway is advised, unless the one in use is within limits and the best has less than 5 kt more headwind. Then the one in use is advised. Each headwind is rounded to the nearest knot first, and a tailwind is negative.
 - A new airfield has no runway in use. Staff can put one in use, or none, at any time, even while the wind is unavailable, and no recorded wind is lost.

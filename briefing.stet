@@ -39,7 +39,7 @@ pub data RunwayWind {
   crosswind_gust: Int,
   // The highest tailwind over 3 seconds. It's a size, and never below zero or the mean tailwind.
   tailwind_gust: Int,
-  // Whether neither gust is over the aircraft's limit.
+  // Whether neither gust is over the aircraft's limit. One that rounds to 0 kt never is.
   is_within_limits: Bool,
 }
 

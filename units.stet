@@ -11,5 +11,8 @@ pub fn knots(speed: Int) -> Int {
   Int((i128(speed) * 3_600 + speed.sign() * 926_000) / 1_852_000)
 }
 
-// Neither side is rounded.
-pub fn is_over(speed: Int, limit: Knots) -> Bool { i128(speed) * 3_600 > i128(limit) * 1_852_000 }
+// Neither side is rounded, but a speed that rounds to 0 kt is over no limit. Otherwise the noise in
+// a calm would be over a limit of 0.
+pub fn is_over(speed: Int, limit: Knots) -> Bool {
+  i128(speed) * 3_600 > i128(limit) * 1_852_000 and knots(speed) > 0
+}
