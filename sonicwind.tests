@@ -540,3 +540,25 @@ test "a calm with a little noise is within limits of 0" {
   given = beach.briefing(Limits { crosswind: 0, tailwind: 0 })
   expect given.words() == "calm" and given.advised == 250
 }
+
+// What staff are told in place of a report, and in place of a briefing.
+fn refusals(tower: Summary, beach: Airfield) -> [Text; 2] {
+  var told: [Text; 2] = ["", ""]
+  _ = tower.report() catch e { told[0] = "{e}" }
+  _ = beach.briefing(Limits { crosswind: 25, tailwind: 5 }) catch e { told[1] = "{e}" }
+  told
+}
+
+const no_wind_message = "wind unavailable: the latest round gave no wind"
+
+test "staff aren't told that paths are out of order while they wait or are late" {
+  var station = waiting_station(), beach = Airfield.new([250], 360)
+  if each(false, true) {
+    station = station_on_three_paths()
+    station.shift_first_path(4_000.0)
+    for edit path in station.head.paths { path.forced_skips = [1, 1] }
+  }
+
+  for _ in 0..3 * rounds_per_second { beach.record(station.round().wind) }
+  expect refusals(station.tower, beach).all(told => told == no_wind_message)
+}
