@@ -562,3 +562,18 @@ test "staff aren't told that paths are out of order while they wait or are late"
   for _ in 0..3 * rounds_per_second { beach.record(station.round().wind) }
   expect refusals(station.tower, beach).all(told => told == no_wind_message)
 }
+
+// A summary isn't told why a round had no wind, so its message can't give a cause.
+test "staff are told that the latest round gave no wind just when it did, whatever came before" (
+  spells: [(Wind?, u8); 6],
+) {
+  var tower = Summary.new(250), beach = Airfield.new([250], 360)
+  for (given, rounds) in spells {
+    for _ in 0..=Int(rounds) {
+      tower.record(given)
+      beach.record(given)
+    }
+
+    expect refusals(tower, beach).all(told => (told == no_wind_message) == (given is none))
+  }
+}
