@@ -46,6 +46,7 @@ README.md's limits name the exceptions to rules 2, 3 and 9.
 - A path's heater comes on after 2 seconds of bad rounds, and goes off after up to 30 seconds of good ones.
 - Calibration is refused if a path's timings span over 2 µs. A steady draft below about 0.6 m/s passes for a delay. Calibrating leaves the heaters as they are.
 - A report needs a wind in the latest round, and in 60 seconds of the last 2 minutes, so the first comes after a minute.
+- Whenever the latest round has no wind, whatever the cause, the message is `wind unavailable: the latest round gave no wind`.
 - Periods reach back to a multiple of 5 seconds, so they can be up to 5 seconds longer than stated.
 - A gust needs a wind in any 6 of its 12 rounds. It's always reported, however close to the mean, and is never below it.
 - The rounds missed are those in the gust's period that had no wind, and any that are still to come of the first 2,400. The gusts, the words and the advice don't depend on them.

@@ -46,7 +46,7 @@ pub type Unavailable =
 Unavailable is Shown {
   fn text(self) -> Text {
     match self {
-      :no_reading => "wind unavailable: fewer than two sound paths are working"
+      :no_reading => "wind unavailable: the latest round gave no wind"
       :too_few_readings => "wind unavailable: too few readings in the last 2 minutes"
     }
   }

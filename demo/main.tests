@@ -18,7 +18,7 @@ test "a briefing tells of the squall, and names a runway" {
   expect code == 0
   text = stdout.out.utf8_lossy()
   expect text.contains("briefing: 270 degrees 18 knots, maximum 33, minimum 15; use runway 250")
-  expect text.contains("briefing: wind unavailable: fewer than two sound paths are working")
+  expect text.contains("briefing: wind unavailable: the latest round gave no wind")
 }
 
 test "the advice stays on the runway in use, though the wind wanders toward another" {
