@@ -45,3 +45,21 @@ test "both lines say how many seconds were missed, if any were" {
   expect announce(airfield.briefing(limits))
     == "270 degrees 10 knots; use runway 270 (none is in use){ending}"
 }
+
+// The summary's line after a minute of one wind, and a minute of another.
+fn line_after(first: Wind, second: Wind) -> Text {
+  var summary = Summary.new(runway)
+  for round in 0..120 * rounds_per_second {
+    summary.record(if round < 60 * rounds_per_second { first } else { second })
+  }
+
+  describe(summary.report())
+}
+
+test "winds that cancel are variable, and only still air is calm" {
+  expect line_after(Wind { east: -5_144, north: 0 }, Wind { east: 5_144, north: 0 })
+    == "variable 10 kt, gusts 10, crosswind 0 from the right, gusts 9; 480 s missed"
+
+  still = Wind { east: 0, north: 0 }
+  expect line_after(still, still) == "calm; 480 s missed"
+}
