@@ -63,3 +63,18 @@ test "winds that cancel are variable, and only still air is calm" {
   still = Wind { east: 0, north: 0 }
   expect line_after(still, still) == "calm; 480 s missed"
 }
+
+test "any report's line gives its speed and gusts, unless it has neither speed nor direction" (
+  drawn: Report,
+) {
+  report = Report { ..drawn, speed: each(drawn.speed, 0, 257, 258) }
+  line = describe(report)
+  if report.direction is none and -257 <= report.speed <= 257 {
+    expect line.starts_with("calm")
+  } else {
+    from = report.direction.map(bearing => "{bearing.zero_pad(3)}°") else "variable"
+    expect line.starts_with(
+      "{from} {knots(report.speed)} kt, gusts {knots(report.gust)}, crosswind "
+    )
+  }
+}
