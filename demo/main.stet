@@ -29,9 +29,11 @@ fn time_missed(rounds: Int) -> Text {
 fn describe(report: Report) -> Text { describe_wind(report) + time_missed(report.missed) }
 
 fn describe_wind(report: Report) -> Text {
-  bearing = report.direction else return "calm"
+  if report.direction is none and knots(report.speed) == 0 { return "calm" }
+
+  from = report.direction.map(bearing => "{bearing.zero_pad(3)}°") else "variable"
   side = if report.crosswind < 0 { "left" } else { "right" }
-  "{bearing.zero_pad(3)}° {knots(report.speed)} kt, gusts {knots(report.gust)}, "
+  "{from} {knots(report.speed)} kt, gusts {knots(report.gust)}, "
     + "crosswind {knots(report.crosswind).abs()} from the {side}, gusts {knots(report.crosswind_gust)}"
 }
 
