@@ -1,8 +1,5 @@
 # Notes
 
-## Open question
-- Should a runway in use that's over the aircraft's limits ever be advised? The ticket that added it says to stay for any gain under 5 kt, and doesn't mention limits. That would break rule 11, as after a gust across the runway. So rule 11 wins, and the advice is then as if none were in use.
-
 ## Rules that must always hold
 README.md's limits name the exceptions to rules 2, 3 and 9.
 1. A rejected pulse never becomes a gust, or any other part of the wind.
@@ -66,6 +63,7 @@ README.md's limits name the exceptions to rules 2, 3 and 9.
 - A runway is within limits if neither of those gusts is over its limit. They're compared in whole millimeters a second, as they're reported, and aren't rounded to knots. But up to 257 mm/s rounds to 0 kt, and is within a limit of 0.
 - The best runway is the one within limits that has the highest headwind, to the nearest knot. The first listed wins a tie. If none is within limits, none is advised, and the rest of the briefing is still given.
 - The best runway is advised, unless the one in use is within limits and the best has less than 5 kt more headwind. Then the one in use is advised. Each headwind is rounded to the nearest knot first, and a tailwind is negative.
+- A runway in use that's over the limits is never advised, and the advice is then as if none were in use.
 - A new airfield has no runway in use. Staff can put one in use, or none, at any time, even while the wind is unavailable, and no recorded wind is lost.
 - Staff name a runway by its heading, where 0 and 360 are the same. If it's listed twice, the first is meant. Any other number is refused with an error, even one that's not a bearing, and nothing changes.
 - A briefing names the runway in use by the heading in the airfield's list, even if it's over the limits or no runway is advised.
