@@ -541,7 +541,6 @@ pub fn missed_after(
   follow(edit beach, orders.get(rounds.size))
   spec recent = max(rounds.size - 2_400, 0)
   proof winds_add_up(rounds, recent, rounds.size)
-  proof winds_add_up(rounds, recent / 20 * 20, rounds.size)
   proof winds_add_up(rounds, recent / 20 * 20, recent)
   (tower.report(), beach.briefing(limits))
 }
