@@ -344,10 +344,12 @@ spec fn lead_over_spray(rounds: [[Pair; 3]], steady: Int) -> Int {
 
 // Whatever came before, spray can't stop the wind for good unless it makes one round in five late.
 // There's a wind by the time that the steady rounds lead by 3,000, however the late ones fall, and
-// however many rounds are spoiled outright.
+// however many rounds come between that couldn't wait.
 pub fn spray_only_puts_the_wind_off(air: Air, rounds: [[Pair; 3]], steady: Int) -> Bool {
   proved require every pairs in rounds {
-    is_in_steady_air(pairs, steady) or is_slower_than(pairs, steady) or solve(pairs).wind is none
+    if sound_on_two_paths(pairs) is not none {
+      is_in_steady_air(pairs, steady) or is_slower_than(pairs, steady)
+    }
   }
 
   claim if lead_over_spray(rounds, steady) >= 3_000 { result }

@@ -128,6 +128,7 @@ pub spec fn winds_before(rounds: [Wind?], end: Int) -> Int {
   winds_before(rounds, end - 1) + Int(end <= rounds.size and rounds[end - 1] is not none)
 }
 
+// The winds in any stretch of rounds, and so the gaps, follow from those before its two ends.
 pub proof fn winds_add_up(rounds: [Wind?], start: Int, end: Int) {
   require 0 <= start <= end <= rounds.size
 
@@ -150,6 +151,7 @@ internal spec fn Summary.has_counted(self, rounds: [Wind?], done: Int) -> Bool {
     }
 }
 
+// A block that would start before the first round is empty.
 spec fn Block.has_counted(self, rounds: [Wind?], start: Int) -> Bool {
   (@rounds > 0) == (start >= 0)
     and @readings == winds_before(rounds, start + 20) - winds_before(rounds, start)
