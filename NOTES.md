@@ -1,5 +1,9 @@
 # Notes
 
+## Open questions
+- Should a splash that's taken for a wind end a wait? After a start in spray, the memory holds late air, and two true paths wait. A late round then fits the memory, so it doesn't wait: it gives a false wind, and ends the count. With one every 8 minutes, no true wind ever comes. For now, any wind ends the count.
+- Should rule 9 cover a third path that's within 1% of the two? If they have one late pulse each, and both of its pulses are about half a wave late, all three agree and may balance. That's 35 kt for a true 20. The timings are just those of a real drop of 11 °C, which three paths are allowed. For now, "slightly later" means late enough to be left out.
+
 ## Rules that must always hold
 README.md's limits name the exceptions to rules 2, 3 and 9.
 1. A rejected pulse never becomes a gust, or any other part of the wind.
