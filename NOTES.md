@@ -1,27 +1,19 @@
 # Notes
 
-## Open questions
-- Should a splash that's taken for a wind end a wait? After a start in spray, the memory holds late air, and two true paths wait. A late round then fits the memory, so it doesn't wait: it gives a false wind, and ends the count. With one every 8 minutes, no true wind ever comes. For now, any wind ends the count.
-- Should rule 9 cover a third path that's within 1% of the two? If they have one late pulse each, and both of its pulses are about half a wave late, all three agree and may balance. That's 35 kt for a true 20. The timings are just those of a real drop of 11 °C, which three paths are allowed. For now, "slightly later" means late enough to be left out.
-
 ## Rules that must always hold
-README.md's limits name the exceptions to rules 2, 3 and 9.
-1. A rejected pulse never becomes a gust, or any other part of the wind.
+README.md's limits name the exceptions to rules 2, 3 and 8.
+1. A rejected pulse never becomes a gust, or any other part of the wind. A round with no wind, such as one that waits, adds nothing to a gust or a mean. It never counts as calm air or as a direction, so it never makes a lull, a tailwind or a wider range.
 2. A timing that's a whole wave late is rejected, as long as one path was heard on time.
-3. One blocked path is left out, and the other two still give the wind. An early path isn't left out, and leaves no wind.
+3. One path that's blocked or late is left out, and the other two still give the wind. Whatever came before, they give it by their 3,000th round, if they keep giving true timings in steady air. An early path isn't left out, and there's no wind for as long as it's early.
 4. With two paths blocked, the wind is reported as unavailable, and never as calm or as the last value.
 5. Swapping every pair's travel times reverses the wind components exactly, once delays are removed.
 6. A gust, of speed or of crosswind, is never stronger than the strongest reading that was accepted.
 7. A calibration at the right temperature never takes a skipped wave for part of a delay.
-8. Whatever came before, two paths that keep giving true timings in steady air give the wind by their 3,000th round, if the third is blocked or left out as late. If it's early, there's no wind for as long as that lasts.
-9. Right after a true wind, two paths that each skip a wave in that air give no wind, even beside a slightly later third.
-10. No round that waited becomes part of a gust or a mean.
-11. A runway is never advised if its mean crosswind or tailwind, or that of any span in the last 10 minutes, is over the aircraft's limit. One that rounds to 0 kt is never over a limit. A span is any 3 seconds that count for a gust.
-12. A briefing is unavailable exactly when a summary of the same rounds is, for the same reason.
-13. A round with no wind never counts as calm air or as a direction, so a rejected pulse never makes a lull, a tailwind or a wider range.
-14. Only staff change the runway in use. No wind, blackout or briefing does.
-15. With no runway in use, the best runway is advised.
-16. Every round with no wind in the last 10 minutes counts as missed.
+8. Right after a true wind, two paths that each skip a wave in that air give no wind, if the third is blocked, or late enough to be left out.
+9. A runway is never advised if its mean crosswind or tailwind, or that of any span in the last 10 minutes, is over the aircraft's limit. One that rounds to 0 kt is never over a limit.
+10. A briefing is unavailable exactly when a summary of the same rounds is, for the same reason.
+11. Only staff change the runway in use. No wind, blackout or briefing does.
+12. Every round with no wind in the last 10 minutes counts as missed.
 
 ## Other rules
 - A late pulse is dropped along with its pair, and is never corrected. A late or garbled path counts as a blocked one.
@@ -66,8 +58,7 @@ README.md's limits name the exceptions to rules 2, 3 and 9.
 - A runway's headwind, crosswind and crosswind gust are exactly a summary's. Its tailwind gust is the strongest mean tailwind of a span in the gust's period, and is never below zero or the mean tailwind.
 - A runway is within limits if neither of those gusts is over its limit. They're compared in whole millimeters a second, as they're reported, and aren't rounded to knots. But up to 257 mm/s rounds to 0 kt, and is within a limit of 0.
 - The best runway is the one within limits that has the highest headwind, to the nearest knot. The first listed wins a tie. If none is within limits, none is advised, and the rest of the briefing is still given.
-- The best runway is advised, unless the one in use is within limits and the best has less than 5 kt more headwind. Then the one in use is advised. Each headwind is rounded to the nearest knot first, and a tailwind is negative.
-- A runway in use that's over the limits is never advised, and the advice is then as if none were in use.
+- The best runway is advised, unless one is in use that's within limits, and the best has less than 5 kt more headwind. Then the one in use is advised. Each headwind is rounded to the nearest knot first, and a tailwind is negative.
 - A new airfield has no runway in use. Staff can put one in use, or none, at any time, even while the wind is unavailable, and no recorded wind is lost.
 - Staff name a runway by its heading, where 0 and 360 are the same. If it's listed twice, the first is meant. Any other number is refused with an error, even one that's not a bearing, and nothing changes.
 - A briefing names the runway in use by the heading in the airfield's list, even if it's over the limits or no runway is advised.
