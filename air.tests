@@ -1,3 +1,4 @@
+import ./rounds { minute }
 import ./weather {
   Bearing, Lag, Side, Skips, SoundSpeed, Waves, Weather, WindSpeed, lagging, on_time,
   one_pulse_late,
@@ -5,7 +6,6 @@ import ./weather {
 import ./wind { Flight, Transit }
 
 const breeze = Weather { speed: 8_000, toward: 70, sound: 337_000 }
-const rounds_per_minute = 240
 
 fn air_after(weather: Weather) -> Air {
   var air = Air.new()
@@ -106,7 +106,7 @@ test "two late paths are refused for an hour, if they're never steady for over 1
   var air = air_after(breeze)
   late = one_pulse_late(true)
   pairs = [Pair.blocked, breeze.skipping(1, late), breeze.skipping(2, late)]
-  for round in 0..60 * rounds_per_minute {
+  for round in 0..60 * minute {
     reading = air.read(restless(breeze, round, pairs))
     expect reading == Reading { wind: none, paths: [:blocked, :late, :late] }
   }
@@ -116,28 +116,28 @@ test "two late paths are refused for an hour, if they're never steady for over 1
 
 test "a quarter of an hour of three late paths doesn't let two through" {
   var air = air_after(breeze)
-  for _ in 0..15 * rounds_per_minute { expect air.read(every_pulse_late(breeze)).wind is none }
+  for _ in 0..15 * minute { expect air.read(every_pulse_late(breeze)).wind is none }
   expect air.read(two_late_paths(breeze)) == refused_as_late
 }
 
 test "air that cooled by 10 °C during a blackout of 10 minutes is believed" {
   var air = air_after(breeze)
   third = each(Pair.blocked, breeze.pairs()[2])
-  for _ in 0..10 * rounds_per_minute { _ = air.read([:blocked, :blocked, third]) }
+  for _ in 0..10 * minute { _ = air.read([:blocked, :blocked, third]) }
   colder = Weather { ..breeze, sound: 331_000 }
   expect colder.matches(air.read(without_first_path(colder)))
 }
 
 test "one wind after a long blackout is enough to catch late paths again" {
   var air = air_after(breeze)
-  for _ in 0..60 * rounds_per_minute { _ = air.read([:blocked, :blocked, :blocked]) }
+  for _ in 0..60 * minute { _ = air.read([:blocked, :blocked, :blocked]) }
   expect breeze.matches(air.read(each(breeze.pairs(), without_first_path(breeze))))
   expect air.read(two_late_paths(breeze)) == refused_as_late
 }
 
 test "a blackout of 8 minutes doesn't let late paths through" {
   var air = air_after(breeze)
-  for _ in 0..8 * rounds_per_minute { _ = air.read([:blocked, :blocked, :blocked]) }
+  for _ in 0..8 * minute { _ = air.read([:blocked, :blocked, :blocked]) }
   expect air.read(two_late_paths(breeze)) == refused_as_late
 }
 
@@ -149,7 +149,7 @@ test "after any blackout, wet paths are refused, and believed as soon as they're
 ) {
   // The air may have warmed by 3 °C meanwhile, which hides some of the lateness.
   var air = air_after(Weather { ..breeze, sound: max(weather.sound - each(0, 1_900), 306_000) })
-  for _ in 0..minutes * rounds_per_minute { _ = air.read([:blocked, :blocked, :blocked]) }
+  for _ in 0..minutes * minute { _ = air.read([:blocked, :blocked, :blocked]) }
 
   is_one_blocked = each(true, false)
   for waves in reverse 0..=2 {
@@ -162,7 +162,7 @@ test "after any blackout, wet paths are refused, and believed as soon as they're
 
 test "late paths are caught all day, as the air warms by 20 °C and cools again" {
   // That's over 4 hours, or else 2 minutes, which is as fast as the memory follows.
-  rounds = each(4 * 60, 2) * rounds_per_minute
+  rounds = each(4 * 60, 2) * minute
   has_three = each(true, false)
   var air = air_after(breeze)
   for round in 0..2 * rounds {
@@ -178,8 +178,8 @@ test "three paths that insist on colder air are believed in the end" {
 
   // A drop of 20 °C has the timings of a wave skipped by every pulse.
   colder = Weather { ..breeze, sound: 325_000 }
-  for _ in 0..16 * rounds_per_minute { expect air.read(colder.pairs()).wind is none }
-  for _ in 0..rounds_per_minute { _ = air.read(colder.pairs()) }
+  for _ in 0..16 * minute { expect air.read(colder.pairs()).wind is none }
+  for _ in 0..minute { _ = air.read(colder.pairs()) }
   expect colder.matches(air.read(colder.pairs()))
 
   // That wind ends the allowance.
@@ -199,13 +199,13 @@ test "a sudden drop of 4 °C doesn't interrupt the wind" {
 
   // A squall may change the wind too, and bring spray that spoils some rounds.
   spoiled = each([Pair.blocked; 3], two_late_paths(breeze))
-  for _ in 0..each(0, 1, rounds_per_minute) { _ = air.read(spoiled) }
+  for _ in 0..each(0, 1, minute) { _ = air.read(spoiled) }
   colder = each(
     Weather { ..breeze, sound: 334_600 },
     Weather { speed: 20_000, toward: 200, sound: 334_600 },
   )
   pairs = each(colder.pairs(), without_first_path(colder))
-  for _ in 0..rounds_per_minute { expect colder.matches(air.read(pairs)) }
+  for _ in 0..minute { expect colder.matches(air.read(pairs)) }
   expect air.read(two_late_paths(colder)) == refused_as_late
 }
 
@@ -213,17 +213,17 @@ test "when 30 seconds of air that's 15 °C warmer end, two paths only wait if it
   var air = air_after(breeze)
   hot = Weather { ..breeze, sound: 345_800 }
   (pairs, wait) = each((hot.pairs(), 2_400), (without_first_path(hot), 0))
-  for _ in 0..rounds_per_minute / 2 { _ = air.read(pairs) }
+  for _ in 0..minute / 2 { _ = air.read(pairs) }
   for _ in 0..wait {
     expect air.read(without_first_path(breeze)) == refused_as_late
   }
 
-  for _ in 0..rounds_per_minute { expect breeze.matches(air.read(without_first_path(breeze))) }
+  for _ in 0..minute { expect breeze.matches(air.read(without_first_path(breeze))) }
 }
 
 test "one wind after a long spell of late paths is enough to believe a sudden drop again" {
   var air = air_after(breeze)
-  for round in 0..60 * rounds_per_minute {
+  for round in 0..60 * minute {
     _ = air.read(restless(breeze, round, two_late_paths(breeze)))
   }
 
@@ -234,7 +234,7 @@ test "one wind after a long spell of late paths is enough to believe a sudden dr
 
 test "two late paths stay refused while the air warms by 7 °C" {
   var air = air_after(breeze)
-  rounds = each(6, 60) * rounds_per_minute
+  rounds = each(6, 60) * minute
   is_one_on_time = each(true, false)
   start = each(0, 2_400)
   for round in 0..rounds {
@@ -347,9 +347,9 @@ test "a path with one pulse early and the other late doesn't spoil three paths' 
 
 test "an hour of early paths, never steady for over 10 minutes, gives no wind and leaves no trace" {
   var air = air_after(breeze)
-  for _ in 0..rounds_per_minute { _ = air.read(without_first_path(breeze)) }
+  for _ in 0..minute { _ = air.read(without_first_path(breeze)) }
   early = both_off(:early, breeze)[each(0..4)]
-  for round in 0..60 * rounds_per_minute {
+  for round in 0..60 * minute {
     expect air.read(restless(breeze, round, early, :early))
       == Reading { wind: none, paths: [:blocked, :inconsistent, :inconsistent] }
   }
@@ -385,7 +385,7 @@ test "air that warmed by 10 °C in 10 minutes without a wind is believed" {
   var air = air_after(breeze)
   impossible = [Pair.timed(Transit { out: 800_000, back: 800_000 }); 3]
   spoiled = each([Pair.blocked; 3], two_late_paths(breeze), impossible)
-  for _ in 0..10 * rounds_per_minute { _ = air.read(spoiled) }
+  for _ in 0..10 * minute { _ = air.read(spoiled) }
   warmer = Weather { ..breeze, sound: 343_000 }
   expect warmer.matches(air.read(without_first_path(warmer)))
 }
@@ -394,22 +394,22 @@ test "if two late paths were believed for want of a memory, the true wind is bel
   var air = Air.new()
   if each(true, false) {
     _ = air.read(breeze.pairs())
-    for _ in 0..60 * rounds_per_minute { _ = air.read([:blocked, :blocked, :blocked]) }
+    for _ in 0..60 * minute { _ = air.read([:blocked, :blocked, :blocked]) }
   }
 
-  for _ in 0..rounds_per_minute { _ = air.read(two_late_paths(breeze)) }
-  for _ in 0..10 * rounds_per_minute { _ = air.read(without_first_path(breeze)) }
+  for _ in 0..minute { _ = air.read(two_late_paths(breeze)) }
+  for _ in 0..10 * minute { _ = air.read(without_first_path(breeze)) }
   expect breeze.matches(air.read(without_first_path(breeze)))
 }
 
 // Some time in which each path is blocked, or skips the same waves in every round.
-type Spell { speed: WindSpeed, toward: Bearing, paths: Paths, minutes: SpellMinutes }
+type PathSpell { speed: WindSpeed, toward: Bearing, paths: Paths, minutes: SpellMinutes }
 type SpellMinutes = Int where 0 <= it <= 25
 
 // Paths that are late alike are the ones that get believed, and would seldom be drawn by chance.
 type Paths = alike(Skips) | two_alike(Skips) | unlike([Skips?; 3])
 
-fn Spell.pairs(self, sound: SoundSpeed) -> [Pair; 3] {
+fn PathSpell.pairs(self, sound: SoundSpeed) -> [Pair; 3] {
   weather = Weather { speed: @speed, toward: @toward, sound }
   skips: [Skips?; 3] = match @paths {
     :alike(all) => [all, all, all]
@@ -427,35 +427,35 @@ fn Spell.pairs(self, sound: SoundSpeed) -> [Pair; 3] {
 
 test "whatever was late or blocked before, two true paths give the wind within 10 minutes" (
   sound: SoundSpeed,
-  spells: [Spell; 4],
+  spells: [PathSpell; 4],
 ) {
   var air = Air.new()
   now = Weather { ..breeze, sound }
   for spell in spells {
     pairs = spell.pairs(sound)
-    for _ in 0..=spell.minutes * rounds_per_minute { _ = air.read(pairs) }
+    for _ in 0..=spell.minutes * minute { _ = air.read(pairs) }
 
     var with_three = copy air, with_two = copy air
     expect now.matches(with_three.read(now.pairs()))
     true_pairs = without_first_path(now)
-    for _ in 0..10 * rounds_per_minute { _ = with_two.read(true_pairs) }
+    for _ in 0..10 * minute { _ = with_two.read(true_pairs) }
     expect now.matches(with_two.read(true_pairs))
   }
 }
 
 // Each spell has its own speed of sound.
-fn air_with(history: [(SoundSpeed, Spell)]) -> Air {
+fn air_with(history: [(SoundSpeed, PathSpell)]) -> Air {
   var air = Air.new()
   for (sound, spell) in history {
     pairs = spell.pairs(sound)
-    for _ in 0..=spell.minutes * rounds_per_minute { _ = air.read(pairs) }
+    for _ in 0..=spell.minutes * minute { _ = air.read(pairs) }
   }
 
   air
 }
 
 test "whatever the air and the paths did before, two true paths give the wind by round 3,000" (
-  history: [(SoundSpeed, Spell); 3],
+  history: [(SoundSpeed, PathSpell); 3],
   now: Weather,
   lag: Lag,
 ) {
@@ -514,7 +514,7 @@ test "each late round puts off the end of a wait by just 5 rounds, and never giv
 }
 
 test "right after a true wind, two paths that each skip a wave give none, whatever came before" (
-  history: [(SoundSpeed, Spell); 2],
+  history: [(SoundSpeed, PathSpell); 2],
   before: Weather,
   now: Weather,
   skips: [Skips; 2],
@@ -527,7 +527,7 @@ test "right after a true wind, two paths that each skip a wave give none, whatev
   last = Weather { ..before, sound: now.sound }
   true_pairs = each(last.pairs(), without_first_path(last))
   var reading = air.read(true_pairs)
-  for _ in 0..2 * 60 * rounds_per_minute {
+  for _ in 0..2 * 60 * minute {
     if reading.wind is not none { break }
     reading = air.read(true_pairs)
   }
@@ -616,10 +616,10 @@ test "the true wind isn't shut out by late paths that hid in warmer air" {
   warmer = Weather { ..breeze, sound }
   rejected = [Pair.blocked, breeze.skipping(1, one_pulse_late(true)), :timed(breeze.transit(2))]
   spoiled = each(rejected, [Pair.blocked; 3])
-  for _ in 0..minutes * rounds_per_minute { _ = air.read(spoiled) }
+  for _ in 0..minutes * minute { _ = air.read(spoiled) }
   _ = air.read(two_late_paths(warmer))
 
-  for _ in 0..10 * rounds_per_minute { _ = air.read(without_first_path(warmer)) }
+  for _ in 0..10 * minute { _ = air.read(without_first_path(warmer)) }
   expect warmer.matches(air.read(without_first_path(warmer)))
 }
 
@@ -627,7 +627,7 @@ test "a sensor that has only ever had two paths refuses early ones for 8 minutes
   var air = Air.new()
   _ = air.read(without_first_path(breeze))
   early = both_off(:early, breeze)[each(0..4)]
-  for _ in 0..8 * rounds_per_minute { expect air.read(early).wind is none }
+  for _ in 0..8 * minute { expect air.read(early).wind is none }
 }
 
 // This is why a drop that large has to wait, unless the third path clears.
@@ -660,12 +660,12 @@ fn storm_with_every_path_late() -> [Pair; 3] {
 test "an hour of rejected pulses doesn't let late ones through" {
   var air = air_after(storm)
   rejected = [Pair.blocked, storm.skipping(1, one_pulse_late(true)), :timed(storm.transit(2))]
-  for _ in 0..60 * rounds_per_minute { expect air.read(rejected).wind is none }
+  for _ in 0..60 * minute { expect air.read(rejected).wind is none }
   expect air.read(storm_with_every_path_late()).wind is none
 }
 
 test "nor does a blackout of 2 minutes" {
   var air = air_after(storm)
-  for _ in 0..2 * rounds_per_minute { _ = air.read([:blocked, :blocked, :blocked]) }
+  for _ in 0..2 * minute { _ = air.read([:blocked, :blocked, :blocked]) }
   expect air.read(storm_with_every_path_late()).wind is none
 }

@@ -1,20 +1,7 @@
 import ./arc { Arc }
+import ./rounds { blowing, minute, second, still_air }
 import ./summary { Summary }
 import ./units { knots }
-
-const second = 4
-const minute = 60 * second
-const still_air = Wind { east: 0, north: 0 }
-
-// A wind as a pilot gives it: where it's from, by the head's mark, and its speed in knots.
-fn blowing(from: Int, speed: F64) -> Wind {
-  angle = F64(from).to_radians()
-  Wind { east: millimeters(-speed * angle.sin()), north: millimeters(-speed * angle.cos()) }
-}
-
-fn millimeters(speed: F64) -> Int {
-  (speed * 1_852.0 / 3.6).round().to_int() else panic("the speed is finite")
-}
 
 fn beach(mark: Bearing = 360) -> Airfield { Airfield.new([250, 70, 290, 110, 330, 150], mark) }
 

@@ -1,6 +1,8 @@
 // Compares briefings with a plain version, which keeps every round and works in floats.
 
 import ./airfield { Airfield, Runways, UnknownRunway }
+import ./plain { is_near, mean_of, start_of, whole, winds_in }
+import ./rounds { with_losses }
 import ./summary { Summary }
 import ./wind { Wind }
 
@@ -9,8 +11,6 @@ fn nearest(x: F64) -> Int { x.round().to_int() else panic("it's finite") }
 fn in_knots(speed: Int) -> F64 { F64(speed) * 3_600.0 / 1_852_000.0 }
 
 fn rounded(speed: Int) -> Int { nearest(in_knots(speed)) }
-
-fn whole(wind: Wind) -> F64 { F64(wind.east).hypot(F64(wind.north)) }
 
 fn on_the_compass(degrees: Int) -> Int {
   if degrees.floor_mod(360) == 0 { 360 } else { degrees.floor_mod(360) }
@@ -23,14 +23,12 @@ fn nearest_ten(degrees: Int) -> Int {
 // The mean of some winds, and the round in which they ended.
 type Mean { end: Int, speed: F64, east: F64, north: F64 }
 
-fn mean_of(winds: [Wind], end: Int) -> Mean {
-  var speed = 0.0
-  for wind in winds { speed += whole(wind) }
+fn Mean.new(winds: [Wind], end: Int) -> Mean {
   Mean {
     end,
-    speed: speed / F64(winds.size),
-    east: F64(winds.sum(wind => wind.east)) / F64(winds.size),
-    north: F64(winds.sum(wind => wind.north)) / F64(winds.size),
+    speed: mean_of(winds, whole),
+    east: mean_of(winds, wind => F64(wind.east)),
+    north: mean_of(winds, wind => F64(wind.north)),
   }
 }
 
@@ -44,9 +42,6 @@ fn Mean.tens(self, mark: Int) -> Int? {
   if rounded(nearest(east.hypot(north).floor())) == 0 { return none }
   nearest_ten(nearest((-east).atan2(-north).to_degrees()) + mark)
 }
-
-// Where a period starts, since it reaches back to a multiple of 5 seconds.
-fn start_of(minutes: Int, now: Int) -> Int { max((now - minutes * 240).round_down(20), 0) }
 
 fn plain_range(directions: Set<Int>) -> Arc? {
   if directions.is_empty() { return none }
@@ -107,17 +102,15 @@ type PlainAirfield {
 fn PlainAirfield.record(edit self, wind: Wind?) {
   for edit summary in @summaries { summary.record(wind) }
   @rounds.push(wind)
-  winds = @rounds.last_items(12).filter_map(round => round)
-  if winds.size >= 6 { @spans.push(mean_of(winds, @rounds.size - 1)) }
+  winds = winds_in(@rounds.last_items(12))
+  if winds.size >= 6 { @spans.push(Mean(winds, @rounds.size - 1)) }
 }
-
-fn is_near(actual: Int, expected: F64) -> Bool { (F64(actual) - expected).abs() < 2.5 }
 
 fn can_take(speed: Int, limit: Int) -> Bool { rounded(speed) == 0 or in_knots(speed) <= F64(limit) }
 
 fn PlainAirfield.check(self, given: Briefing, limits: Limits) {
   now = @rounds.size
-  mean = mean_of(@rounds[start_of(2, now)..].filter_map(round => round), now - 1)
+  mean = Mean(winds_in(@rounds[start_of(2, now)..]), now - 1)
   spans = @spans.filter(span => span.end >= start_of(10, now))
 
   var lull = mean.speed
@@ -153,7 +146,7 @@ fn PlainAirfield.check(self, given: Briefing, limits: Limits) {
 
 // A spell of one wind, in which every nth round may be lost. Its wind is usually a breeze near the
 // prevailing one, or nearly every range would be wide and every runway over its limits.
-type Spell { air: SpellAir, length: SpellLength, lose_every: u8 }
+type BreezeSpell { air: SpellAir, length: SpellLength, lose_every: u8 }
 type SpellAir = breeze(i8, u8) | breath(i8, u8) | anything(Wind?)
 type SpellLength = flurry(FlurryRounds) | lasting(LastingRounds)
 type FlurryRounds = Int where 1 <= it <= 15
@@ -199,7 +192,7 @@ test "briefings agree with a plain version, and exactly with each runway's summa
   headings: Runways,
   mark: Bearing,
   prevailing: Bearing,
-  spells: [(Spell, Order, Limit, Limit); 12],
+  spells: [(BreezeSpell, Order, Limit, Limit); 12],
 ) {
   set_time_limit(120s)
   summaries = headings.map(heading => Summary.new(on_the_compass(heading - mark)))
@@ -210,9 +203,7 @@ test "briefings agree with a plain version, and exactly with each runway's summa
       :lasting(many) => many
     }
 
-    for round in 1..=rounds {
-      is_lost = spell.lose_every > 1 and round % spell.lose_every == 0
-      wind = if is_lost { none } else { spell.air.wind(prevailing) }
+    for wind in with_losses(spell.air.wind(prevailing), rounds, spell.lose_every) {
       airfield.record(wind)
       plain.record(wind)
     }

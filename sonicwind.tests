@@ -1,5 +1,6 @@
 import random
 import ./head { Echo }
+import ./rounds { minute, second }
 import ./simulator { SimulatedHead }
 
 fn head_in_a_westerly() -> SimulatedHead {
@@ -82,7 +83,7 @@ test "a path is heated whatever is wrong with it" {
     (400_000.0, PathState.garbled),
   )
   Head.paths[2].delays_ns[0] += error_ns
-  for _ in 0..2 * rounds_per_second { expect sensor.measure().paths[2] == state }
+  for _ in 0..2 * second { expect sensor.measure().paths[2] == state }
   expect sensor.is_heating(2) and Head.paths[2].is_heated
 }
 
@@ -99,7 +100,7 @@ test "a clear path isn't heated because the other two are blocked" {
   var sensor = running_sensor()
   Head.paths[0].water = 100.0
   Head.paths[2].water = 100.0
-  for _ in 0..3 * rounds_per_second { _ = sensor.measure() }
+  for _ in 0..3 * second { _ = sensor.measure() }
   expect sensor.is_heating(0) and not sensor.is_heating(1) and sensor.is_heating(2)
 }
 
@@ -147,7 +148,7 @@ expect [0, 257, 258, 10_289, -10_289, 75_000].map(knots) == [0, 0, 1, 20, -20, 1
 
 test "ten minutes of skipped waves in a steady wind make no gust" {
   var sensor = running_sensor(), tower = Summary.new(250), dice = random.new(7)
-  for _ in 0..10 * 60 * rounds_per_second {
+  for _ in 0..10 * minute {
     for edit path in Head.paths {
       path.forced_skips = [u8(dice.below(8) / 7), u8(dice.below(8) / 7)]
     }
@@ -164,12 +165,12 @@ test "3 seconds of two early paths beside a blocked one make no gust" {
   Head.blow(270.0, 10.289)
   var sensor = running_sensor(), tower = Summary.new(270)
   Head.paths[0].water = 100.0
-  for _ in 0..120 * rounds_per_second { tower.record(sensor.measure().wind) }
+  for _ in 0..2 * minute { tower.record(sensor.measure().wind) }
 
   // The simulator can't force an early wave, but a shorter delay gives the same timing.
   Head.paths[1].delays_ns[0] -= 25_000.0
   Head.paths[2].delays_ns[1] -= 25_000.0
-  for _ in 0..3 * rounds_per_second {
+  for _ in 0..3 * second {
     reading = sensor.measure()
     expect reading == Reading { wind: none, paths: [:blocked, :inconsistent, :inconsistent] }
     tower.record(reading.wind)
@@ -188,7 +189,7 @@ test "a path that keeps skipping waves leaves the same reports as one that's blo
   var dice = random.new(seed), wet = head_in_a_westerly(), skipping = head_in_a_westerly()
   var wet_sensor = running_sensor(), skipping_sensor = running_sensor()
   var wet_tower = Summary.new(runway), skipping_tower = Summary.new(runway)
-  for round in 1..=70 * rounds_per_second {
+  for round in 1..=70 * second {
     from = F64(dice.below(360))
     speed = F64(dice.below(60))
     wet.blow(from, speed)
@@ -203,7 +204,7 @@ test "a path that keeps skipping waves leaves the same reports as one that's blo
 
     wet_tower.record(with Head = edit wet { wet_sensor.measure().wind })
     skipping_tower.record(with Head = edit skipping { skipping_sensor.measure().wind })
-    if round >= 60 * rounds_per_second { expect skipping_tower.report() == wet_tower.report() }
+    if round >= minute { expect skipping_tower.report() == wet_tower.report() }
   }
 }
 
@@ -232,20 +233,20 @@ test "with one path blocked for good, the wind outlasts a sudden drop and a warm
   Head.paths[each(0..3)].water = 100.0
   (spell, after) = each((10.0, 6.0), (25.0, 10.0), (16.0, 10.0))
   Head.celsius = spell
-  for _ in 0..each(30, 600) * rounds_per_second {
+  for _ in 0..each(30, 600) * second {
     // Air that's suddenly 15 °C warmer has the timings of two early paths.
     expect is_true(sensor.measure()) == (spell < 25.0)
   }
 
   Head.celsius = after
-  for _ in 0..60 * rounds_per_second { expect is_true(sensor.measure()) }
+  for _ in 0..minute { expect is_true(sensor.measure()) }
 }
 
 test "after a sudden drop of 10 °C, there's a wind as soon as three paths are clear" {
   var sensor = running_sensor()
   Head.celsius = 0.0
   Head.paths[0].water = 100.0
-  for _ in 0..each(0, 600) * rounds_per_second { _ = sensor.measure() }
+  for _ in 0..each(0, 600) * second { _ = sensor.measure() }
   Head.paths[0].water = 0.0
   expect is_true(sensor.measure())
 }
@@ -253,14 +254,14 @@ test "after a sudden drop of 10 °C, there's a wind as soon as three paths are c
 test "as a head dries after 40 minutes of spray, no wind is false, and two paths are enough" {
   var sensor = running_sensor()
   for edit path in Head.paths { path.water = 100.0 }
-  for _ in 0..40 * 60 * rounds_per_second { _ = sensor.measure() }
+  for _ in 0..40 * minute { _ = sensor.measure() }
 
   // A path skips fewer and fewer waves as it dries.
-  for round in 0..60 * rounds_per_second {
+  for round in 0..minute {
     Head.dry_for(250ms)
     Head.paths[0].water = 100.0
     reading = sensor.measure()
-    expect is_true(reading) or (reading.wind is none and round < 15 * rounds_per_second)
+    expect is_true(reading) or (reading.wind is none and round < 15 * second)
   }
 }
 
@@ -272,11 +273,9 @@ test "a sensor that starts in spray has a wind again within 10 minutes of two pa
 
   for edit path in Head.paths { path.water = 0.0 }
   Head.paths[0].water = 100.0
-  for _ in 0..10 * 60 * rounds_per_second { _ = sensor.measure() }
+  for _ in 0..10 * minute { _ = sensor.measure() }
   expect is_true(sensor.measure())
 }
-
-const minute = 60 * rounds_per_second
 
 // A sensor on runway 33, with its own head and the summary of its readings.
 type Station { head: SimulatedHead, sensor: Sensor, tower: Summary }
@@ -293,7 +292,7 @@ fn station_on_three_paths(wind_knots: F64 = 20.0) -> Station {
 fn station_on_two_paths(wind_knots: F64 = 20.0) -> Station {
   var station = station_on_three_paths(wind_knots)
   station.head.paths[0].water = 100.0
-  station.expect_true_wind(rounds_per_second)
+  station.expect_true_wind(second)
   station
 }
 
@@ -445,7 +444,7 @@ test "after a wait, late paths are judged from the new air, and have a wait of t
 test "a spell of hot air that's shorter than the wait leaves no trace" {
   var station = station_on_two_paths()
   station.head.celsius = 25.0
-  station.expect_no_wind(30 * rounds_per_second)
+  station.expect_no_wind(30 * second)
   station.head.celsius = 10.0
   station.expect_true_wind(1)
 }
@@ -486,12 +485,12 @@ test "a slightly late path is left out, and only it is heated" {
 
 test "a slightly early path leaves no wind, and so does a slightly late one beside a blocked one" {
   var station = station_on_three_paths()
-  (shift, water, second) =
+  (shift, water, verdict) =
     each((-4_000.0, 0.0, PathState.inconsistent), (4_000.0, 100.0, PathState.blocked))
   station.shift_first_path(shift)
   station.head.paths[1].water = water
   for _ in 0..13 * minute {
-    expect station.round() == Reading { wind: none, paths: [:inconsistent, second, :inconsistent] }
+    expect station.round() == Reading { wind: none, paths: [:inconsistent, verdict, :inconsistent] }
   }
 }
 
@@ -499,7 +498,7 @@ test "two paths that skip a wave are called late beside a third that's slightly 
   var station = station_on_three_paths()
   station.shift_first_path(4_000.0)
   for edit path in station.head.paths { path.forced_skips = [1, 1] }
-  for _ in 0..3 * rounds_per_second {
+  for _ in 0..3 * second {
     expect station.round() == Reading { wind: none, paths: [:late, :late, :late] }
   }
 }
@@ -508,7 +507,7 @@ test "late pulses leave a briefing unavailable, and then no trace in it" {
   var sensor = new_sensor(), beach = Airfield.new([250, 70, 290, 110, 330, 150], 360)
   limits = Limits { crosswind: 25, tailwind: 5 }
   Head.blow(290.0, 20.0 * 1_852.0 / 3_600.0)
-  for round in 1..=120 * rounds_per_second {
+  for round in 1..=2 * minute {
     beach.record(sensor.measure().wind)
     if round == 239 { expect beach.briefing(limits) fails :too_few_readings }
     if round == 240 { expect beach.briefing(limits) succeeds }
@@ -517,7 +516,7 @@ test "late pulses leave a briefing unavailable, and then no trace in it" {
   Head.paths[0].water = 100.0
   Head.paths[1].forced_skips = [0, 1]
   Head.paths[2].forced_skips = [1, 0]
-  for _ in 0..20 * rounds_per_second {
+  for _ in 0..20 * second {
     beach.record(sensor.measure().wind)
     expect beach.briefing(limits) fails :no_reading
   }
@@ -559,7 +558,7 @@ test "staff aren't told that paths are out of order while they wait or are late"
     for edit path in station.head.paths { path.forced_skips = [1, 1] }
   }
 
-  for _ in 0..3 * rounds_per_second { beach.record(station.round().wind) }
+  for _ in 0..3 * second { beach.record(station.round().wind) }
   expect refusals(station.tower, beach).all(told => told == no_wind_message)
 }
 

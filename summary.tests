@@ -1,4 +1,6 @@
-const minute = 60 * rounds_per_second
+import ./plain { is_near, mean_of, start_of, whole, winds_in }
+import ./rounds { minute, second, still_air, with_losses }
+
 const westerly = Wind { east: 10_000, north: 0 }
 
 fn Summary.repeat(edit self, wind: Wind?, rounds: Int) {
@@ -25,7 +27,7 @@ test "a wind that swings about north averages to north" {
 test "the mean forgets after 2 minutes" {
   var summary = Summary.new(90)
   summary.repeat(westerly, minute)
-  summary.repeat(Wind { east: 0, north: 0 }, 2 * minute)
+  summary.repeat(still_air, 2 * minute)
   expect summary.report() is Report { speed: 0, direction: none, .. }
 }
 
@@ -55,7 +57,7 @@ test "a gust is a mean over 3 seconds, and is kept for 10 minutes" {
   expect summary.report() is Report { gust: 11_000, crosswind_gust: 11_000, .. }
   summary.repeat(westerly, 10 * minute - 1)
   expect summary.report().gust == 11_000
-  summary.repeat(westerly, 5 * rounds_per_second)
+  summary.repeat(westerly, 5 * second)
   expect summary.report().gust == 10_000
 }
 
@@ -106,23 +108,10 @@ test "a lone reading between two gaps isn't a gust" {
 
 // The plain version keeps every round, and works in floats.
 
-fn winds_in(rounds: [Wind?]) -> List<Wind> { rounds.filter_map(round => round) }
-
-fn mean_of(winds: [Wind], part: fn(Wind) -> F64) -> F64 {
-  var sum = 0.0
-  for wind in winds { sum += part(wind) }
-  sum / F64(winds.size)
-}
-
-fn whole(wind: Wind) -> F64 { F64(wind.east).hypot(F64(wind.north)) }
-
 fn part_from(wind: Wind, bearing: Int) -> F64 {
   -F64(wind.east) * F64(bearing).to_radians().sin()
     - F64(wind.north) * F64(bearing).to_radians().cos()
 }
-
-// Where a period starts, since it reaches back to a multiple of 5 seconds.
-fn start_of(minutes: Int, now: Int) -> Int { max((now - minutes * 240).round_down(20), 0) }
 
 fn peak_of(rounds: [Wind?], part: fn(Wind) -> F64) -> F64 {
   var peak = mean_of(winds_in(rounds[start_of(2, rounds.size)..]), part).abs()
@@ -138,17 +127,14 @@ fn missed_in(rounds: [Wind?]) -> Int {
   rounds[start_of(10, rounds.size)..].count(round => round is none) + max(2_400 - rounds.size, 0)
 }
 
-fn is_near(actual: Int, expected: F64) -> Bool { (F64(actual) - expected).abs() < 2.5 }
-
 // A spell of one wind, in which every nth round may be lost.
-type Spell { wind: Wind?, rounds: SpellRounds, lose_every: u8 }
+type WindSpell { wind: Wind?, rounds: SpellRounds, lose_every: u8 }
 type SpellRounds = Int where 1 <= it <= 700
 
-test "reports agree with a plain version" (runway: Bearing, spells: [Spell; 12]) {
+test "reports agree with a plain version" (runway: Bearing, spells: [WindSpell; 12]) {
   var summary = Summary.new(runway), rounds = List<Wind?>()
   for spell in spells {
-    for round in 1..=spell.rounds {
-      wind = if spell.lose_every > 1 and round % spell.lose_every == 0 { none } else { spell.wind }
+    for wind in with_losses(spell.wind, spell.rounds, spell.lose_every) {
       summary.record(wind)
       rounds.push(wind)
     }
@@ -175,7 +161,7 @@ type Flurry { wind: Wind?, rounds: FlurryRounds }
 type FlurryRounds = Int where 1 <= it <= 11
 
 test "no gust is missed, wherever the gaps fall" (runway: Bearing, flurries: [Flurry; 8]) {
-  calm = List<Wind?>.filled(minute, Wind { east: 0, north: 0 })
+  calm = List<Wind?>.filled(minute, still_air)
   rounds = calm + flurries.flat_map(flurry => List.filled(flurry.rounds, flurry.wind)) + calm
   var summary = Summary.new(runway)
   for round in rounds { summary.record(round) }
