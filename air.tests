@@ -1,7 +1,7 @@
 import ./rounds { minute }
 import ./weather {
   Bearing, Lag, Side, Skips, SoundSpeed, Waves, Weather, WindSpeed, lagging, on_time,
-  one_pulse_late,
+  one_pulse_late, storms,
 }
 import ./wind { Flight, Transit }
 
@@ -85,19 +85,10 @@ test "in the strongest wind from any side, two late paths beside a blocked one a
 }
 
 test "in a storm from any side, one late pulse on every path leaves no wind" {
-  sound = each(306_000, 325_309, 337_000, 366_000)
-  remembered = air_after(Weather { ..breeze, sound })
-  for speed in [45_000, 50_000, 57_013, 65_000, 75_000] {
-    for toward in 0..360 {
-      weather = Weather { speed, toward, sound }
-      for choice in 0..8 {
-        var late = [Pair.blocked; 3]
-        for path in 0..3 {
-          late[path] = weather.skipping(path, one_pulse_late(((choice >> path) & 1) == 1))
-        }
-
-        expect after_reading(remembered, late).0.wind is none
-      }
+  for weather in storms() {
+    remembered = air_after(Weather { ..breeze, sound: weather.sound })
+    for late in weather.one_pulse_late_on_every_path() {
+      expect after_reading(remembered, late).0.wind is none
     }
   }
 }

@@ -64,3 +64,24 @@ pub fn lagging(transit: Transit, behind: Transit, lag: Lag) -> Pair {
 }
 
 pub fn one_pulse_late(is_out: Bool) -> Skips { Skips { out: Int(is_out), back: Int(not is_out) } }
+
+// Every way for each of the three paths to have one late pulse.
+pub fn Weather.one_pulse_late_on_every_path(self) -> List<[Pair; 3]> {
+  List.filled_by(8, choice => [
+    @skipping(0, one_pulse_late((choice & 1) != 0)),
+    @skipping(1, one_pulse_late((choice & 2) != 0)),
+    @skipping(2, one_pulse_late((choice & 4) != 0)),
+  ])
+}
+
+// Storms of several strengths from every side, in cold, mild and hot air.
+pub fn storms() -> List<Weather> {
+  var all = List<Weather>()
+  for sound in [306_000, 325_309, 337_000, 366_000] {
+    for speed in [45_000, 50_000, 57_013, 65_000, 75_000] {
+      for toward in 0..360 { all.push(Weather { speed, toward, sound }) }
+    }
+  }
+
+  all
+}

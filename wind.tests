@@ -1,4 +1,4 @@
-import ./weather { Skips, Weather, on_time, one_pulse_late }
+import ./weather { Skips, Weather, on_time, one_pulse_late, storms }
 
 test "equal travel times are a calm" {
   still = Pair.timed(Transit { out: 588_000, back: 588_000 })
@@ -112,23 +112,8 @@ test "beside just one, a path is on time up to 1% slower, and late from 1.75%" {
 }
 
 test "in a storm from any side, one late pulse on every path leaves no more than two paths" {
-  for (speed, sound) in [
-    (45_000, 306_000),
-    (57_013, 325_309),
-    (75_000, 306_000),
-    (75_000, 366_000),
-  ] {
-    for toward in 0..360 {
-      weather = Weather { speed, toward, sound }
-      for choice in 0..8 {
-        var late = [Pair.blocked; 3]
-        for path in 0..3 {
-          late[path] = weather.skipping(path, one_pulse_late(((choice >> path) & 1) == 1))
-        }
-
-        expect is_caught(weather, solve(late))
-      }
-    }
+  for weather in storms() {
+    for late in weather.one_pulse_late_on_every_path() { expect is_caught(weather, solve(late)) }
   }
 }
 

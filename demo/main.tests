@@ -1,11 +1,16 @@
 import system { FakeLog, FakeStdout }
+import ../rounds { minute, still_air }
 import ../sonicwind { Wind }
 
-test "the wind outlasts one blocked path, but not two" {
+fn demo_output() -> Text {
   var stdout = FakeStdout.new()
   code = with Console = edit stdout, Log = FakeLog.new() { main() }
   expect code == 0
-  text = stdout.out.utf8_lossy()
+  stdout.out.utf8_lossy()
+}
+
+test "the wind outlasts one blocked path, but not two" {
+  text = demo_output()
   expect text.contains(
     "3:30  good    blocked good     271° 18 kt, gusts 33, crosswind 15 from the left"
   )
@@ -13,19 +18,13 @@ test "the wind outlasts one blocked path, but not two" {
 }
 
 test "a briefing tells of the squall, and names a runway" {
-  var stdout = FakeStdout.new()
-  code = with Console = edit stdout, Log = FakeLog.new() { main() }
-  expect code == 0
-  text = stdout.out.utf8_lossy()
+  text = demo_output()
   expect text.contains("briefing: 270 degrees 18 knots, maximum 33, minimum 15; use runway 250")
   expect text.contains("briefing: wind unavailable: the latest round gave no wind")
 }
 
 test "the advice stays on the runway in use, though the wind wanders toward another" {
-  var stdout = FakeStdout.new()
-  code = with Console = edit stdout, Log = FakeLog.new() { main() }
-  expect code == 0
-  text = stdout.out.utf8_lossy()
+  text = demo_output()
   expect text.contains("briefing: 270 degrees 18 knots; use runway 250 (250 is in use)")
   expect text.count("use runway 250") == text.count("use runway")
 }
@@ -49,8 +48,8 @@ test "both lines say how many seconds were missed, if any were" {
 // The summary's line after a minute of one wind, and a minute of another.
 fn line_after(first: Wind, second: Wind) -> Text {
   var summary = Summary.new(runway)
-  for round in 0..120 * rounds_per_second {
-    summary.record(if round < 60 * rounds_per_second { first } else { second })
+  for round in 0..2 * minute {
+    summary.record(if round < minute { first } else { second })
   }
 
   describe(summary.report())
@@ -60,8 +59,7 @@ test "winds that cancel are variable, and only still air is calm" {
   expect line_after(Wind { east: -5_144, north: 0 }, Wind { east: 5_144, north: 0 })
     == "variable 10 kt, gusts 10, crosswind 0 from the right, gusts 9; 480 s missed"
 
-  still = Wind { east: 0, north: 0 }
-  expect line_after(still, still) == "calm; 480 s missed"
+  expect line_after(still_air, still_air) == "calm; 480 s missed"
 }
 
 test "any report's line gives its speed and gusts, unless it has neither speed nor direction" (
