@@ -1,33 +1,8 @@
 import random
 import ./head { Echo }
 import ./rounds { minute, second }
-import ./simulator { SimulatedHead }
-
-fn head_in_a_westerly() -> SimulatedHead {
-  var head = SimulatedHead {}
-  head.blow(250.0, 12.0)
-  head
-}
-
-with Head = head_in_a_westerly()
-
-fn new_sensor() -> Sensor {
-  Sensor.new(with Head = SimulatedHead {} { calibrate(100) })
-}
-
-fn running_sensor() -> Sensor {
-  var sensor = new_sensor()
-  expect is_true(sensor.measure())
-  sensor
-}
-
-// Whether a reading is within 1 cm/s of the simulated wind.
-fn is_true(reading: Reading) -> Bool { is_near(reading, Head.east, Head.north) }
-
-fn is_near(reading: Reading, east: F64, north: F64) -> Bool {
-  measured = reading.wind else return false
-  (F64(measured.east) - 1000.0 * east).abs() <= 10.0
-    and (F64(measured.north) - 1000.0 * north).abs() <= 10.0
+import ./station {
+  new_station, running_station, station_on_three_paths, station_on_two_paths, waiting_station,
 }
 
 type Celsius = Int where -40 <= it <= 60
@@ -38,70 +13,72 @@ test "the wind is measured at any temperature" (
   from: u16,
   speed: MetersPerSecond,
 ) {
-  var sensor = new_sensor()
-  Head.celsius = F64(celsius)
-  Head.blow(F64(from), F64(speed))
-  expect is_true(sensor.measure())
+  var station = new_station()
+  station.head.celsius = F64(celsius)
+  station.head.blow(F64(from), F64(speed))
+  station.expect_true_wind(1)
 }
 
 test "a skipped wave is left out, and more gain cures it" {
-  var sensor = running_sensor()
-  Head.paths[1].water = 35.0
+  var station = running_station()
+  station.head.paths[1].water = 35.0
 
   // The pulses are loud enough at a gain of 11, but their first wave needs 13.
   for gain in 12..=13 {
-    reading = sensor.measure()
-    expect is_true(reading) and reading.paths == [:good, :late, :good]
-    expect sensor.gain(1) == gain
+    reading = station.round()
+    expect station.is_true(reading) and reading.paths == [:good, :late, :good]
+    expect station.sensor.gain(1) == gain
   }
 
-  expect sensor.measure().paths == [:good, :good, :good]
-  expect not sensor.is_heating(1)
+  expect station.round().paths == [:good, :good, :good]
+  expect not station.sensor.is_heating(1)
 }
 
 test "spray on one path never interrupts the wind, and the heater clears it" {
-  var sensor = running_sensor()
+  var station = running_station()
   path = each(0..3)
-  Head.paths[path].water = 100.0
-  expect sensor.measure().paths[path] == :blocked
-  expect sensor.gain(path) == 15
+  station.head.paths[path].water = 100.0
+  expect station.round().paths[path] == :blocked
+  expect station.sensor.gain(path) == 15
   for _ in 0..100 {
-    expect is_true(sensor.measure())
-    Head.dry_for(250ms)
+    station.expect_true_wind(1)
+    station.head.dry_for(250ms)
   }
 
-  expect sensor.is_heating(path)
-  expect sensor.measure().paths == [:good, :good, :good]
+  expect station.sensor.is_heating(path)
+  expect station.round().paths == [:good, :good, :good]
 }
 
 test "a path is heated whatever is wrong with it" {
-  var sensor = running_sensor()
+  var station = running_station()
   (error_ns, state) = each(
     (-8_000.0, PathState.inconsistent),
     (8_000.0, PathState.late),
     (25_000.0, PathState.late),
     (400_000.0, PathState.garbled),
   )
-  Head.paths[2].delays_ns[0] += error_ns
-  for _ in 0..2 * second { expect sensor.measure().paths[2] == state }
-  expect sensor.is_heating(2) and Head.paths[2].is_heated
+  station.head.paths[2].delays_ns[0] += error_ns
+  for _ in 0..2 * second { expect station.round().paths[2] == state }
+  expect station.sensor.is_heating(2) and station.head.paths[2].is_heated
 }
 
 test "with two paths blocked the wind is unavailable, until one clears" {
-  var sensor = running_sensor()
-  Head.paths[0].water = 100.0
-  Head.paths[2].water = 100.0
-  expect sensor.measure() == Reading { wind: none, paths: [:blocked, :good, :blocked] }
-  Head.paths[2].water = 0.0
-  expect is_true(sensor.measure())
+  var station = running_station()
+  station.head.paths[0].water = 100.0
+  station.head.paths[2].water = 100.0
+  expect station.round() == Reading { wind: none, paths: [:blocked, :good, :blocked] }
+  station.head.paths[2].water = 0.0
+  station.expect_true_wind(1)
 }
 
 test "a clear path isn't heated because the other two are blocked" {
-  var sensor = running_sensor()
-  Head.paths[0].water = 100.0
-  Head.paths[2].water = 100.0
-  for _ in 0..3 * second { _ = sensor.measure() }
-  expect sensor.is_heating(0) and not sensor.is_heating(1) and sensor.is_heating(2)
+  var station = running_station()
+  station.head.paths[0].water = 100.0
+  station.head.paths[2].water = 100.0
+  station.run(3 * second)
+  expect station.sensor.is_heating(0)
+    and not station.sensor.is_heating(1)
+    and station.sensor.is_heating(2)
 }
 
 type Wetness = Int where 0 <= it <= 100
@@ -114,97 +91,100 @@ type Event =
   | wait(u8)
 
 test "whatever the spray does, the wind is true or unavailable" (events: List<Event>) {
-  var sensor = running_sensor()
+  var station = running_station()
   for event in events {
     var rounds = 1
     match event {
-      :splash(path, water) => Head.paths[path].water = F64(water)
-      :skip(path, [out, back]) => Head.paths[path].forced_skips = [out, back]
-      :shift(from, speed) => Head.blow(F64(from), F64(speed))
+      :splash(path, water) => station.head.paths[path].water = F64(water)
+      :skip(path, [out, back]) => station.head.paths[path].forced_skips = [out, back]
+      :shift(from, speed) => station.head.blow(F64(from), F64(speed))
       :wait(more) => rounds += more / 16
     }
 
     for _ in 0..rounds {
-      reading = sensor.measure()
-      expect reading.wind is none or is_true(reading)
-      if Head.paths.count(path => path.water == 0.0 and path.forced_skips == [0, 0]) >= 2 {
-        expect is_true(reading)
+      reading = station.round()
+      expect reading.wind is none or station.is_true(reading)
+      if station.head.paths.count(path => path.water == 0.0 and path.forced_skips == [0, 0]) >= 2 {
+        expect station.is_true(reading)
       }
 
-      Head.dry_for(250ms)
+      station.head.dry_for(250ms)
     }
   }
 }
 
 test "a head that answers nonsense can't keep a round going" (echoes: List<Echo>) {
-  var sensor = running_sensor()
-  fired = Head.fire.calls.size
-  for echo in echoes { Head.fire.answer_next(echo) }
-  _ = sensor.measure()
-  expect Head.fire.calls.size - fired <= 3 * 62
+  var station = running_station()
+  with Head = edit station.head {
+    for echo in echoes { Head.fire.answer_next(echo) }
+    fired = Head.fire.calls.size
+    _ = station.sensor.measure()
+    expect 6 <= Head.fire.calls.size - fired <= 3 * 62
+  }
 }
 
 expect [0, 257, 258, 10_289, -10_289, 75_000].map(knots) == [0, 0, 1, 20, -20, 146]
 
 test "ten minutes of skipped waves in a steady wind make no gust" {
-  var sensor = running_sensor(), tower = Summary.new(250), dice = random.new(7)
+  var station = running_station(), dice = random.new(7)
   for _ in 0..10 * minute {
-    for edit path in Head.paths {
+    for edit path in station.head.paths {
       path.forced_skips = [u8(dice.below(8) / 7), u8(dice.below(8) / 7)]
     }
 
-    tower.record(sensor.measure().wind)
+    station.run(1)
   }
 
-  for edit path in Head.paths { path.forced_skips = [0, 0] }
-  tower.record(sensor.measure().wind)
-  expect 11_990 <= tower.report().speed <= tower.report().gust <= 12_010
+  station.skip_waves(0)
+  station.run(1)
+  report = station.tower.report()
+  expect 11_990 <= report.speed <= report.gust <= 12_010
 }
 
 test "3 seconds of two early paths beside a blocked one make no gust" {
-  Head.blow(270.0, 10.289)
-  var sensor = running_sensor(), tower = Summary.new(270)
-  Head.paths[0].water = 100.0
-  for _ in 0..2 * minute { tower.record(sensor.measure().wind) }
+  var station = new_station()
+  station.head.blow(270.0, 10.289)
+  station.expect_true_wind(1)
+  station.head.paths[0].water = 100.0
+  station.run(2 * minute)
 
   // The simulator can't force an early wave, but a shorter delay gives the same timing.
-  Head.paths[1].delays_ns[0] -= 25_000.0
-  Head.paths[2].delays_ns[1] -= 25_000.0
+  station.head.paths[1].delays_ns[0] -= 25_000.0
+  station.head.paths[2].delays_ns[1] -= 25_000.0
   for _ in 0..3 * second {
-    reading = sensor.measure()
-    expect reading == Reading { wind: none, paths: [:blocked, :inconsistent, :inconsistent] }
-    tower.record(reading.wind)
+    expect station.round()
+      == Reading { wind: none, paths: [:blocked, :inconsistent, :inconsistent] }
   }
 
-  Head.paths[1].delays_ns[0] += 25_000.0
-  Head.paths[2].delays_ns[1] += 25_000.0
-  tower.record(sensor.measure().wind)
-  expect knots(tower.report().gust) == 20
+  station.head.paths[1].delays_ns[0] += 25_000.0
+  station.head.paths[2].delays_ns[1] += 25_000.0
+  station.run(1)
+  expect knots(station.tower.report().gust) == 20
 }
 
 test "a path that keeps skipping waves leaves the same reports as one that's blocked" (
   seed: u64,
   runway: Bearing,
 ) {
-  var dice = random.new(seed), wet = head_in_a_westerly(), skipping = head_in_a_westerly()
-  var wet_sensor = running_sensor(), skipping_sensor = running_sensor()
-  var wet_tower = Summary.new(runway), skipping_tower = Summary.new(runway)
+  var dice = random.new(seed), wet = running_station()
+  wet.tower = Summary.new(runway)
+  var skipping = copy wet
   for round in 1..=70 * second {
     from = F64(dice.below(360))
     speed = F64(dice.below(60))
-    wet.blow(from, speed)
-    skipping.blow(from, speed)
+    wet.head.blow(from, speed)
+    skipping.head.blow(from, speed)
 
     spoiled = dice.below(4)
     for path in 0..3 {
-      wet.paths[path].water = if path == spoiled { 100.0 } else { 0.0 }
+      wet.head.paths[path].water = if path == spoiled { 100.0 } else { 0.0 }
       waves = if path == spoiled { 1 + dice.below(8) } else { 0 }
-      skipping.paths[path].forced_skips = [u8(waves / 3), u8(waves % 3)]
+      skipping.head.paths[path].forced_skips = [u8(waves / 3), u8(waves % 3)]
     }
 
-    wet_tower.record(with Head = edit wet { wet_sensor.measure().wind })
-    skipping_tower.record(with Head = edit skipping { skipping_sensor.measure().wind })
-    if round >= minute { expect skipping_tower.report() == wet_tower.report() }
+    wet.run(1)
+    skipping.run(1)
+    if round >= minute { expect skipping.tower.report() == wet.tower.report() }
   }
 }
 
@@ -212,115 +192,72 @@ test "swapping the travel times reverses a sensor's wind exactly" (
   from: u16,
   speed: MetersPerSecond,
 ) {
+  var station = new_station()
+
   // With whole delays, the opposite wind has just the same travel times, swapped.
-  delays = Head.paths.map(path => Delays {
+  delays = station.head.paths.map(path => Delays {
     out: path.delays_ns[0].to_int_clamped(0, 20_000),
     back: path.delays_ns[1].to_int_clamped(0, 20_000),
   })
 
-  var sensor = Sensor.new(Calibration { paths: [delays[0], delays[1], delays[2]] })
+  station.sensor = Sensor.new(Calibration { paths: [delays[0], delays[1], delays[2]] })
   blocked = each(0..4)
-  if blocked < 3 { Head.paths[blocked].water = 100.0 }
-  Head.blow(F64(from), F64(speed))
-  forward = sensor.measure().wind else panic("two paths are clear")
-  Head.east = -Head.east
-  Head.north = -Head.north
-  expect sensor.measure().wind == Wind { east: -forward.east, north: -forward.north }
+  if blocked < 3 { station.head.paths[blocked].water = 100.0 }
+  station.head.blow(F64(from), F64(speed))
+  forward = station.round().wind else panic("two paths are clear")
+  station.head.east = -station.head.east
+  station.head.north = -station.head.north
+  expect station.round().wind == Wind { east: -forward.east, north: -forward.north }
 }
 
 test "with one path blocked for good, the wind outlasts a sudden drop and a warm spell" {
-  var sensor = running_sensor()
-  Head.paths[each(0..3)].water = 100.0
+  var station = running_station()
+  station.head.paths[each(0..3)].water = 100.0
   (spell, after) = each((10.0, 6.0), (25.0, 10.0), (16.0, 10.0))
-  Head.celsius = spell
+  station.head.celsius = spell
   for _ in 0..each(30, 600) * second {
     // Air that's suddenly 15 °C warmer has the timings of two early paths.
-    expect is_true(sensor.measure()) == (spell < 25.0)
+    reading = station.round()
+    expect station.is_true(reading) == (spell < 25.0)
   }
 
-  Head.celsius = after
-  for _ in 0..minute { expect is_true(sensor.measure()) }
+  station.head.celsius = after
+  station.expect_true_wind(minute)
 }
 
 test "after a sudden drop of 10 °C, there's a wind as soon as three paths are clear" {
-  var sensor = running_sensor()
-  Head.celsius = 0.0
-  Head.paths[0].water = 100.0
-  for _ in 0..each(0, 600) * second { _ = sensor.measure() }
-  Head.paths[0].water = 0.0
-  expect is_true(sensor.measure())
+  var station = running_station()
+  station.head.celsius = 0.0
+  station.head.paths[0].water = 100.0
+  station.run(each(0, 600) * second)
+  station.head.paths[0].water = 0.0
+  station.expect_true_wind(1)
 }
 
 test "as a head dries after 40 minutes of spray, no wind is false, and two paths are enough" {
-  var sensor = running_sensor()
-  for edit path in Head.paths { path.water = 100.0 }
-  for _ in 0..40 * minute { _ = sensor.measure() }
+  var station = running_station()
+  for edit path in station.head.paths { path.water = 100.0 }
+  station.run(40 * minute)
 
   // A path skips fewer and fewer waves as it dries.
   for round in 0..minute {
-    Head.dry_for(250ms)
-    Head.paths[0].water = 100.0
-    reading = sensor.measure()
-    expect is_true(reading) or (reading.wind is none and round < 15 * second)
+    station.head.dry_for(250ms)
+    station.head.paths[0].water = 100.0
+    reading = station.round()
+    expect station.is_true(reading) or (reading.wind is none and round < 15 * second)
   }
 }
 
 test "a sensor that starts in spray has a wind again within 10 minutes of two paths drying" {
-  var sensor = new_sensor()
-  for edit path in Head.paths { path.water = 55.0 }
-  Head.paths[0].water = each(55.0, 100.0)
-  _ = sensor.measure()
+  var station = new_station()
+  for edit path in station.head.paths { path.water = 55.0 }
+  station.head.paths[0].water = each(55.0, 100.0)
+  station.run(1)
 
-  for edit path in Head.paths { path.water = 0.0 }
-  Head.paths[0].water = 100.0
-  for _ in 0..10 * minute { _ = sensor.measure() }
-  expect is_true(sensor.measure())
-}
-
-// A sensor on runway 33, with its own head and the summary of its readings.
-type Station { head: SimulatedHead, sensor: Sensor, tower: Summary }
-
-// It has had 2 minutes of three dry paths at 10 °C.
-fn station_on_three_paths(wind_knots: F64 = 20.0) -> Station {
-  var station = Station { head: SimulatedHead {}, sensor: new_sensor(), tower: Summary.new(330) }
-  station.head.blow(270.0, wind_knots * 1_852.0 / 3_600.0)
-  station.expect_true_wind(2 * minute)
-  station
-}
-
-// It has then had a second with the first one blocked.
-fn station_on_two_paths(wind_knots: F64 = 20.0) -> Station {
-  var station = station_on_three_paths(wind_knots)
+  for edit path in station.head.paths { path.water = 0.0 }
   station.head.paths[0].water = 100.0
-  station.expect_true_wind(second)
-  station
-}
-
-fn Station.round(edit self) -> Reading {
-  reading = with Head = edit @head { @sensor.measure() }
-  @tower.record(reading.wind)
-  reading
-}
-
-fn Station.expect_true_wind(edit self, rounds: Int) {
-  for _ in 0..rounds { expect is_near(@round(), @head.east, @head.north) }
-}
-
-fn Station.expect_no_wind(edit self, rounds: Int) {
-  for _ in 0..rounds { expect @round().wind is none }
-}
-
-fn Station.speed_and_gust(self) -> (Int, Int) {
-  report = @tower.report()
-  (knots(report.speed), knots(report.gust))
-}
-
-// Has each of the two clear paths skip a wave in one pulse, for some rounds that must have no wind.
-fn Station.expect_late_paths_refused(edit self, rounds: Int) {
-  @head.paths[1].forced_skips = [0, 1]
-  @head.paths[2].forced_skips = [1, 0]
-  @expect_no_wind(rounds)
-  for edit path in @head.paths { path.forced_skips = [0, 0] }
+  station.run(10 * minute)
+  station.expect_true_wind(1)
 }
 
 test "two dry paths give the wind 10 minutes after a squall that wet one and cooled the air" {
@@ -367,28 +304,6 @@ test "a round with one late pulse on each path isn't believed at the end of a wa
   station.expect_late_paths_refused(1)
   station.expect_no_wind(4)
   station.expect_true_wind(1)
-}
-
-// The first path has just been blocked, in air that's suddenly 8 °C colder, so the others wait.
-fn waiting_station() -> Station {
-  var station = station_on_three_paths()
-  station.head.paths[0].water = 100.0
-  station.head.celsius = 2.0
-  station
-}
-
-// Plays some rounds, numbered from 1. In a late one, every pulse skips a wave and there must be no
-// wind. The others must give the true wind from the round `first` on, and none before it.
-fn Station.expect_wind_from(edit self, first: Int?, rounds: Int, is_late: fn(Int) -> Bool) {
-  for round in 1..=rounds {
-    waves = u8(Int(is_late(round)))
-    for edit path in @head.paths { path.forced_skips = [waves, waves] }
-    if waves == 0 and first is some(from) and round >= from {
-      @expect_true_wind(1)
-    } else {
-      @expect_no_wind(1)
-    }
-  }
 }
 
 test "a splash every 8 minutes only puts the wind off by 5 rounds" {
@@ -462,13 +377,8 @@ test "9 minutes of two late paths don't shorten the wait for three" {
   var station = station_on_two_paths()
   station.expect_late_paths_refused(9 * minute)
   station.head.paths[0].water = 0.0
-  for edit path in station.head.paths { path.forced_skips = [1, 1] }
+  station.skip_waves(1)
   station.expect_no_wind(15 * minute)
-}
-
-// Moves both of the first path's timings.
-fn Station.shift_first_path(edit self, nanoseconds: F64) {
-  for edit delay in @head.paths[0].delays_ns { delay += nanoseconds }
 }
 
 test "a slightly late path is left out, and only it is heated" {
@@ -476,7 +386,7 @@ test "a slightly late path is left out, and only it is heated" {
   station.shift_first_path(each(3_000.0, 4_000.0, 5_000.0, 6_000.0))
   for _ in 0..11 * minute {
     reading = station.round()
-    expect is_near(reading, station.head.east, station.head.north)
+    expect station.is_true(reading)
     expect reading.paths == [:late, :good, :good]
   }
 
@@ -497,33 +407,32 @@ test "a slightly early path leaves no wind, and so does a slightly late one besi
 test "two paths that skip a wave are called late beside a third that's slightly later" {
   var station = station_on_three_paths()
   station.shift_first_path(4_000.0)
-  for edit path in station.head.paths { path.forced_skips = [1, 1] }
+  station.skip_waves(1)
   for _ in 0..3 * second {
     expect station.round() == Reading { wind: none, paths: [:late, :late, :late] }
   }
 }
 
 test "late pulses leave a briefing unavailable, and then no trace in it" {
-  var sensor = new_sensor(), beach = Airfield.new([250, 70, 290, 110, 330, 150], 360)
+  var station = new_station(), beach = Airfield.new([250, 70, 290, 110, 330, 150], 360)
   limits = Limits { crosswind: 25, tailwind: 5 }
-  Head.blow(290.0, 20.0 * 1_852.0 / 3_600.0)
+  station.blow_knots(290.0, 20.0)
   for round in 1..=2 * minute {
-    beach.record(sensor.measure().wind)
+    beach.record(station.round().wind)
     if round == 239 { expect beach.briefing(limits) fails :too_few_readings }
     if round == 240 { expect beach.briefing(limits) succeeds }
   }
 
-  Head.paths[0].water = 100.0
-  Head.paths[1].forced_skips = [0, 1]
-  Head.paths[2].forced_skips = [1, 0]
+  station.head.paths[0].water = 100.0
+  station.skip_unevenly()
   for _ in 0..20 * second {
-    beach.record(sensor.measure().wind)
+    beach.record(station.round().wind)
     expect beach.briefing(limits) fails :no_reading
   }
 
-  Head.paths[0].water = each(100.0, 0.0)
-  for edit path in Head.paths { path.forced_skips = [0, 0] }
-  beach.record(sensor.measure().wind)
+  station.head.paths[0].water = each(100.0, 0.0)
+  station.skip_waves(0)
+  beach.record(station.round().wind)
   given = beach.briefing(limits)
   expect given.words() == "290 degrees 20 knots" and given.advised == 290
   expect knots(given.gust) == 20 and knots(given.lull) == 20
@@ -531,11 +440,11 @@ test "late pulses leave a briefing unavailable, and then no trace in it" {
 }
 
 test "a calm with a little noise is within limits of 0" {
-  var sensor = new_sensor(), beach = Airfield.new([250, 70, 290, 110, 330, 150], 360)
+  var station = new_station(), beach = Airfield.new([250, 70, 290, 110, 330, 150], 360)
   beach.use_runway(250)
-  Head.blow(0.0, 0.0)
-  Head.jitter_ns = 50.0
-  for _ in 0..2 * minute { beach.record(sensor.measure().wind) }
+  station.head.blow(0.0, 0.0)
+  station.head.jitter_ns = 50.0
+  for _ in 0..2 * minute { beach.record(station.round().wind) }
   given = beach.briefing(Limits { crosswind: 0, tailwind: 0 })
   expect given.words() == "calm" and given.advised == 250
 }
@@ -555,7 +464,7 @@ test "staff aren't told that paths are out of order while they wait or are late"
   if each(false, true) {
     station = station_on_three_paths()
     station.shift_first_path(4_000.0)
-    for edit path in station.head.paths { path.forced_skips = [1, 1] }
+    station.skip_waves(1)
   }
 
   for _ in 0..3 * second { beach.record(station.round().wind) }
