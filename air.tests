@@ -7,6 +7,8 @@ import ./wind { Flight, Transit }
 
 const breeze = Weather { speed: 8_000, toward: 70, sound: 337_000 }
 
+const refused_as_late = Reading { wind: none, paths: [:blocked, :late, :late] }
+
 fn air_after(weather: Weather) -> Air {
   var air = Air.new()
   _ = air.read(weather.pairs())
@@ -27,6 +29,16 @@ fn every_pulse_late(weather: Weather, waves: Waves = 1) -> [Pair; 3] {
   [weather.skipping(0, both), weather.skipping(1, both), weather.skipping(2, both)]
 }
 
+// Every way for each of two paths to have one pulse that's a wave off.
+fn both_off(side: Side, weather: Weather) -> List<[Pair; 3]> {
+  ways = [one_pulse_late(true), one_pulse_late(false)]
+  ways.flat_map(second => ways.map(third => [
+    Pair.blocked,
+    weather.skipping(1, second, side),
+    weather.skipping(2, third, side),
+  ]))
+}
+
 // Two paths that are off in one pulse each, or in both. They change over every 2,400 rounds, just
 // before they'd be believed.
 fn restless(
@@ -45,12 +57,107 @@ fn Air.wait_until(edit self, rounds: Waited) {
   if edit @wait is some(wait) { wait.rounds = rounds }
 }
 
-const refused_as_late = Reading { wind: none, paths: [:blocked, :late, :late] }
+// Some time in which each path is blocked, or skips the same waves in every round.
+type PathSpell { speed: WindSpeed, toward: Bearing, paths: Paths, minutes: SpellMinutes }
+type SpellMinutes = Int where 0 <= it <= 25
+
+// Paths that are late alike are the ones that get believed, and would seldom be drawn by chance.
+type Paths = alike(Skips) | two_alike(Skips) | unlike([Skips?; 3])
+
+fn PathSpell.pairs(self, sound: SoundSpeed) -> [Pair; 3] {
+  weather = Weather { speed: @speed, toward: @toward, sound }
+  skips: [Skips?; 3] = match @paths {
+    :alike(all) => [all, all, all]
+    :two_alike(both) => [none, both, both]
+    :unlike(mixed) => mixed
+  }
+
+  var pairs = [Pair.blocked; 3]
+  for path in 0..3 {
+    if skips[path] is some(waves) { pairs[path] = weather.skipping(path, waves) }
+  }
+
+  pairs
+}
+
+// Each spell has its own speed of sound.
+fn air_with(history: [(SoundSpeed, PathSpell)]) -> Air {
+  var air = Air.new()
+  for (sound, spell) in history {
+    pairs = spell.pairs(sound)
+    for _ in 0..=spell.minutes * minute { _ = air.read(pairs) }
+  }
+
+  air
+}
+
+// ---- Real changes in the wind and the air are believed ----
 
 test "any change of wind is believed at once" (before: Weather, after: Weather) {
   var air = air_after(Weather { ..before, sound: after.sound })
   expect after.matches(air.read(each(after.pairs(), without_first_path(after))))
 }
+
+test "a sudden drop of 4 °C doesn't interrupt the wind" {
+  var air = air_after(breeze)
+
+  // A squall may change the wind too, and bring spray that spoils some rounds.
+  spoiled = each([Pair.blocked; 3], two_late_paths(breeze))
+  for _ in 0..each(0, 1, minute) { _ = air.read(spoiled) }
+  colder = each(
+    Weather { ..breeze, sound: 334_600 },
+    Weather { speed: 20_000, toward: 200, sound: 334_600 },
+  )
+  pairs = each(colder.pairs(), without_first_path(colder))
+  for _ in 0..minute { expect colder.matches(air.read(pairs)) }
+  expect air.read(two_late_paths(colder)) == refused_as_late
+}
+
+test "a sudden rise of 4 °C doesn't interrupt the wind, and nor does losing a path in hot air" {
+  var air = air_after(breeze)
+  warmer = Weather { ..breeze, sound: 339_400 }
+  expect warmer.matches(air.read(without_first_path(warmer)))
+  hot = Weather { ..breeze, sound: 352_000 }
+  expect hot.matches(air.read(hot.pairs()))
+  expect hot.matches(air.read(without_first_path(hot)))
+}
+
+test "a puff of hot exhaust doesn't interrupt the readings" {
+  var air = air_after(breeze)
+  hot = Weather { ..breeze, sound: 352_000 }
+  for _ in 0..40 { expect hot.matches(air.read(hot.pairs())) }
+  expect breeze.matches(air.read(breeze.pairs()))
+}
+
+test "air that cooled by 10 °C during a blackout of 10 minutes is believed" {
+  var air = air_after(breeze)
+  third = each(Pair.blocked, breeze.pairs()[2])
+  for _ in 0..10 * minute { _ = air.read([:blocked, :blocked, third]) }
+  colder = Weather { ..breeze, sound: 331_000 }
+  expect colder.matches(air.read(without_first_path(colder)))
+}
+
+test "air that warmed by 10 °C in 10 minutes without a wind is believed" {
+  var air = air_after(breeze)
+  impossible = [Pair.timed(Transit { out: 800_000, back: 800_000 }); 3]
+  spoiled = each([Pair.blocked; 3], two_late_paths(breeze), impossible)
+  for _ in 0..10 * minute { _ = air.read(spoiled) }
+  warmer = Weather { ..breeze, sound: 343_000 }
+  expect warmer.matches(air.read(without_first_path(warmer)))
+}
+
+test "one wind after a long spell of late paths is enough to believe a sudden drop again" {
+  var air = air_after(breeze)
+  for round in 0..60 * minute {
+    _ = air.read(restless(breeze, round, two_late_paths(breeze)))
+  }
+
+  expect breeze.matches(air.read(without_first_path(breeze)))
+  colder = Weather { ..breeze, sound: 334_600 }
+  expect colder.matches(air.read(without_first_path(colder)))
+}
+
+// ---- Late paths are refused right after a wind, and impossible air always is ----
 
 test "whichever pulses are late, the wind is true or unavailable" (
   weather: Weather,
@@ -66,6 +173,36 @@ test "whichever pulses are late, the wind is true or unavailable" (
   if blocked < 3 { pairs[blocked] = :blocked }
   reading = air.read(pairs)
   expect reading.wind is none or weather.matches(reading)
+}
+
+test "right after a true wind, two paths that each skip a wave give none, whatever came before" (
+  history: [(SoundSpeed, PathSpell); 2],
+  before: Weather,
+  now: Weather,
+  skips: [Skips; 2],
+  lag: Lag,
+) {
+  if skips.has(on_time) { return }
+  var air = air_with(history)
+
+  // The wind may change between the two rounds, but the air doesn't.
+  last = Weather { ..before, sound: now.sound }
+  true_pairs = each(last.pairs(), without_first_path(last))
+  var reading = air.read(true_pairs)
+  for _ in 0..2 * 60 * minute {
+    if reading.wind is not none { break }
+    reading = air.read(true_pairs)
+  }
+
+  expect last.matches(reading)
+  var pairs = [Pair.blocked, now.skipping(1, skips[0]), now.skipping(2, skips[1])]
+  expect after_reading(air, pairs).0.wind is none
+
+  // Nor do they beside a third that's slightly later than either.
+  for pair in [pairs[1], pairs[2]] {
+    if pair is :timed(late) { pairs[0] = lagging(now.transit(0), late, lag) }
+    expect after_reading(air, pairs).0.wind is none
+  }
 }
 
 test "in the strongest wind from any side, two late paths beside a blocked one are caught" {
@@ -91,160 +228,6 @@ test "in a storm from any side, one late pulse on every path leaves no wind" {
       expect after_reading(remembered, late).0.wind is none
     }
   }
-}
-
-test "two late paths are refused for an hour, if they're never steady for over 10 minutes" {
-  var air = air_after(breeze)
-  late = one_pulse_late(true)
-  pairs = [Pair.blocked, breeze.skipping(1, late), breeze.skipping(2, late)]
-  for round in 0..60 * minute {
-    reading = air.read(restless(breeze, round, pairs))
-    expect reading == Reading { wind: none, paths: [:blocked, :late, :late] }
-  }
-
-  expect breeze.matches(air.read(without_first_path(breeze)))
-}
-
-test "a quarter of an hour of three late paths doesn't let two through" {
-  var air = air_after(breeze)
-  for _ in 0..15 * minute { expect air.read(every_pulse_late(breeze)).wind is none }
-  expect air.read(two_late_paths(breeze)) == refused_as_late
-}
-
-test "air that cooled by 10 °C during a blackout of 10 minutes is believed" {
-  var air = air_after(breeze)
-  third = each(Pair.blocked, breeze.pairs()[2])
-  for _ in 0..10 * minute { _ = air.read([:blocked, :blocked, third]) }
-  colder = Weather { ..breeze, sound: 331_000 }
-  expect colder.matches(air.read(without_first_path(colder)))
-}
-
-test "one wind after a long blackout is enough to catch late paths again" {
-  var air = air_after(breeze)
-  for _ in 0..60 * minute { _ = air.read([:blocked, :blocked, :blocked]) }
-  expect breeze.matches(air.read(each(breeze.pairs(), without_first_path(breeze))))
-  expect air.read(two_late_paths(breeze)) == refused_as_late
-}
-
-test "a blackout of 8 minutes doesn't let late paths through" {
-  var air = air_after(breeze)
-  for _ in 0..8 * minute { _ = air.read([:blocked, :blocked, :blocked]) }
-  expect air.read(two_late_paths(breeze)) == refused_as_late
-}
-
-type Minutes = Int where 0 <= it <= 120
-
-test "after any blackout, wet paths are refused, and believed as soon as they're dry" (
-  weather: Weather,
-  minutes: Minutes,
-) {
-  // The air may have warmed by 3 °C meanwhile, which hides some of the lateness.
-  var air = air_after(Weather { ..breeze, sound: max(weather.sound - each(0, 1_900), 306_000) })
-  for _ in 0..minutes * minute { _ = air.read([:blocked, :blocked, :blocked]) }
-
-  is_one_blocked = each(true, false)
-  for waves in reverse 0..=2 {
-    var pairs = every_pulse_late(weather, waves)
-    if is_one_blocked { pairs[0] = :blocked }
-    reading = air.read(pairs)
-    expect if waves > 0 { reading.wind is none } else { weather.matches(reading) }
-  }
-}
-
-test "late paths are caught all day, as the air warms by 20 °C and cools again" {
-  // That's over 4 hours, or else 2 minutes, which is as fast as the memory follows.
-  rounds = each(4 * 60, 2) * minute
-  has_three = each(true, false)
-  var air = air_after(breeze)
-  for round in 0..2 * rounds {
-    weather = Weather { ..breeze, sound: 349_000 - 12_000 * (round - rounds).abs() / rounds }
-    pairs = if has_three { weather.pairs() } else { without_first_path(weather) }
-    expect weather.matches(air.read(pairs))
-    if round % 10 == 0 { expect air.read(two_late_paths(weather)) == refused_as_late }
-  }
-}
-
-test "three paths that insist on colder air are believed in the end" {
-  var air = air_after(breeze)
-
-  // A drop of 20 °C has the timings of a wave skipped by every pulse.
-  colder = Weather { ..breeze, sound: 325_000 }
-  for _ in 0..16 * minute { expect air.read(colder.pairs()).wind is none }
-  for _ in 0..minute { _ = air.read(colder.pairs()) }
-  expect colder.matches(air.read(colder.pairs()))
-
-  // That wind ends the allowance.
-  expect air.read(every_pulse_late(colder)).wind is none
-  expect air.read(Weather { ..breeze, sound: 315_000 }.pairs()).wind is none
-}
-
-test "a puff of hot exhaust doesn't interrupt the readings" {
-  var air = air_after(breeze)
-  hot = Weather { ..breeze, sound: 352_000 }
-  for _ in 0..40 { expect hot.matches(air.read(hot.pairs())) }
-  expect breeze.matches(air.read(breeze.pairs()))
-}
-
-test "a sudden drop of 4 °C doesn't interrupt the wind" {
-  var air = air_after(breeze)
-
-  // A squall may change the wind too, and bring spray that spoils some rounds.
-  spoiled = each([Pair.blocked; 3], two_late_paths(breeze))
-  for _ in 0..each(0, 1, minute) { _ = air.read(spoiled) }
-  colder = each(
-    Weather { ..breeze, sound: 334_600 },
-    Weather { speed: 20_000, toward: 200, sound: 334_600 },
-  )
-  pairs = each(colder.pairs(), without_first_path(colder))
-  for _ in 0..minute { expect colder.matches(air.read(pairs)) }
-  expect air.read(two_late_paths(colder)) == refused_as_late
-}
-
-test "when 30 seconds of air that's 15 °C warmer end, two paths only wait if it gave a wind" {
-  var air = air_after(breeze)
-  hot = Weather { ..breeze, sound: 345_800 }
-  (pairs, wait) = each((hot.pairs(), 2_400), (without_first_path(hot), 0))
-  for _ in 0..minute / 2 { _ = air.read(pairs) }
-  for _ in 0..wait {
-    expect air.read(without_first_path(breeze)) == refused_as_late
-  }
-
-  for _ in 0..minute { expect breeze.matches(air.read(without_first_path(breeze))) }
-}
-
-test "one wind after a long spell of late paths is enough to believe a sudden drop again" {
-  var air = air_after(breeze)
-  for round in 0..60 * minute {
-    _ = air.read(restless(breeze, round, two_late_paths(breeze)))
-  }
-
-  expect breeze.matches(air.read(without_first_path(breeze)))
-  colder = Weather { ..breeze, sound: 334_600 }
-  expect colder.matches(air.read(without_first_path(colder)))
-}
-
-test "two late paths stay refused while the air warms by 7 °C" {
-  var air = air_after(breeze)
-  rounds = each(6, 60) * minute
-  is_one_on_time = each(true, false)
-  start = each(0, 2_400)
-  for round in 0..rounds {
-    weather = Weather { ..breeze, sound: 337_000 + 4_200 * round / rounds }
-    var pairs = two_late_paths(weather)
-    if is_one_on_time and round < rounds - 1 { pairs[2] = :timed(weather.transit(2)) }
-    if not is_one_on_time { pairs = restless(weather, start + round, pairs) }
-    expect air.read(pairs).wind is none
-  }
-}
-
-// Every way for each of two paths to have one pulse that's a wave off.
-fn both_off(side: Side, weather: Weather) -> List<[Pair; 3]> {
-  ways = [one_pulse_late(true), one_pulse_late(false)]
-  ways.flat_map(second => ways.map(third => [
-    Pair.blocked,
-    weather.skipping(1, second, side),
-    weather.skipping(2, third, side),
-  ]))
 }
 
 test "up to 75 m/s, wrong waves don't pass for a change in the air, even if it's just changed" {
@@ -286,6 +269,118 @@ test "up to 75 m/s, three late paths don't pass for colder air, even if it's jus
     }
   }
 }
+
+test "late paths are caught all day, as the air warms by 20 °C and cools again" {
+  // That's over 4 hours, or else 2 minutes, which is as fast as the memory follows.
+  rounds = each(4 * 60, 2) * minute
+  has_three = each(true, false)
+  var air = air_after(breeze)
+  for round in 0..2 * rounds {
+    weather = Weather { ..breeze, sound: 349_000 - 12_000 * (round - rounds).abs() / rounds }
+    pairs = if has_three { weather.pairs() } else { without_first_path(weather) }
+    expect weather.matches(air.read(pairs))
+    if round % 10 == 0 { expect air.read(two_late_paths(weather)) == refused_as_late }
+  }
+}
+
+test "a speed of sound that no air has is refused, even in the first round" {
+  flight: Flight = each(450_000, 533_000, 667_000, 800_000)
+  var air = Air.new()
+  reading = air.read([Pair.timed(Transit { out: flight, back: flight }); 3])
+  expect reading == Reading { wind: none, paths: [:garbled, :garbled, :garbled] }
+}
+
+// ---- Blackouts and rejected rounds don't let late paths in ----
+
+test "a blackout of 8 minutes doesn't let late paths through" {
+  var air = air_after(breeze)
+  for _ in 0..8 * minute { _ = air.read([:blocked, :blocked, :blocked]) }
+  expect air.read(two_late_paths(breeze)) == refused_as_late
+}
+
+type Minutes = Int where 0 <= it <= 120
+
+test "after any blackout, wet paths are refused, and believed as soon as they're dry" (
+  weather: Weather,
+  minutes: Minutes,
+) {
+  // The air may have warmed by 3 °C meanwhile, which hides some of the lateness.
+  var air = air_after(Weather { ..breeze, sound: max(weather.sound - each(0, 1_900), 306_000) })
+  for _ in 0..minutes * minute { _ = air.read([:blocked, :blocked, :blocked]) }
+
+  is_one_blocked = each(true, false)
+  for waves in reverse 0..=2 {
+    var pairs = every_pulse_late(weather, waves)
+    if is_one_blocked { pairs[0] = :blocked }
+    reading = air.read(pairs)
+    expect if waves > 0 { reading.wind is none } else { weather.matches(reading) }
+  }
+}
+
+test "one wind after a long blackout is enough to catch late paths again" {
+  var air = air_after(breeze)
+  for _ in 0..60 * minute { _ = air.read([:blocked, :blocked, :blocked]) }
+  expect breeze.matches(air.read(each(breeze.pairs(), without_first_path(breeze))))
+  expect air.read(two_late_paths(breeze)) == refused_as_late
+}
+
+test "a quarter of an hour of three late paths doesn't let two through" {
+  var air = air_after(breeze)
+  for _ in 0..15 * minute { expect air.read(every_pulse_late(breeze)).wind is none }
+  expect air.read(two_late_paths(breeze)) == refused_as_late
+}
+
+test "two late paths are refused for an hour, if they're never steady for over 10 minutes" {
+  var air = air_after(breeze)
+  late = one_pulse_late(true)
+  pairs = [Pair.blocked, breeze.skipping(1, late), breeze.skipping(2, late)]
+  for round in 0..60 * minute {
+    reading = air.read(restless(breeze, round, pairs))
+    expect reading == Reading { wind: none, paths: [:blocked, :late, :late] }
+  }
+
+  expect breeze.matches(air.read(without_first_path(breeze)))
+}
+
+test "two late paths stay refused while the air warms by 7 °C" {
+  var air = air_after(breeze)
+  rounds = each(6, 60) * minute
+  is_one_on_time = each(true, false)
+  start = each(0, 2_400)
+  for round in 0..rounds {
+    weather = Weather { ..breeze, sound: 337_000 + 4_200 * round / rounds }
+    var pairs = two_late_paths(weather)
+    if is_one_on_time and round < rounds - 1 { pairs[2] = :timed(weather.transit(2)) }
+    if not is_one_on_time { pairs = restless(weather, start + round, pairs) }
+    expect air.read(pairs).wind is none
+  }
+}
+
+// In a storm, the false wind from two late paths hides most of the drop in the speed of sound.
+const storm = Weather { speed: 74_000, toward: 216, sound: 337_300 }
+
+fn storm_with_every_path_late() -> [Pair; 3] {
+  [
+    storm.skipping(0, Skips { out: 1, back: 0 }),
+    storm.skipping(1, Skips { out: 1, back: 0 }),
+    storm.skipping(2, Skips { out: 2, back: 0 }),
+  ]
+}
+
+test "in a storm, an hour of rejected pulses doesn't let late ones through" {
+  var air = air_after(storm)
+  rejected = [Pair.blocked, storm.skipping(1, one_pulse_late(true)), :timed(storm.transit(2))]
+  for _ in 0..60 * minute { expect air.read(rejected).wind is none }
+  expect air.read(storm_with_every_path_late()).wind is none
+}
+
+test "in a storm, a blackout of 2 minutes doesn't let late paths through" {
+  var air = air_after(storm)
+  for _ in 0..2 * minute { _ = air.read([:blocked, :blocked, :blocked]) }
+  expect air.read(storm_with_every_path_late()).wind is none
+}
+
+// ---- Early paths are refused ----
 
 test "whichever pulses are early, the wind is true or unavailable" (
   before: Weather,
@@ -336,16 +431,11 @@ test "a path with one pulse early and the other late doesn't spoil three paths' 
   expect reading.wind is none or weather.matches(reading)
 }
 
-test "an hour of early paths, never steady for over 10 minutes, gives no wind and leaves no trace" {
-  var air = air_after(breeze)
-  for _ in 0..minute { _ = air.read(without_first_path(breeze)) }
+test "a sensor that has only ever had two paths refuses early ones for 8 minutes" {
+  var air = Air.new()
+  _ = air.read(without_first_path(breeze))
   early = both_off(:early, breeze)[each(0..4)]
-  for round in 0..60 * minute {
-    expect air.read(restless(breeze, round, early, :early))
-      == Reading { wind: none, paths: [:blocked, :inconsistent, :inconsistent] }
-  }
-
-  expect breeze.matches(air.read(without_first_path(breeze)))
+  for _ in 0..8 * minute { expect air.read(early).wind is none }
 }
 
 test "up to 75 m/s, two paths that are a wave early are refused to the end of their wait" {
@@ -363,175 +453,39 @@ test "up to 75 m/s, two paths that are a wave early are refused to the end of th
   }
 }
 
-test "a sudden rise of 4 °C doesn't interrupt the wind, and nor does losing a path in hot air" {
+test "an hour of early paths, never steady for over 10 minutes, gives no wind and leaves no trace" {
   var air = air_after(breeze)
-  warmer = Weather { ..breeze, sound: 339_400 }
-  expect warmer.matches(air.read(without_first_path(warmer)))
-  hot = Weather { ..breeze, sound: 352_000 }
-  expect hot.matches(air.read(hot.pairs()))
-  expect hot.matches(air.read(without_first_path(hot)))
-}
-
-test "air that warmed by 10 °C in 10 minutes without a wind is believed" {
-  var air = air_after(breeze)
-  impossible = [Pair.timed(Transit { out: 800_000, back: 800_000 }); 3]
-  spoiled = each([Pair.blocked; 3], two_late_paths(breeze), impossible)
-  for _ in 0..10 * minute { _ = air.read(spoiled) }
-  warmer = Weather { ..breeze, sound: 343_000 }
-  expect warmer.matches(air.read(without_first_path(warmer)))
-}
-
-test "if two late paths were believed for want of a memory, the true wind is believed in the end" {
-  var air = Air.new()
-  if each(true, false) {
-    _ = air.read(breeze.pairs())
-    for _ in 0..60 * minute { _ = air.read([:blocked, :blocked, :blocked]) }
+  for _ in 0..minute { _ = air.read(without_first_path(breeze)) }
+  early = both_off(:early, breeze)[each(0..4)]
+  for round in 0..60 * minute {
+    expect air.read(restless(breeze, round, early, :early))
+      == Reading { wind: none, paths: [:blocked, :inconsistent, :inconsistent] }
   }
 
-  for _ in 0..minute { _ = air.read(two_late_paths(breeze)) }
-  for _ in 0..10 * minute { _ = air.read(without_first_path(breeze)) }
   expect breeze.matches(air.read(without_first_path(breeze)))
 }
 
-// Some time in which each path is blocked, or skips the same waves in every round.
-type PathSpell { speed: WindSpeed, toward: Bearing, paths: Paths, minutes: SpellMinutes }
-type SpellMinutes = Int where 0 <= it <= 25
+// ---- Paths wait when the air seems to have changed too much ----
 
-// Paths that are late alike are the ones that get believed, and would seldom be drawn by chance.
-type Paths = alike(Skips) | two_alike(Skips) | unlike([Skips?; 3])
-
-fn PathSpell.pairs(self, sound: SoundSpeed) -> [Pair; 3] {
-  weather = Weather { speed: @speed, toward: @toward, sound }
-  skips: [Skips?; 3] = match @paths {
-    :alike(all) => [all, all, all]
-    :two_alike(both) => [none, both, both]
-    :unlike(mixed) => mixed
-  }
-
-  var pairs = [Pair.blocked; 3]
-  for path in 0..3 {
-    if skips[path] is some(waves) { pairs[path] = weather.skipping(path, waves) }
-  }
-
-  pairs
+// This is why a drop that large has to wait, unless the third path clears.
+test "two late paths have the very timings of air that's 11 °C colder, in another wind" {
+  late = Weather { speed: 0, toward: 0, sound: 337_000 }.skipping(1, one_pulse_late(true))
+  colder = Weather { speed: 13_624, toward: 0, sound: 330_400 }
+  (:timed(skipped), :timed(real)) = (late, colder.pairs()[1]) else panic("both were timed")
+  expect (skipped.out - real.out).abs() < 100 and (skipped.back - real.back).abs() < 100
+  expect colder.transit(2) == real
 }
 
-test "whatever was late or blocked before, two true paths give the wind within 10 minutes" (
-  sound: SoundSpeed,
-  spells: [PathSpell; 4],
-) {
-  var air = Air.new()
-  now = Weather { ..breeze, sound }
-  for spell in spells {
-    pairs = spell.pairs(sound)
-    for _ in 0..=spell.minutes * minute { _ = air.read(pairs) }
-
-    var with_three = copy air, with_two = copy air
-    expect now.matches(with_three.read(now.pairs()))
-    true_pairs = without_first_path(now)
-    for _ in 0..10 * minute { _ = with_two.read(true_pairs) }
-    expect now.matches(with_two.read(true_pairs))
-  }
-}
-
-// Each spell has its own speed of sound.
-fn air_with(history: [(SoundSpeed, PathSpell)]) -> Air {
-  var air = Air.new()
-  for (sound, spell) in history {
-    pairs = spell.pairs(sound)
-    for _ in 0..=spell.minutes * minute { _ = air.read(pairs) }
+test "when 30 seconds of air that's 15 °C warmer end, two paths only wait if it gave a wind" {
+  var air = air_after(breeze)
+  hot = Weather { ..breeze, sound: 345_800 }
+  (pairs, wait) = each((hot.pairs(), 2_400), (without_first_path(hot), 0))
+  for _ in 0..minute / 2 { _ = air.read(pairs) }
+  for _ in 0..wait {
+    expect air.read(without_first_path(breeze)) == refused_as_late
   }
 
-  air
-}
-
-test "whatever the air and the paths did before, two true paths give the wind by round 3,000" (
-  history: [(SoundSpeed, PathSpell); 3],
-  now: Weather,
-  lag: Lag,
-) {
-  var air = air_with(history)
-
-  // The third path may be heard, so long as it's left out.
-  var pairs = now.pairs()
-  path = each(0..3)
-  pairs[path] = each(
-    Pair.blocked,
-    now.skipping(path, one_pulse_late(true)),
-    lagging(now.transit(path), now.transit(path), lag),
-  )
-
-  // It's round 2,401, unless a count in faster air has to be worn down first.
-  is_behind = air.wait is some(wait) and wait.sound > now.sound + 1_000
-  for _ in 0..if is_behind { 2_999 } else { 2_400 } { _ = air.read(pairs) }
-  expect now.matches(air.read(pairs))
-}
-
-// A run of late rounds, and then enough true ones to outweigh it.
-type Splash { late: SplashRounds, waves: SplashWaves, spare: SpareRounds }
-type SplashRounds = Int where 1 <= it <= 100
-type SplashWaves = Int where 1 <= it <= 2
-type SpareRounds = Int where 20 <= it <= 1_900
-
-test "each late round puts off the end of a wait by just 5 rounds, and never gives a wind" (
-  speed: WindSpeed,
-  toward: Bearing,
-  splashes: [Splash; 3],
-) {
-  var air = air_after(Weather { ..breeze, sound: 349_000 }), true_rounds = 0, late_rounds = 0
-  now = Weather { speed, toward, sound: 337_000 }
-  true_pairs = without_first_path(now)
-  loop {
-    for splash in splashes {
-      for _ in 0..4 * splash.late + splash.spare {
-        reading = air.read(true_pairs)
-        true_rounds += 1
-        if true_rounds - 4 * late_rounds > 2_400 {
-          expect now.matches(reading)
-          return
-        }
-
-        expect reading.wind is none
-      }
-
-      var late_pairs = every_pulse_late(now, splash.waves)
-      late_pairs[0] = :blocked
-      for _ in 0..splash.late { expect air.read(late_pairs).wind is none }
-
-      // In a storm two late paths may disagree, and such a round doesn't wait.
-      late_rounds += splash.late * Int(solve(late_pairs).wind is not none)
-    }
-  }
-}
-
-test "right after a true wind, two paths that each skip a wave give none, whatever came before" (
-  history: [(SoundSpeed, PathSpell); 2],
-  before: Weather,
-  now: Weather,
-  skips: [Skips; 2],
-  lag: Lag,
-) {
-  if skips.has(on_time) { return }
-  var air = air_with(history)
-
-  // The wind may change between the two rounds, but the air doesn't.
-  last = Weather { ..before, sound: now.sound }
-  true_pairs = each(last.pairs(), without_first_path(last))
-  var reading = air.read(true_pairs)
-  for _ in 0..2 * 60 * minute {
-    if reading.wind is not none { break }
-    reading = air.read(true_pairs)
-  }
-
-  expect last.matches(reading)
-  var pairs = [Pair.blocked, now.skipping(1, skips[0]), now.skipping(2, skips[1])]
-  expect after_reading(air, pairs).0.wind is none
-
-  // Nor do they beside a third that's slightly later than either.
-  for pair in [pairs[1], pairs[2]] {
-    if pair is :timed(late) { pairs[0] = lagging(now.transit(0), late, lag) }
-    expect after_reading(air, pairs).0.wind is none
-  }
+  for _ in 0..minute { expect breeze.matches(air.read(without_first_path(breeze))) }
 }
 
 test "a wait goes on through a change of up to 2 m/s, and a larger one needs a new count" {
@@ -585,6 +539,111 @@ test "two paths wait no longer if the air goes on cooling, but never for air tha
   expect cold.matches(air.read(without_first_path(cold)))
 }
 
+// A run of late rounds, and then enough true ones to outweigh it.
+type Splash { late: SplashRounds, waves: SplashWaves, spare: SpareRounds }
+type SplashRounds = Int where 1 <= it <= 100
+type SplashWaves = Int where 1 <= it <= 2
+type SpareRounds = Int where 20 <= it <= 1_900
+
+test "each late round puts off the end of a wait by just 5 rounds, and never gives a wind" (
+  speed: WindSpeed,
+  toward: Bearing,
+  splashes: [Splash; 3],
+) {
+  var air = air_after(Weather { ..breeze, sound: 349_000 }), true_rounds = 0, late_rounds = 0
+  now = Weather { speed, toward, sound: 337_000 }
+  true_pairs = without_first_path(now)
+  loop {
+    for splash in splashes {
+      for _ in 0..4 * splash.late + splash.spare {
+        reading = air.read(true_pairs)
+        true_rounds += 1
+        if true_rounds - 4 * late_rounds > 2_400 {
+          expect now.matches(reading)
+          return
+        }
+
+        expect reading.wind is none
+      }
+
+      var late_pairs = every_pulse_late(now, splash.waves)
+      late_pairs[0] = :blocked
+      for _ in 0..splash.late { expect air.read(late_pairs).wind is none }
+
+      // In a storm two late paths may disagree, and such a round doesn't wait.
+      late_rounds += splash.late * Int(solve(late_pairs).wind is not none)
+    }
+  }
+}
+
+test "three paths that insist on colder air are believed in the end" {
+  var air = air_after(breeze)
+
+  // A drop of 20 °C has the timings of a wave skipped by every pulse.
+  colder = Weather { ..breeze, sound: 325_000 }
+  for _ in 0..16 * minute { expect air.read(colder.pairs()).wind is none }
+  for _ in 0..minute { _ = air.read(colder.pairs()) }
+  expect colder.matches(air.read(colder.pairs()))
+
+  // That wind ends the allowance.
+  expect air.read(every_pulse_late(colder)).wind is none
+  expect air.read(Weather { ..breeze, sound: 315_000 }.pairs()).wind is none
+}
+
+// ---- Whatever came before, the true wind comes back ----
+
+test "whatever the air and the paths did before, two true paths give the wind by round 3,000" (
+  history: [(SoundSpeed, PathSpell); 3],
+  now: Weather,
+  lag: Lag,
+) {
+  var air = air_with(history)
+
+  // The third path may be heard, so long as it's left out.
+  var pairs = now.pairs()
+  path = each(0..3)
+  pairs[path] = each(
+    Pair.blocked,
+    now.skipping(path, one_pulse_late(true)),
+    lagging(now.transit(path), now.transit(path), lag),
+  )
+
+  // It's round 2,401, unless a count in faster air has to be worn down first.
+  is_behind = air.wait is some(wait) and wait.sound > now.sound + 1_000
+  for _ in 0..if is_behind { 2_999 } else { 2_400 } { _ = air.read(pairs) }
+  expect now.matches(air.read(pairs))
+}
+
+test "whatever was late or blocked before, two true paths give the wind within 10 minutes" (
+  sound: SoundSpeed,
+  spells: [PathSpell; 4],
+) {
+  var air = Air.new()
+  now = Weather { ..breeze, sound }
+  for spell in spells {
+    pairs = spell.pairs(sound)
+    for _ in 0..=spell.minutes * minute { _ = air.read(pairs) }
+
+    var with_three = copy air, with_two = copy air
+    expect now.matches(with_three.read(now.pairs()))
+    true_pairs = without_first_path(now)
+    for _ in 0..10 * minute { _ = with_two.read(true_pairs) }
+    expect now.matches(with_two.read(true_pairs))
+  }
+}
+
+test "if two late paths were believed for want of a memory, the true wind is believed in the end" {
+  var air = Air.new()
+  if each(true, false) {
+    _ = air.read(breeze.pairs())
+    for _ in 0..60 * minute { _ = air.read([:blocked, :blocked, :blocked]) }
+  }
+
+  for _ in 0..minute { _ = air.read(two_late_paths(breeze)) }
+  for _ in 0..10 * minute { _ = air.read(without_first_path(breeze)) }
+  expect breeze.matches(air.read(without_first_path(breeze)))
+}
+
 test "up to 75 m/s, two true paths outlast a memory of three that were late" {
   sound = each(313_000, 337_000, 366_000)
   for speed in 0..=75 by 3 {
@@ -612,51 +671,4 @@ test "the true wind isn't shut out by late paths that hid in warmer air" {
 
   for _ in 0..10 * minute { _ = air.read(without_first_path(warmer)) }
   expect warmer.matches(air.read(without_first_path(warmer)))
-}
-
-test "a sensor that has only ever had two paths refuses early ones for 8 minutes" {
-  var air = Air.new()
-  _ = air.read(without_first_path(breeze))
-  early = both_off(:early, breeze)[each(0..4)]
-  for _ in 0..8 * minute { expect air.read(early).wind is none }
-}
-
-// This is why a drop that large has to wait, unless the third path clears.
-test "two late paths have the very timings of air that's 11 °C colder, in another wind" {
-  late = Weather { speed: 0, toward: 0, sound: 337_000 }.skipping(1, one_pulse_late(true))
-  colder = Weather { speed: 13_624, toward: 0, sound: 330_400 }
-  (:timed(skipped), :timed(real)) = (late, colder.pairs()[1]) else panic("both were timed")
-  expect (skipped.out - real.out).abs() < 100 and (skipped.back - real.back).abs() < 100
-  expect colder.transit(2) == real
-}
-
-test "a speed of sound that no air has is refused, even in the first round" {
-  flight: Flight = each(450_000, 533_000, 667_000, 800_000)
-  var air = Air.new()
-  reading = air.read([Pair.timed(Transit { out: flight, back: flight }); 3])
-  expect reading == Reading { wind: none, paths: [:garbled, :garbled, :garbled] }
-}
-
-// In a storm, the false wind from two late paths hides most of the drop in the speed of sound.
-const storm = Weather { speed: 74_000, toward: 216, sound: 337_300 }
-
-fn storm_with_every_path_late() -> [Pair; 3] {
-  [
-    storm.skipping(0, Skips { out: 1, back: 0 }),
-    storm.skipping(1, Skips { out: 1, back: 0 }),
-    storm.skipping(2, Skips { out: 2, back: 0 }),
-  ]
-}
-
-test "an hour of rejected pulses doesn't let late ones through" {
-  var air = air_after(storm)
-  rejected = [Pair.blocked, storm.skipping(1, one_pulse_late(true)), :timed(storm.transit(2))]
-  for _ in 0..60 * minute { expect air.read(rejected).wind is none }
-  expect air.read(storm_with_every_path_late()).wind is none
-}
-
-test "nor does a blackout of 2 minutes" {
-  var air = air_after(storm)
-  for _ in 0..2 * minute { _ = air.read([:blocked, :blocked, :blocked]) }
-  expect air.read(storm_with_every_path_late()).wind is none
 }

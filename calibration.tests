@@ -49,7 +49,7 @@ test "a skipped wave isn't taken for a delay" {
   expect calibrate(100) fails CalibrationError { path: 1, fault: :implausible_delay }
 }
 
-test "nor is it beside the shortest delay, with the thermometer 1 °C off" (
+test "a skipped wave is refused beside the shortest delay, even with the thermometer 1 °C off" (
   temperature: Temperature,
 ) {
   Head.celsius = F64(temperature) / 10.0 + each(-1.0, 0.0, 1.0)
