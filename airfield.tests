@@ -10,7 +10,48 @@ fn Airfield.after(take self, rounds: Int, wind: Wind?) -> Airfield {
   self
 }
 
+// Winds that are too scattered to make a span.
+fn Airfield.after_scattered(take self, readings: Int, wind: Wind) -> Airfield {
+  for _ in 0..3 * second { @record(none) }
+  for round in 1..=3 * readings {
+    @record(if round % 3 == 0 { wind } else { none })
+  }
+
+  self
+}
+
+fn Airfield.using(take self, heading: Int) -> Airfield {
+  @use_runway(heading)
+  self
+}
+
 fn Airfield.usual(self) -> Briefing { @briefing(Limits { crosswind: 25, tailwind: 5 }) }
+
+fn after_a_swing(first: Int, then: Int, speed: F64) -> Airfield {
+  beach().after(minute, blowing(first, speed)).after(minute, blowing(then, speed))
+}
+
+// A steady wind for 2 minutes, with runway 250 in use.
+fn on_250_in(from: Int, speed: F64, mark: Bearing = 360) -> Airfield {
+  beach(mark).using(250).after(2 * minute, blowing(from, speed))
+}
+
+fn within_limits(given: Briefing) -> List<Bearing> {
+  given.runways.filter(runway => runway.is_within_limits).map(runway => runway.heading)
+}
+
+fn headwinds(given: Briefing) -> List<Int> { given.runways.map(runway => knots(runway.headwind)) }
+
+// ---- The runways and the mark ----
+
+test "an airfield has one to eight runways" {
+  count = each(0..=9)
+  headings = Runways.of(List.filled_by(count, at => Bearing(40 * at)))
+  expect (headings is not none) == (1 <= count <= 8)
+  if headings is some(valid) {
+    expect Airfield.new(valid, 360).after(minute, still_air).usual().runways.size == count
+  }
+}
 
 test "the mark's bearing is added to the direction" {
   expect beach(350).after(2 * minute, blowing(15, 20.0)).usual().direction == 5
@@ -18,12 +59,66 @@ test "the mark's bearing is added to the direction" {
   expect beach(each(0, 360)).after(2 * minute, blowing(360, 20.0)).usual().direction == 360
 }
 
+test "the mark is added before a span's direction is put in tens" {
+  expect beach(3).after(minute, blowing(282, 20.0)).usual().range == Arc { from: 290, to: 290 }
+}
+
+test "a head that doesn't point north gives a briefing from the airfield's" {
+  given = beach(350).after(2 * minute, blowing(15, 20.0)).usual()
+  expect given.direction == 5 and given.words() == "010 degrees 20 knots" and given.advised == 330
+  expect given.runways.map(runway => runway.heading) == [250, 70, 290, 110, 330, 150]
+  expect knots(given.runways[4].headwind) == 16 and knots(given.runways[1].crosswind) == -18
+}
+
+// ---- Rounds with no wind ----
+
 test "a briefing needs a minute of winds, and one in the latest round" {
   expect beach().usual() fails :no_reading
   expect beach().after(minute - 1, still_air).usual() fails :too_few_readings
   expect beach().after(minute, still_air).usual() succeeds
   expect beach().after(minute, still_air).after(1, none).usual() fails :no_reading
 }
+
+test "rounds with no wind make no lull, and no wider range" {
+  steady = blowing(290, 20.0)
+  given = beach().after(minute, steady).after(each(1..30), none).after(1, steady).usual()
+  expect given.lull == given.speed and given.range == Arc { from: 290, to: 290 }
+}
+
+test "a new airfield has missed the rest of its first 10 minutes" {
+  (rounds, missed) = each((480, 1_920), (2_399, 1), (2_400, 0), (2_401, 0))
+  expect beach().after(rounds, blowing(250, 15.0)).usual().missed == missed
+}
+
+test "a blackout shows in the rounds that were missed, and nowhere else" {
+  steady = blowing(250, 15.0)
+  before = beach().using(250).after(10 * minute, steady)
+  blind = before.after(30 * second, none).after(3 * second, steady)
+  expect blind.usual() == Briefing { ..before.after(33 * second, steady).usual(), missed: 120 }
+}
+
+test "a squall that's heard too seldom to make a gust shows in the rounds that were missed" {
+  steady = blowing(250, 15.0)
+  squall = List<Wind?>.filled(5, blowing(340, 45.0)) + List<Wind?>.filled(7, none)
+  var rounds = List<Wind?>.filled(2_400, steady) + List<Wind?>.filled(12, none)
+  for _ in 0..10 { rounds.extend(squall) }
+  rounds.grow_by(12, steady)
+
+  var airfield = beach().using(250), tower = Summary.new(250)
+  for round in rounds {
+    airfield.record(round)
+    tower.record(round)
+  }
+
+  given = airfield.usual()
+  expect given.words() == "270 degrees 19 knots" and given.advised == 250
+  expect given.missed == 82 and tower.report().missed == 82
+
+  for _ in 0..2_420 { tower.record(steady) }
+  expect airfield.after(2_420, steady).usual().missed == 0 and tower.report().missed == 0
+}
+
+// ---- The lull and the range ----
 
 test "a lull is a mean over 3 seconds, and is kept for 10 minutes" {
   steady = blowing(270, 20.0)
@@ -36,29 +131,9 @@ test "a lull is a mean over 3 seconds, and is kept for 10 minutes" {
   expect knots(beach().after(minute, steady).after(1, blowing(270, 8.0)).usual().lull) == 19
 }
 
-test "rounds with no wind make no lull, and no wider range" {
-  steady = blowing(290, 20.0)
-  given = beach().after(minute, steady).after(each(1..30), none).after(1, steady).usual()
-  expect given.lull == given.speed and given.range == Arc { from: 290, to: 290 }
-}
-
-// Winds that are too scattered to make a span.
-fn Airfield.after_scattered(take self, readings: Int, wind: Wind) -> Airfield {
-  for _ in 0..3 * second { @record(none) }
-  for round in 1..=3 * readings {
-    @record(if round % 3 == 0 { wind } else { none })
-  }
-
-  self
-}
-
 test "the lull is never above the mean speed" {
   given = beach().after(minute, blowing(270, 20.0)).after_scattered(60, still_air).usual()
   expect knots(given.speed) == 16 and given.lull == given.speed
-}
-
-test "the mark is added before a span's direction is put in tens" {
-  expect beach(3).after(minute, blowing(282, 20.0)).usual().range == Arc { from: 290, to: 290 }
 }
 
 test "the range forgets after 2 minutes" {
@@ -74,6 +149,8 @@ test "a span has no direction if its mean vector rounds to 0 knots" {
     == Arc { from: 270, to: 270 }
 }
 
+// ---- The words ----
+
 test "a steady wind is given to the nearest ten degrees, and the runway into it is advised" {
   (from, words, advised) = each(
     (284, "280 degrees 20 knots", 290),
@@ -84,11 +161,18 @@ test "a steady wind is given to the nearest ten degrees, and the runway into it 
   expect given.words() == words and given.advised == advised
 }
 
-test "a head that doesn't point north gives a briefing from the airfield's" {
-  given = beach(350).after(2 * minute, blowing(15, 20.0)).usual()
-  expect given.direction == 5 and given.words() == "010 degrees 20 knots" and given.advised == 330
-  expect given.runways.map(runway => runway.heading) == [250, 70, 290, 110, 330, 150]
-  expect knots(given.runways[4].headwind) == 16 and knots(given.runways[1].crosswind) == -18
+test "a breath of air is calm" {
+  given = beach().after(2 * minute, blowing(70, 0.3)).usual()
+  expect given.words() == "calm" and given.range is none and given.advised == 250
+}
+
+test "a calm can have a gust" {
+  given = beach()
+    .after(minute, still_air)
+    .after(3 * second, blowing(70, 15.0))
+    .after(3 * minute, still_air)
+    .usual()
+  expect given.words() == "calm, maximum 15, minimum 0" and given.advised == 70
 }
 
 fn after_a_gust_of(speed: F64) -> Briefing {
@@ -107,10 +191,6 @@ test "the gust and the lull are spoken from 10 knots above the mean, once rounde
   expect knots(given.gust) == 29 and knots(given.lull) == 12
 }
 
-fn after_a_swing(first: Int, then: Int, speed: F64) -> Airfield {
-  beach().after(minute, blowing(first, speed)).after(minute, blowing(then, speed))
-}
-
 test "a range is spoken from 60 degrees, and makes a wind under 3 knots variable" {
   (first, speed, words) = each(
     (340, 12.0, "010 degrees 12 knots, varying between 340 and 040"),
@@ -125,18 +205,18 @@ test "a range is spoken from 60 degrees, and makes a wind under 3 knots variable
   expect after_a_swing(346, 40, 12.0).usual().range == Arc { from: 350, to: 40 }
 }
 
-test "a wind that flips from east to west is variable, and shows its tailwinds" {
-  given = after_a_swing(90, 270, 12.0).usual()
-  expect given.words() == "variable 12 knots"
-  expect given.range == Arc { from: 90, to: 270 } and knots(given.lull) == 12
-  expect given.runways.map(runway => knots(runway.tailwind_gust)) == [11, 11, 11, 11, 6, 6]
-}
-
 test "a range of 180 degrees is variable even with a mean direction, and one of 170 isn't" {
   airfield = beach().after(30 * second, blowing(90, 12.0)).after(minute, blowing(180, 12.0))
   expect airfield.after(30 * second, blowing(270, 12.0)).usual().words() == "variable 12 knots"
   expect airfield.after(30 * second, blowing(260, 12.0)).usual().words()
     == "180 degrees 12 knots, varying between 090 and 260"
+}
+
+test "a wind that flips from east to west is variable, and shows its tailwinds" {
+  given = after_a_swing(90, 270, 12.0).usual()
+  expect given.words() == "variable 12 knots"
+  expect given.range == Arc { from: 90, to: 270 } and knots(given.lull) == 12
+  expect given.runways.map(runway => knots(runway.tailwind_gust)) == [11, 11, 11, 11, 6, 6]
 }
 
 test "winds that cancel in every span have no range, and are variable unless they have a mean" {
@@ -150,28 +230,7 @@ test "winds that cancel in every span have no range, and are variable unless the
   expect airfield.usual().range is none and airfield.usual().words() == words
 }
 
-test "a breath of air is calm" {
-  given = beach().after(2 * minute, blowing(70, 0.3)).usual()
-  expect given.words() == "calm" and given.range is none and given.advised == 250
-}
-
-test "a calm can have a gust" {
-  given = beach()
-    .after(minute, still_air)
-    .after(3 * second, blowing(70, 15.0))
-    .after(3 * minute, still_air)
-    .usual()
-  expect given.words() == "calm, maximum 15, minimum 0" and given.advised == 70
-}
-
-test "an airfield has one to eight runways" {
-  count = each(0..=9)
-  headings = Runways.of(List.filled_by(count, at => Bearing(40 * at)))
-  expect (headings is not none) == (1 <= count <= 8)
-  if headings is some(valid) {
-    expect Airfield.new(valid, 360).after(minute, still_air).usual().runways.size == count
-  }
-}
+// ---- Each runway's gusts ----
 
 test "a headwind makes no tailwind gust" {
   expect beach().after(minute, blowing(250, 20.0)).usual().runways[0].tailwind_gust == 0
@@ -194,36 +253,7 @@ test "neither gust is below its mean, though the wind was in no span" {
   expect knots(runway.crosswind_gust) == 7 and runway.crosswind_gust == -runway.crosswind
 }
 
-fn within_limits(given: Briefing) -> List<Bearing> {
-  given.runways.filter(runway => runway.is_within_limits).map(runway => runway.heading)
-}
-
-test "the first runway listed wins a tie of rounded headwinds" {
-  expect beach().after(2 * minute, blowing(each(270, 271), 20.0)).usual().advised == 250
-}
-
-test "after a flip, the advice depends on the aircraft's tailwind limit" {
-  airfield = after_a_swing(90, 270, 12.0)
-  expect airfield.usual().advised is none and within_limits(airfield.usual()) == []
-  given = airfield.briefing(Limits { crosswind: 25, tailwind: 10 })
-  expect within_limits(given) == [330, 150] and given.advised == 330
-}
-
-test "a gust across a runway closes it for 10 minutes" {
-  steady = blowing(290, 20.0)
-  airfield = beach().after(2 * minute, steady).after(3 * second, blowing(360, 32.0))
-
-  soon = airfield.after(minute, steady).usual()
-  expect soon.words() == "290 degrees 20 knots, varying between 290 and 360, maximum 32, minimum 20"
-  expect knots(soon.runways[2].crosswind_gust) == 30
-  expect within_limits(soon) == [330] and soon.advised == 330
-
-  later = airfield.after(595 * second, steady).usual()
-  expect later.words() == "290 degrees 20 knots, maximum 32, minimum 20" and later.advised == 330
-
-  at_last = airfield.after(610 * second, steady).usual()
-  expect at_last.words() == "290 degrees 20 knots" and at_last.advised == 290
-}
+// ---- An aircraft's limits ----
 
 fn one_runway_in(wind: Wind) -> Airfield { Airfield.new([360], 360).after(2 * minute, wind) }
 
@@ -262,10 +292,30 @@ test "limits may be zero, or as large as an Int" {
   expect one_runway_in(Wind { east: 250_000, north: 250_000 }).briefing(huge).advised == 360
 }
 
-fn Airfield.using(take self, heading: Int) -> Airfield {
-  @use_runway(heading)
-  self
+test "after a flip, the advice depends on the aircraft's tailwind limit" {
+  airfield = after_a_swing(90, 270, 12.0)
+  expect airfield.usual().advised is none and within_limits(airfield.usual()) == []
+  given = airfield.briefing(Limits { crosswind: 25, tailwind: 10 })
+  expect within_limits(given) == [330, 150] and given.advised == 330
 }
+
+test "a gust across a runway closes it for 10 minutes" {
+  steady = blowing(290, 20.0)
+  airfield = beach().after(2 * minute, steady).after(3 * second, blowing(360, 32.0))
+
+  soon = airfield.after(minute, steady).usual()
+  expect soon.words() == "290 degrees 20 knots, varying between 290 and 360, maximum 32, minimum 20"
+  expect knots(soon.runways[2].crosswind_gust) == 30
+  expect within_limits(soon) == [330] and soon.advised == 330
+
+  later = airfield.after(595 * second, steady).usual()
+  expect later.words() == "290 degrees 20 knots, maximum 32, minimum 20" and later.advised == 330
+
+  at_last = airfield.after(610 * second, steady).usual()
+  expect at_last.words() == "290 degrees 20 knots" and at_last.advised == 290
+}
+
+// ---- Only staff change the runway in use ----
 
 test "a briefing names the runway that staff last put in use" {
   var airfield = beach(each(360, 350)).after(2 * minute, blowing(275, 20.0))
@@ -277,6 +327,14 @@ test "a briefing names the runway that staff last put in use" {
 
   airfield.use_no_runway()
   expect airfield.usual().in_use is none
+}
+
+test "0 and 360 name the same runway, and a briefing names it as it's first listed" {
+  (listed, named) = (each(0, 360), each(0, 360))
+  headings: Runways = each([40, listed], [40, listed, 360 - listed])
+  airfield = Airfield.new(headings, 360).after(minute, still_air)
+  expect airfield.using(named).usual().in_use == listed
+  expect airfield.using(each(720, -360)) fails UnknownRunway { .. }
 }
 
 test "a heading that isn't the airfield's is refused, and nothing changes" {
@@ -293,12 +351,12 @@ test "a refusal says which heading it was" {
   expect message == "the airfield has no runway with the heading 090"
 }
 
-test "0 and 360 name the same runway, and a briefing names it as it's first listed" {
-  (listed, named) = (each(0, 360), each(0, 360))
-  headings: Runways = each([40, listed], [40, listed, 360 - listed])
-  airfield = Airfield.new(headings, 360).after(minute, still_air)
-  expect airfield.using(named).usual().in_use == listed
-  expect airfield.using(each(720, -360)) fails UnknownRunway { .. }
+test "a runway that was put in use as 0 is still advised as 360 after a refusal" {
+  var airfield = Airfield.new([40, 360], 360).after(2 * minute, blowing(25, 20.0))
+  airfield.use_runway(0)
+  expect airfield.use_runway(180) fails UnknownRunway { heading: 180 }
+  given = airfield.usual()
+  expect headwinds(given) == [19, 18] and given.in_use == 360 and given.advised == 360
 }
 
 test "staff can change the runway in use while the wind is unavailable, and no wind is lost" {
@@ -314,12 +372,22 @@ test "staff can change the runway in use while the wind is unavailable, and no w
   expect told.after(1, steady).usual() == expected
 }
 
-// A steady wind for 2 minutes, with runway 250 in use.
-fn on_250_in(from: Int, speed: F64, mark: Bearing = 360) -> Airfield {
-  beach(mark).using(250).after(2 * minute, blowing(from, speed))
+test "advice to change doesn't change the runway in use" {
+  airfield = on_250_in(300, 20.0)
+  expect airfield.usual().advised == 290 and airfield.usual().in_use == 250
+  expect airfield.after(3 * minute, blowing(275, 20.0)).usual().advised == 250
 }
 
-fn headwinds(given: Briefing) -> List<Int> { given.runways.map(runway => knots(runway.headwind)) }
+test "the runway in use outlasts a blackout" {
+  given = on_250_in(275, 20.0).after(15 * minute, none).after(minute, blowing(275, 20.0)).usual()
+  expect given.in_use == 250 and given.advised == 250
+}
+
+// ---- The best runway is advised, unless a change would gain under 5 knots ----
+
+test "the first runway listed wins a tie of rounded headwinds" {
+  expect beach().after(2 * minute, blowing(each(270, 271), 20.0)).usual().advised == 250
+}
 
 test "a knot more of headwind is no reason to change, until no runway is in use" {
   var airfield = each(on_250_in(275, 20.0), on_250_in(285, 20.0, mark: 350))
@@ -363,24 +431,7 @@ test "a tailwind on the runway in use counts toward the gain" {
   expect on_250_in(70, 3.0).usual().advised == 70
 }
 
-test "advice to change doesn't change the runway in use" {
-  airfield = on_250_in(300, 20.0)
-  expect airfield.usual().advised == 290 and airfield.usual().in_use == 250
-  expect airfield.after(3 * minute, blowing(275, 20.0)).usual().advised == 250
-}
-
-test "the runway in use outlasts a blackout" {
-  given = on_250_in(275, 20.0).after(15 * minute, none).after(minute, blowing(275, 20.0)).usual()
-  expect given.in_use == 250 and given.advised == 250
-}
-
-test "a runway that was put in use as 0 is still advised as 360 after a refusal" {
-  var airfield = Airfield.new([40, 360], 360).after(2 * minute, blowing(25, 20.0))
-  airfield.use_runway(0)
-  expect airfield.use_runway(180) fails UnknownRunway { heading: 180 }
-  given = airfield.usual()
-  expect headwinds(given) == [19, 18] and given.in_use == 360 and given.advised == 360
-}
+// ---- A runway that's over the limits is never advised, even if it's in use ----
 
 test "a gust across the runway in use closes it for 10 minutes, however small the gain" {
   steady = blowing(275, 20.0)
@@ -411,37 +462,4 @@ test "more headwind on a runway that's over the limits is no reason to change" {
 test "with no runway within limits, the one in use is named and none is advised" {
   given = after_a_swing(90, 270, 12.0).using(250).usual()
   expect given.in_use == 250 and given.advised is none
-}
-
-test "a squall that went unmeasured doesn't leave the same briefing as no squall" {
-  steady = blowing(250, 15.0)
-  before = beach().using(250).after(10 * minute, steady)
-  blind = before.after(30 * second, none).after(3 * second, steady)
-  expect blind.usual() != before.after(33 * second, steady).usual()
-}
-
-test "a squall that's heard too seldom to make a gust shows in the rounds that were missed" {
-  steady = blowing(250, 15.0)
-  squall = List<Wind?>.filled(5, blowing(340, 45.0)) + List<Wind?>.filled(7, none)
-  var rounds = List<Wind?>.filled(2_400, steady) + List<Wind?>.filled(12, none)
-  for _ in 0..10 { rounds.extend(squall) }
-  rounds.grow_by(12, steady)
-
-  var airfield = beach().using(250), tower = Summary.new(250)
-  for round in rounds {
-    airfield.record(round)
-    tower.record(round)
-  }
-
-  given = airfield.usual()
-  expect given.words() == "270 degrees 19 knots" and given.advised == 250
-  expect given.missed == 82 and tower.report().missed == 82
-
-  for _ in 0..2_420 { tower.record(steady) }
-  expect airfield.after(2_420, steady).usual().missed == 0 and tower.report().missed == 0
-}
-
-test "a new airfield has missed the rest of its first 10 minutes" {
-  (rounds, missed) = each((480, 1_920), (2_399, 1), (2_400, 0), (2_401, 0))
-  expect beach().after(rounds, blowing(250, 15.0)).usual().missed == missed
 }
