@@ -90,6 +90,18 @@ test "a new airfield has missed the rest of its first 10 minutes" {
   expect beach().after(rounds, blowing(250, 15.0)).usual().missed == missed
 }
 
+test "a round with no wind is missed until its 5 seconds leave the gust's period" {
+  (rounds, missed) = each((2_419, 1), (2_420, 0))
+  var airfield = beach(), tower = Summary.new(250)
+  for round in 1..=rounds {
+    wind = if round == 1 { none } else { some(blowing(250, 15.0)) }
+    airfield.record(wind)
+    tower.record(wind)
+  }
+
+  expect airfield.usual().missed == missed and tower.report().missed == missed
+}
+
 test "a blackout shows in the rounds that were missed, and nowhere else" {
   steady = blowing(250, 15.0)
   before = beach().using(250).after(10 * minute, steady)
@@ -253,6 +265,25 @@ test "neither gust is below its mean, though the wind was in no span" {
   expect knots(runway.crosswind_gust) == 7 and runway.crosswind_gust == -runway.crosswind
 }
 
+test "a gust on a runway is the mean of each round's part, and not the mean vector's part" {
+  var rounds = List.filled(minute, still_air)
+  for _ in 0..6 {
+    rounds.extend([Wind { east: 0, north: 10_001 }, Wind { east: 0, north: 10_003 }])
+  }
+
+  var airfield = Airfield.new([30, 60], 360), tower = Summary.new(30)
+  for round in rounds {
+    airfield.record(round)
+    tower.record(round)
+  }
+
+  // The mean vector's would be 5,001.
+  given = airfield.usual()
+  expect given.gust == 10_002 and tower.report().gust == 10_002
+  expect given.runways[0].crosswind_gust == 5_000 and tower.report().crosswind_gust == 5_000
+  expect given.runways[1].tailwind_gust == 5_000
+}
+
 // ---- An aircraft's limits ----
 
 fn one_runway_in(wind: Wind) -> Airfield { Airfield.new([360], 360).after(2 * minute, wind) }
@@ -410,6 +441,13 @@ test "a change is advised from a gain of 5 knots, once each headwind is rounded"
   // And this one is 4.8.
   rounded_away = on_250_in(290, 20.4).usual()
   expect headwinds(rounded_away) == [16, -16, 20, -20, 16, -16] and rounded_away.advised == 250
+}
+
+test "the last of eight runways can be advised, on a head that doesn't point north" {
+  airfield = Airfield.new([360, 180, 40, 220, 310, 130, 270, 90], 350).using(360)
+  given = airfield.after(2 * minute, blowing(100, 20.0)).usual()
+  expect given.words() == "090 degrees 20 knots"
+  expect within_limits(given) == [360, 180, 40, 130, 90] and given.advised == 90
 }
 
 test "a change is to the best runway, and the first listed wins a tie" {

@@ -1,9 +1,12 @@
 import random
 import ./head { Echo }
+import ./plain { whole }
 import ./rounds { minute, second }
 import ./station {
   new_station, running_station, station_on_three_paths, station_on_two_paths, waiting_station,
 }
+
+const usual_limits = Limits { crosswind: 25, tailwind: 5 }
 
 type Celsius = Int where -40 <= it <= 60
 type MetersPerSecond = Int where 0 <= it <= 75
@@ -275,25 +278,24 @@ test "two paths that skip a wave are called late beside a third that's slightly 
 
 test "late pulses leave a briefing unavailable, and then no trace in it" {
   var station = new_station(), beach = Airfield.new([250, 70, 290, 110, 330, 150], 360)
-  limits = Limits { crosswind: 25, tailwind: 5 }
   station.blow_knots(290.0, 20.0)
   for round in 1..=2 * minute {
     beach.record(station.round().wind)
-    if round == 239 { expect beach.briefing(limits) fails :too_few_readings }
-    if round == 240 { expect beach.briefing(limits) succeeds }
+    if round == 239 { expect beach.briefing(usual_limits) fails :too_few_readings }
+    if round == 240 { expect beach.briefing(usual_limits) succeeds }
   }
 
   station.head.paths[0].water = 100.0
   station.skip_unevenly()
   for _ in 0..20 * second {
     beach.record(station.round().wind)
-    expect beach.briefing(limits) fails :no_reading
+    expect beach.briefing(usual_limits) fails :no_reading
   }
 
   station.head.paths[0].water = each(100.0, 0.0)
   station.skip_waves(0)
   beach.record(station.round().wind)
-  given = beach.briefing(limits)
+  given = beach.briefing(usual_limits)
   expect given.words() == "290 degrees 20 knots" and given.advised == 290
   expect knots(given.gust) == 20 and knots(given.lull) == 20
   expect given.range == Arc { from: 290, to: 290 } and given.runways[2].tailwind_gust == 0
@@ -344,6 +346,18 @@ test "two paths wait exactly 10 minutes in air that's suddenly much colder or wa
   }
 
   station.expect_true_wind(11 * minute)
+}
+
+test "after a blackout of 5 minutes, two paths wait if the air has cooled by 7 °C, but not by 6" {
+  var station = station_on_three_paths()
+  for edit path in station.head.paths { path.water = 100.0 }
+  station.expect_no_wind(5 * minute)
+
+  (celsius, wait) = each((4.0, 0), (3.0, 2_400))
+  station.head.celsius = celsius
+  for path in 1..3 { station.head.paths[path].water = 0.0 }
+  station.expect_no_wind(wait)
+  station.expect_true_wind(1)
 }
 
 test "two dry paths give the wind 10 minutes after a squall that wet one and cooled the air" {
@@ -469,7 +483,7 @@ test "a calm with a little noise is within limits of 0" {
 fn refusals(tower: Summary, beach: Airfield) -> [Text; 2] {
   var told: [Text; 2] = ["", ""]
   _ = tower.report() catch e { told[0] = "{e}" }
-  _ = beach.briefing(Limits { crosswind: 25, tailwind: 5 }) catch e { told[1] = "{e}" }
+  _ = beach.briefing(usual_limits) catch e { told[1] = "{e}" }
   told
 }
 
@@ -500,4 +514,58 @@ test "staff are told that the latest round gave no wind just when it did, whatev
 
     expect refusals(tower, beach).all(told => (told == no_wind_message) == (given is none))
   }
+}
+
+// ---- False winds that README.md names as limits ----
+
+fn knots_in(reading: Reading) -> Int? { reading.wind.map(given => knots(compass.speed(given))) }
+
+test "late paths are believed in any round until a sensor's first wind" {
+  var station = new_station(), beach = Airfield.new([270], 360)
+  station.blow_knots(270.0, 5.0)
+  for path in 0..2 { station.head.paths[path].water = 100.0 }
+  for _ in 0..4 { beach.record(station.round().wind) }
+
+  station.head.paths[1].water = 0.0
+  station.skip_unevenly()
+  for _ in 0..12 {
+    reading = station.round()
+    expect knots_in(reading) == 20
+    beach.record(reading.wind)
+  }
+
+  station.head.paths[0].water = 0.0
+  station.skip_waves(0)
+  for _ in 0..2 * minute { beach.record(station.round().wind) }
+  expect beach.briefing(usual_limits).words() == "270 degrees 5 knots, maximum 20, minimum 5"
+}
+
+test "after a start in spray, a splash every 8 minutes gives a false wind and ends each wait" {
+  var station = new_station()
+  station.blow_knots(270.0, 20.0)
+  station.head.paths[0].water = 100.0
+  for round in 0..60 * minute {
+    is_late = round % 1_920 == 0
+    station.skip_waves(u8(Int(is_late)))
+    expect knots_in(station.round()) == if is_late { some(18) } else { none }
+  }
+}
+
+test "two unevenly late paths are believed beside a third that's half a wave late" {
+  var station = station_on_three_paths()
+  station.skip_unevenly()
+  station.shift_first_path(12_000.0)
+  reading = station.round()
+  expect reading.paths == [:good, :good, :good]
+  given = reading.wind else panic("three paths are good")
+  expect 34.0 < whole(given) * 3.6 / 1_852.0 < 35.0
+}
+
+test "a draft of 0.85 m/s passes calibration, and then shows in still air" {
+  var station = new_station(), beach = Airfield.new([270], 360)
+  station.head.blow(330.0, 0.85)
+  station.sensor = Sensor.new(with Head = edit station.head { calibrate(100) })
+  station.head.blow(0.0, 0.0)
+  for _ in 0..2 * minute { beach.record(station.round().wind) }
+  expect beach.briefing(usual_limits).words() == "150 degrees 2 knots"
 }
