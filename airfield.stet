@@ -142,7 +142,7 @@ pub fn Airfield.use_no_runway(edit self) {
 }
 
 // Adds a round, and moves time on by a quarter of a second. Pass the wind as the sensor gave it, or
-// none for a round that had no wind or that was missed.
+// none for a round that gave no wind or that was never taken. Both count as `missed`.
 pub fn Airfield.record(edit self, wind: Wind?) {
   claim never allocates
   claim @recent == followed_by(old @recent, wind)

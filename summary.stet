@@ -8,7 +8,7 @@ must not panic
 import ./compass { Bearing, Heading, Speed }
 import ./gust { Gust, Window }
 import ./vectors { a_mean_is_within, is_sum_within, sums_add }
-import ./wind { Reading, Wind }
+import ./wind { Wind }
 
 pub const rounds_per_second = 4
 
@@ -172,8 +172,8 @@ pub fn Summary.new(runway: Bearing) -> Summary {
   }
 }
 
-// Adds a round, and moves time on by a quarter of a second. Pass none for a round that had no wind
-// or that was missed, so that old readings still expire on time.
+// Adds a round, and moves time on by a quarter of a second. Pass none for a round that gave no wind
+// or that was never taken, so that old readings still expire on time. Both count as `missed`.
 pub fn Summary.record(edit self, wind: Wind?) {
   claim never allocates
   claim @has_wind == (wind is not none)

@@ -16,6 +16,16 @@ const max_flight = 900_000
 // How far from zero the winds along the three paths may add up to.
 const max_imbalance = 3_000
 
+// How much slower than the fastest path another may be, in hundredths of a percent.
+type Margin = Int where 0 <= it <= 10_000
+
+// A path within 1%, which is about 3 °C, is on time.
+const on_time_margin: Margin = 100
+
+// A skipped wave makes a path at least 2.8% slower than it really is. The fastest path may itself
+// be 1% slower than that, which leaves 1.75% that a skipped wave is sure to exceed.
+const skipped_wave_margin: Margin = 175
+
 // A travel time with the delays removed. The range covers 75 m/s of wind from -40 °C to 60 °C.
 pub type Flight = Int where min_flight <= it <= max_flight
 
@@ -67,15 +77,18 @@ fn Pair.slowness(self) -> Slowness {
   if self is :timed(transit) { transit.slowness() } else { max_flight * max_flight }
 }
 
-// A path within 1% of the fastest, which is about 3 °C, is on time.
-fn Transit.is_on_time(self, least: Slowness) -> Bool { @slowness() * 100 <= least * 101 }
+fn Transit.is_within(self, margin: Margin, least: Slowness) -> Bool {
+  @slowness() * 10_000 <= least * (10_000 + margin)
+}
 
-// A skipped wave adds at least 2.8%. A path that's slower by less is only called late beside two
-// that are on time, since a lone fast one may be early. Those two may have skipped a wave as well,
-// which it takes the remembered speed of sound to tell.
+fn Transit.is_on_time(self, least: Slowness) -> Bool { @is_within(on_time_margin, least) }
+
+// A path between the two margins is only called late beside two that are on time, since a lone fast
+// one may be early. Those two may have skipped a wave as well, which it takes the remembered speed
+// of sound to tell.
 fn Transit.state(self, least: Slowness, on_time: Int) -> PathState {
   if @is_on_time(least) { return :good }
-  if on_time < 2 and @slowness() * 400 <= least * 407 { :inconsistent } else { :late }
+  if on_time < 2 and @is_within(skipped_wave_margin, least) { :inconsistent } else { :late }
 }
 
 fn Pair.state(self, least: Slowness, on_time: Int) -> PathState {

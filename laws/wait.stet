@@ -81,11 +81,20 @@ spec fn is_in_steady_air(pairs: [Pair; 3], steady: Int) -> Bool {
   sound_on_two_paths(pairs) is some(sound) and (sound - steady).abs() <= 1_000
 }
 
+// The most rounds that can go on wearing down a count that was running in faster air. A full count
+// is 2,400, and each round takes 4 off until 4 are left, so this is 599. The next round is the
+// first of a new count of 2,400, and the wind comes in the one after those, which is the 3,000th.
+const wearing_down = (2_400 - 4) / 4
+
 // Whatever came before, two paths in steady air give the wind in their 3,000th round, and in every
 // one after it. Sound may wander by 1 m/s each way, and the wind as it likes. It's their 2,401st,
 // unless a count was running in faster air.
 pub fn two_steady_paths_come_back(air: Air, rounds: [[Pair; 3]], steady: Int) -> Reading {
-  spec delay = if air.waiting_sound() is some(latest) and latest > steady + 1_000 { 599 } else { 0 }
+  spec delay = if air.waiting_sound() is some(latest) and latest > steady + 1_000 {
+    wearing_down
+  } else {
+    0
+  }
 
   proved require rounds.size >= 2_401 + delay
   proved require every pairs in rounds { is_in_steady_air(pairs, steady) }
@@ -139,15 +148,14 @@ pub fn spray_only_puts_the_wind_off(air: Air, rounds: [[Pair; 3]], steady: Int) 
 
   var next = copy air
   for done, pairs in rounds {
-    // Up to 599 rounds go on wearing down a count that was running in faster air.
     spec lead = lead_over_spray(rounds[..done], steady)
 
     invariant if next.waiting_sound() is some(latest) and (latest - steady).abs() <= 1_000 {
-      lead <= 599 + next.rounds_waited()
+      lead <= wearing_down + next.rounds_waited()
     } else if next.waiting_sound() is some(latest) and latest > steady {
-      lead <= 599 and 4 * lead <= 2_400 - next.rounds_waited()
+      lead <= wearing_down and 4 * lead <= 2_400 - next.rounds_waited()
     } else {
-      lead <= 599
+      lead <= wearing_down
     }
 
     if next.read(pairs).wind is not none { return true }
