@@ -37,8 +37,22 @@ const setback = 4
 // speed in the latest one that added to it.
 type Wait { rounds: Waited, sound: Sound }
 
-// How much sound may have changed since the last wind. At its limit, that's any amount.
-type Drift = Int where 0 <= it <= max_sound - min_sound
+// After this many rounds, the air may have drifted by any amount, so there's no need to count more.
+const max_counted = (max_sound - min_sound) / drift_per_round
+
+type Counted = Int where 0 <= it <= max_counted
+
+// The rounds since the last wind, by why they had none. Those that waited for being too fast aren't
+// counted, or early paths would make room for themselves.
+type Outage {
+  // Fewer than two paths were timed. The air may have cooled or warmed meanwhile.
+  silent_rounds: Counted = 0,
+  // Two or more were timed, and were rejected. That's a reason to expect more late ones, and not
+  // colder air, so these only allow for warmer air.
+  rejected_rounds: Counted = 0,
+  // The rejected rounds in which all three paths agreed on air that's too cold to believe.
+  cold_rounds: Counted = 0,
+}
 
 // What the rounds that gave a wind said about the speed of sound.
 type Memory {
@@ -49,17 +63,11 @@ type Memory {
 }
   claim @lagging <= @latest
 
-// All but the memory start again with each wind.
-pub type Air {
-  memory: Memory?,
-  // Grows while the paths are silent.
-  cooling: Drift,
-  // Grows while they're heard and rejected.
-  warming: Drift,
-  // Grows while all three agree on air that's too cold to believe.
-  insistence: Drift,
-  wait: Wait?,
-}
+// The outage and the wait start again with each wind.
+pub type Air { memory: Memory?, outage: Outage, wait: Wait? }
+
+// What the memory makes of a round whose paths agree on a wind.
+type Verdict = believed | too_slow_for_three | too_slow_for_two | too_fast_for_two
 
 // The speed of sound in the last round that gave a wind.
 pub spec fn Air.last_sound(self) -> Sound? { @memory?.latest }
@@ -79,7 +87,7 @@ pub spec fn Air.waiting_sound(self) -> Sound? { @wait?.sound }
 pub fn Air.new() -> Air {
   claim result.last_sound() is none
 
-  Air { memory: none, cooling: 0, warming: 0, insistence: 0, wait: none }
+  Air { memory: none, outage: Outage {}, wait: none }
 }
 
 // Works out a round's wind, and refuses it if the speed of sound can't be believed.
@@ -106,49 +114,23 @@ pub fn Air.read(edit self, pairs: [Pair; 3]) -> Reading {
 
   reading = solve(pairs)
   wind = reading.wind else {
-    // Paths that were heard and rejected are a reason to expect more late ones, and not colder air.
-    if pairs.count(pair => pair is :timed(_)) < 2 {
-      @allow_for_cooling()
-    } else {
-      @allow_for_warming()
-    }
-
+    @outage.add_unsolved(pairs)
     return reading
   }
 
   sound = Sound.of(speed_of_sound(pairs, wind)) else {
-    @allow_for_warming()
+    @outage.add_rejected()
     return refuse(reading.paths, :garbled)
   }
 
-  memory = @memory else Memory { lagging: sound, latest: sound }
-  if reading.paths == [:good, :good, :good] {
-    if @is_too_slow_for_three(memory.lagging, sound, wind) {
-      // Three paths wear the memory down, or a wrong one could silence a clear head for good.
-      @insistence = drifted(@insistence)
-      @allow_for_warming()
-      return refuse(reading.paths, :late)
-    }
-  } else if @waited_for(sound) < max_wait {
-    wait = @wait_after(sound)
-    if @is_too_slow_for_two(memory.latest, sound, wind) {
-      @wait = wait
-      @allow_for_warming()
-      return refuse(reading.paths, :late)
-    }
-
-    if @is_too_fast_for_two(memory.latest, sound, wind) {
-      @wait = wait
-      return refuse(reading.paths, :inconsistent)
-    }
+  has_three_paths = reading.paths == [:good, :good, :good]
+  verdict = if has_three_paths { @judge_three(sound, wind) } else { @judge_two(sound, wind) }
+  @remember(verdict, sound)
+  match verdict {
+    :believed => reading
+    :too_slow_for_three | :too_slow_for_two => refuse(reading.paths, :late)
+    :too_fast_for_two => refuse(reading.paths, :inconsistent)
   }
-
-  @memory = Memory { lagging: min(sound, memory.lagging + rise_per_round), latest: sound }
-  @cooling = 0
-  @warming = 0
-  @insistence = 0
-  @wait = none
-  reading
 }
 
 // What `read` returns and leaves, for claims, which can't call a function that edits.
@@ -156,6 +138,44 @@ pub fn after_reading(air: Air, pairs: [Pair; 3]) -> (Reading, Air) {
   var next = copy air
   reading = next.read(pairs)
   (reading, next)
+}
+
+fn Air.judge_three(self, sound: Sound, wind: Wind) -> Verdict {
+  memory = @memory else return :believed
+  if @outage.is_too_slow_for_three(memory.lagging, sound, wind) { return :too_slow_for_three }
+  :believed
+}
+
+fn Air.judge_two(self, sound: Sound, wind: Wind) -> Verdict {
+  memory = @memory else return :believed
+
+  // A full count lets two paths in, however far they are from the memory.
+  if @waited_for(sound) == max_wait { return :believed }
+
+  if @outage.is_too_slow_for_two(memory.latest, sound, wind) { return :too_slow_for_two }
+  if @outage.is_too_fast_for_two(memory.latest, sound, wind) { return :too_fast_for_two }
+  :believed
+}
+
+// Keeps what later rounds need to know of one that's been judged.
+fn Air.remember(edit self, verdict: Verdict, sound: Sound) {
+  require if verdict is :too_slow_for_two | :too_fast_for_two { @waited_for(sound) < max_wait }
+
+  match verdict {
+    :believed => self = Air { memory: @memory_after(sound), outage: Outage {}, wait: none }
+    :too_slow_for_three => @outage.add_cold()
+    :too_slow_for_two => {
+      @wait = @wait_after(sound)
+      @outage.add_rejected()
+    }
+    :too_fast_for_two => @wait = @wait_after(sound)
+  }
+}
+
+// The memory after a wind.
+fn Air.memory_after(self, sound: Sound) -> Memory {
+  lagging = @memory?.lagging else sound
+  Memory { lagging: min(sound, lagging + rise_per_round), latest: sound }
 }
 
 // How many rounds two paths have waited with this speed of sound.
@@ -175,30 +195,53 @@ fn Air.wait_after(self, sound: Sound) -> Wait {
   }
 }
 
-// Three paths that each skip one wave can't balance, so it takes two for them to be wrong.
-fn Air.is_too_slow_for_three(self, before: Sound, sound: Sound, wind: Wind) -> Bool {
+// Counts a round whose paths gave no wind to judge.
+fn Outage.add_unsolved(edit self, pairs: [Pair; 3]) {
+  if pairs.count(pair => pair is :timed(_)) < 2 {
+    @silent_rounds = one_more(@silent_rounds)
+  } else {
+    @add_rejected()
+  }
+}
+
+fn Outage.add_rejected(edit self) { @rejected_rounds = one_more(@rejected_rounds) }
+
+fn Outage.add_cold(edit self) {
+  @add_rejected()
+  @cold_rounds = one_more(@cold_rounds)
+}
+
+fn one_more(rounds: Counted) -> Counted { min(rounds + 1, max_counted) }
+
+// Three paths that each skip one wave can't balance, so it takes two for them to be wrong. They
+// wear the memory down as they go on agreeing, or a wrong one could silence a clear head for good.
+fn Outage.is_too_slow_for_three(self, before: Sound, sound: Sound, wind: Wind) -> Bool {
   drop = before - sound
-  drop > max(small_change, @insistence) and drop > 2 * less_than_a_wave(before, wind)
+  drop > max(small_change, drift_in(@cold_rounds)) and drop > 2 * less_than_a_wave(before, wind)
 }
 
 // The allowances aren't added. In a storm, two late paths take as little as 2.3 m/s off.
-fn Air.is_too_slow_for_two(self, before: Sound, sound: Sound, wind: Wind) -> Bool {
+fn Outage.is_too_slow_for_two(self, before: Sound, sound: Sound, wind: Wind) -> Bool {
   drop = before - sound
   one_wave = less_than_a_wave(before, wind)
 
   // A path that's drying after a blackout has both pulses late, so no silence excuses that much.
-  cooling = min(@cooling, 2 * one_wave)
+  allowed_for_silence = min(drift_in(@silent_rounds), 2 * one_wave)
 
-  // Warmer air hides that much of a skipped wave, so it comes off the last allowance.
-  drop > max(small_change, cooling) and drop > one_wave - @warming
+  // Rejected rounds take room away, since air that warmed in them hides that much of a skipped
+  // wave.
+  allowed_at_once = one_wave - drift_in(@rejected_rounds)
+  drop > max(small_change, allowed_for_silence) and drop > allowed_at_once
 }
 
-fn Air.is_too_fast_for_two(self, before: Sound, sound: Sound, wind: Wind) -> Bool {
+fn Outage.is_too_fast_for_two(self, before: Sound, sound: Sound, wind: Wind) -> Bool {
   rise = sound - before
-
-  // The air may have warmed while the paths were silent, too.
-  rise > max(small_change, @cooling + @warming) and rise > less_than_a_wave(before, wind)
+  allowed_for_outage = drift_in(@silent_rounds) + drift_in(@rejected_rounds)
+  rise > max(small_change, allowed_for_outage) and rise > less_than_a_wave(before, wind)
 }
+
+// How far the speed of sound may have moved in some rounds that didn't measure it.
+fn drift_in(rounds: Counted) -> Int { rounds * drift_per_round }
 
 // A change that's too small to be a wave on each path, even if the air made a small change too. A
 // wave moves the speed of sound by 6.7 m/s in a calm at 10 °C, and by less in colder air or more
@@ -206,9 +249,3 @@ fn Air.is_too_fast_for_two(self, before: Sound, sound: Sound, wind: Wind) -> Boo
 fn less_than_a_wave(sound: Sound, wind: Wind) -> Int {
   sound / 27 - 5_800 - compass.speed(wind) / 20 - small_change
 }
-
-fn Air.allow_for_cooling(edit self) { @cooling = drifted(@cooling) }
-
-fn Air.allow_for_warming(edit self) { @warming = drifted(@warming) }
-
-fn drifted(drift: Drift) -> Drift { min(drift + drift_per_round, max_sound - min_sound) }
