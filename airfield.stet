@@ -5,11 +5,9 @@ must not panic
 import ./arc { in_tens, only }
 import ./briefing { Briefing, Limits, RunwayWind, is_best, is_worth_keeping, runway_to_advise }
 import ./compass { Bearing, Heading, Speed, turned }
-import ./gust { window_rounds }
 import ./history { Extremes, History, RunwayIndex, max_runways }
 import ./span {
-  Recent, followed_by, mean_crosswind, mean_tailwind, no_tailwind_is_above, no_wind_is_below,
-  span_of,
+  Recent, Sample, Seconds, mean_crosswind, mean_tailwind, no_tailwind_is_above, no_wind_is_below,
 }
 import ./summary { Summary, Unavailable }
 import ./units { is_over }
@@ -77,14 +75,14 @@ pub spec fn as_the_head_sees(heading: Bearing, mark: Bearing) -> Heading {
 
 internal spec fn Airfield.own_summary(self) -> Summary { @summary }
 
-internal spec fn Airfield.last_rounds(self) -> Recent { @recent }
+internal spec fn Airfield.last_rounds(self) -> Seconds { @recent.rounds() }
 
 // Whether a span that ended so many rounds ago still counts on every runway.
-internal spec fn Airfield.remembers(self, earlier: Recent, age: Int) -> Bool {
+internal spec fn Airfield.remembers(self, earlier: Seconds, age: Int) -> Bool {
   @is_counted_in(earlier, @history.block_at(age))
 }
 
-spec fn Airfield.is_counted_in(self, counted: Recent, extremes: Extremes) -> Bool {
+spec fn Airfield.is_counted_in(self, counted: Seconds, extremes: Extremes) -> Bool {
   every at in 0..@runway_count {
     mean_crosswind(counted, @runways[at].from_mark).abs() <= extremes.crosswinds[at]
       and mean_tailwind(counted, @runways[at].from_mark) <= extremes.tailwinds[at]
@@ -92,11 +90,11 @@ spec fn Airfield.is_counted_in(self, counted: Recent, extremes: Extremes) -> Boo
 }
 
 internal spec fn Airfield.has_no_lull_below(self, least: Speed) -> Bool {
-  no_wind_is_below(@recent, least) and @history.has_no_lull_below(least)
+  no_wind_is_below(@recent.rounds(), least) and @history.has_no_lull_below(least)
 }
 
 internal spec fn Airfield.has_no_tailwind_above(self, at: RunwayIndex, most: Speed) -> Bool {
-  no_tailwind_is_above(@recent, @runways[at].from_mark, most)
+  no_tailwind_is_above(@recent.rounds(), @runways[at].from_mark, most)
     and @history.has_no_tailwind_above(at, most)
 }
 
@@ -114,7 +112,7 @@ pub fn Airfield.new(headings: Runways, mark: Bearing) -> Airfield {
     runway_count: headings.size,
     in_use: none,
     summary: Summary.new(360),
-    recent: [none; window_rounds],
+    recent: Recent.new(),
     history: History.new(),
   }
 }
@@ -145,43 +143,43 @@ pub fn Airfield.use_no_runway(edit self) {
 // none for a round that gave no wind or that was never taken. Both count as `missed`.
 pub fn Airfield.record(edit self, wind: Wind?) {
   claim never allocates
-  claim @recent == followed_by(old @recent, wind)
-  claim if span_of(@recent) is not none { @remembers(@recent, 1) }
-  claim every earlier: Recent {
+  claim @last_rounds()[11] == wind
+  claim every at in 0..11 { @last_rounds()[at] == (old self).last_rounds()[at + 1] }
+  claim if @recent.is_span() { @remembers(@recent.rounds(), 1) }
+  claim every earlier: Seconds {
     every age in 1..2_400 {
       if (old self).remembers(earlier, age) { @remembers(earlier, age + 1) }
     }
   }
 
   @summary.record(wind)
-  @recent = followed_by(@recent, wind)
+  _ = @recent.add(Sample(wind))
   @history.record(@latest_extremes())
 }
 
-// A round with no wind can end a span too, as it can a gust.
 fn Airfield.latest_extremes(self) -> Extremes {
-  claim if span_of(@recent) is not none { @is_counted_in(@recent, result) }
+  claim if @recent.is_span() { @is_counted_in(@recent.rounds(), result) }
   claim every least: Speed {
-    if no_wind_is_below(@recent, least) { result.lull >= least }
+    if no_wind_is_below(@recent.rounds(), least) { result.lull >= least }
   }
 
   claim every at: RunwayIndex {
     every most: Speed {
-      if no_tailwind_is_above(@recent, @runways[at].from_mark, most) {
+      if no_tailwind_is_above(@recent.rounds(), @runways[at].from_mark, most) {
         result.tailwinds[at] <= most
       }
     }
   }
 
-  latest = span_of(@recent) else return Extremes {}
-  var extremes = Extremes { lull: latest.speed() }
-  if latest.direction() is some(bearing) {
+  if not @recent.is_span() { return Extremes {} }
+  var extremes = Extremes { lull: @recent.speed() }
+  if @recent.direction() is some(bearing) {
     extremes.directions = only(in_tens(turned(bearing, @mark)))
   }
 
   for at in 0..@runway_count {
-    extremes.crosswinds[at] = u32(latest.crosswind(@runways[at].from_mark))
-    extremes.tailwinds[at] = u32(latest.tailwind(@runways[at].from_mark))
+    extremes.crosswinds[at] = u32(@recent.crosswind(@runways[at].from_mark))
+    extremes.tailwinds[at] = u32(@recent.tailwind(@runways[at].from_mark))
   }
 
   extremes
@@ -210,7 +208,7 @@ pub fn Airfield.briefing(self, limits: Limits) -> Briefing fails Unavailable {
     }
   }
 
-  claim every earlier: Recent {
+  claim every earlier: Seconds {
     every age in 1..=2_400 {
       if succeeds and @remembers(earlier, age) {
         every at, runway in result.runways {

@@ -10,6 +10,6 @@ import ./calibration { Calibration, Delays, remove_delays }
 import ./channel { Heard }
 import ./compass { Bearing, Heading, Speed }
 import ./sonicwind { Sensor }
-import ./span { Recent, mean_crosswind, mean_tailwind, no_tailwind_is_above, no_wind_is_below }
+import ./span { Seconds, mean_crosswind, mean_tailwind, no_tailwind_is_above, no_wind_is_below }
 import ./summary { Report, Summary, Unavailable, like_counts_refuse_alike, winds_add_up }
 import ./wind { Pair, PathState, Reading, Transit, Wind, solve, speed_of_sound }

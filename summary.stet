@@ -6,7 +6,7 @@
 must not panic
 
 import ./compass { Bearing, Heading, Speed }
-import ./gust { Gust, Window }
+import ./span { Recent, Sample }
 import ./vectors { a_mean_is_within, is_sum_within, sums_add }
 import ./wind { Wind }
 
@@ -52,6 +52,15 @@ Unavailable is Shown {
   }
 }
 
+// `crosswind` is a size, from either side.
+data Gust { speed: i32 = 0, crosswind: i32 = 0 }
+
+fn Gust.stronger(self, other: Gust) -> Gust {
+  Gust { speed: max(@speed, other.speed), crosswind: max(@crosswind, other.crosswind) }
+}
+
+spec fn Gust.is_within(self, limit: Speed) -> Bool { @speed <= limit and @crosswind <= limit }
+
 // The sums are over the rounds that had a wind, which `readings` counts.
 type Block {
   rounds: u8 = 0,
@@ -71,16 +80,19 @@ type Slot = Int where 0 <= it < gust_blocks
 pub type Summary {
   runway: Heading,
   has_wind: Bool,
-  window: Window,
+  recent: Recent,
+  // A running total is quicker than adding up 12 crosswinds in every round.
+  total_crosswind: Int,
   current: Block,
   // A ring of finished blocks. `next` is the oldest, which is the next to be replaced.
   past: [Block; gust_blocks],
   next: Slot,
 } where current.rounds < block_rounds
+  claim @total_crosswind == @recent.total_crosswind(@runway)
 
 // Whether nothing that's remembered is faster than a limit.
 pub spec fn Summary.is_within(self, limit: Speed) -> Bool {
-  @window.is_within(limit)
+  @recent.is_within(limit)
     and @current.is_within(limit)
     and every block in @past { block.is_within(limit) }
 }
@@ -165,7 +177,8 @@ pub fn Summary.new(runway: Bearing) -> Summary {
   Summary {
     runway: Heading(runway),
     has_wind: false,
-    window: Window.new(),
+    recent: Recent.new(),
+    total_crosswind: 0,
     current: Block {},
     past: [Block {}; gust_blocks],
     next: 0,
@@ -193,18 +206,11 @@ pub fn Summary.record(edit self, wind: Wind?) {
   }
 
   @has_wind = wind is not none
-  var block = if wind is some(accepted) {
-    speed = compass.speed(accepted)
-    @window.add(speed, @runway.crosswind(accepted))
-    @current.with_wind(accepted, speed)
-  } else {
-    @window.add_gap()
-    @current.with_gap()
-  }
-
-  // A gap can end the strongest 3 seconds too, since it pushes an older reading out of them.
-  if @window.gust() is some(gust) { block.peak = block.peak.stronger(gust) }
-
+  sample = Sample(wind)
+  dropped = @recent.add(sample)
+  @total_crosswind += @runway.crosswind(sample.wind) - @runway.crosswind(dropped.wind)
+  var block = @current.with_round(sample)
+  block.peak = block.peak.stronger(@latest_gust())
   if block.rounds < block_rounds {
     @current = block
   } else {
@@ -214,29 +220,32 @@ pub fn Summary.record(edit self, wind: Wind?) {
   }
 }
 
-fn Block.with_gap(self) -> Block {
-  require @rounds < block_rounds
+fn Summary.latest_gust(self) -> Gust {
+  claim every limit: Speed {
+    if @recent.is_within(limit) { result.is_within(limit) }
+  }
 
-  Block { ..self, rounds: @rounds + 1 }
+  if not @recent.is_span() { return Gust {} }
+  Gust { speed: i32(@recent.speed()), crosswind: i32(@recent.mean(@total_crosswind).abs()) }
 }
 
-fn Block.with_wind(self, wind: Wind, speed: Speed) -> Block {
+fn Block.with_round(self, sample: Sample) -> Block {
   require @rounds < block_rounds
 
   claim every limit: Speed {
-    if is_sum_within(@east, @north, @readings, limit) and compass.speed(wind) <= limit {
+    if is_sum_within(@east, @north, @readings, limit) and sample.speed <= limit {
       is_sum_within(result.east, result.north, result.readings, limit)
     }
   } by {
-    sums_add(@east, @north, @readings, wind.east, wind.north, 1, limit)
+    sums_add(@east, @north, @readings, sample.wind.east, sample.wind.north, sample.readings, limit)
   }
 
   Block {
     rounds: @rounds + 1,
-    readings: @readings + 1,
-    east: @east + i32(wind.east),
-    north: @north + i32(wind.north),
-    speed: @speed + i32(speed),
+    readings: @readings + u8(sample.readings),
+    east: @east + i32(sample.wind.east),
+    north: @north + i32(sample.wind.north),
+    speed: @speed + i32(sample.speed),
     peak: @peak,
   }
 }

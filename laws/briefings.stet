@@ -16,14 +16,14 @@ fn follow(edit beach: Airfield, order: Order?) {
 }
 
 // Whether these are the 12 rounds up to and including one. Before the first there was no wind.
-spec fn ends_at(seconds: Recent, rounds: [Wind?], last: Int) -> Bool {
+spec fn ends_at(seconds: Seconds, rounds: [Wind?], last: Int) -> Bool {
   every at in 0..12 {
     seconds[at] == if last - 11 + at < 0 { none } else { rounds[last - 11 + at] }
   }
 }
 
 // Whether 3 seconds had a mean crosswind and tailwind that an aircraft can take.
-spec fn can_land_in(seconds: Recent, runway: Heading, limits: Limits) -> Bool {
+spec fn can_land_in(seconds: Seconds, runway: Heading, limits: Limits) -> Bool {
   is_allowed(mean_crosswind(seconds, runway).abs(), limits.crosswind)
     and is_allowed(mean_tailwind(seconds, runway), limits.tailwind)
 }
@@ -37,7 +37,7 @@ pub fn no_runway_is_advised_over_its_limits(
   rounds: [Wind?],
   orders: [Order],
   limits: Limits,
-  seconds: Recent,
+  seconds: Seconds,
   last: Size,
 ) -> Briefing {
   proved require rounds.size - 2_400 <= last < rounds.size and ends_at(seconds, rounds, last)
