@@ -5,11 +5,11 @@ must not panic
 import ./arc { in_tens, only }
 import ./briefing { Briefing, Limits, RunwayWind, is_best, is_worth_keeping, runway_to_advise }
 import ./compass { Bearing, Heading, Speed, turned }
-import ./history { Extremes, History, RunwayIndex, max_runways }
+import ./extremes { Extremes, RunwayIndex, lull_bound, max_runways, tailwind_bound }
+import ./history { History, Unavailable }
 import ./span {
   Recent, Sample, Seconds, mean_crosswind, mean_tailwind, no_tailwind_is_above, no_wind_is_below,
 }
-import ./summary { Summary, Unavailable }
 import ./units { is_over }
 import ./wind { Wind }
 
@@ -43,10 +43,8 @@ pub type Airfield {
   runways: [Runway; max_runways],
   runway_count: RunwayCount,
   in_use: RunwayIndex?,
-  // This gives the means and the gust, and says when they're unavailable. Its runway isn't used.
-  summary: Summary,
   recent: Recent,
-  history: History,
+  history: History<Extremes>,
 } where if in_use is some(at) { at < runway_count }
   // Only staff change the runway in use.
   claim every method except [use_runway, use_no_runway] {
@@ -73,13 +71,13 @@ pub spec fn as_the_head_sees(heading: Bearing, mark: Bearing) -> Heading {
   Heading((heading - mark - 1).floor_mod(360) + 1)
 }
 
-internal spec fn Airfield.own_summary(self) -> Summary { @summary }
+internal spec fn Airfield.own_history(self) -> History<Extremes> { @history }
 
 internal spec fn Airfield.last_rounds(self) -> Seconds { @recent.rounds() }
 
 // Whether a span that ended so many rounds ago still counts on every runway.
 internal spec fn Airfield.remembers(self, earlier: Seconds, age: Int) -> Bool {
-  @is_counted_in(earlier, @history.block_at(age))
+  @is_counted_in(earlier, @history.peaks_at(age))
 }
 
 spec fn Airfield.is_counted_in(self, counted: Seconds, extremes: Extremes) -> Bool {
@@ -90,12 +88,12 @@ spec fn Airfield.is_counted_in(self, counted: Seconds, extremes: Extremes) -> Bo
 }
 
 internal spec fn Airfield.has_no_lull_below(self, least: Speed) -> Bool {
-  no_wind_is_below(@recent.rounds(), least) and @history.has_no_lull_below(least)
+  no_wind_is_below(@recent.rounds(), least) and @history.is_covered_by(lull_bound(least))
 }
 
 internal spec fn Airfield.has_no_tailwind_above(self, at: RunwayIndex, most: Speed) -> Bool {
   no_tailwind_is_above(@recent.rounds(), @runways[at].from_mark, most)
-    and @history.has_no_tailwind_above(at, most)
+    and @history.is_covered_by(tailwind_bound(at, most))
 }
 
 // `mark` is the bearing that the head's north mark points to.
@@ -111,7 +109,6 @@ pub fn Airfield.new(headings: Runways, mark: Bearing) -> Airfield {
     runways,
     runway_count: headings.size,
     in_use: none,
-    summary: Summary.new(360),
     recent: Recent.new(),
     history: History.new(),
   }
@@ -152,9 +149,9 @@ pub fn Airfield.record(edit self, wind: Wind?) {
     }
   }
 
-  @summary.record(wind)
-  _ = @recent.add(Sample(wind))
-  @history.record(@latest_extremes())
+  sample = Sample(wind)
+  _ = @recent.add(sample)
+  @history.record(sample, @latest_extremes())
 }
 
 fn Airfield.latest_extremes(self) -> Extremes {
@@ -172,7 +169,8 @@ fn Airfield.latest_extremes(self) -> Extremes {
   }
 
   if not @recent.is_span() { return Extremes {} }
-  var extremes = Extremes { lull: @recent.speed() }
+  speed = @recent.speed()
+  var extremes = Extremes { gust: speed, lull: speed }
   if @recent.direction() is some(bearing) {
     extremes.directions = only(in_tens(turned(bearing, @mark)))
   }
@@ -186,8 +184,8 @@ fn Airfield.latest_extremes(self) -> Extremes {
 }
 
 pub fn Airfield.briefing(self, limits: Limits) -> Briefing fails Unavailable {
-  claim (fails :no_reading) == (@summary.refusal() is some(:no_reading))
-  claim fails == (@summary.refusal() is not none)
+  claim (fails :no_reading) == (@history.refusal() is some(:no_reading))
+  claim fails == (@history.refusal() is not none)
   claim if succeeds {
     result.lull <= result.speed
       and result.runways.size == @runway_count
@@ -196,7 +194,7 @@ pub fn Airfield.briefing(self, limits: Limits) -> Briefing fails Unavailable {
       }
   }
 
-  claim if succeeds { result.missed == @summary.missed() }
+  claim if succeeds { result.missed == @history.missed() }
   claim if succeeds { result.in_use == @heading_in_use() }
   claim if succeeds {
     if @in_use is some(kept) and is_worth_keeping(result.runways, kept) {
@@ -219,17 +217,16 @@ pub fn Airfield.briefing(self, limits: Limits) -> Briefing fails Unavailable {
     }
   }
 
-  report = @summary.report()
-  (_, mean) = @summary.means()
+  means = @history.means()
   extremes = @history.over_gust_period()
-  runways = List.filled_by(@runway_count, at => @runway_wind(at, mean, extremes, limits))
+  runways = List.filled_by(@runway_count, at => @runway_wind(at, means.vector, extremes, limits))
   advised = runway_to_advise(runways, @in_use).map(at => runways[at].heading)
   Briefing {
-    speed: report.speed,
-    direction: report.direction.map(bearing => turned(bearing, @mark)),
-    gust: report.gust,
-    missed: report.missed,
-    lull: min(extremes.lull, report.speed),
+    speed: means.speed,
+    direction: compass.direction(means.vector).map(bearing => turned(bearing, @mark)),
+    gust: max(extremes.gust, means.speed),
+    missed: @history.missed(),
+    lull: min(extremes.lull, means.speed),
     range: @history.over_mean_period().directions.range(),
     runways,
     in_use: @in_use.map(at => runways[at].heading),

@@ -9,7 +9,8 @@ import ./briefing { Briefing, Limits, RunwayWind, is_allowed }
 import ./calibration { Calibration, Delays, remove_delays }
 import ./channel { Heard }
 import ./compass { Bearing, Heading, Speed }
+import ./history { Unavailable, winds_before }
 import ./sonicwind { Sensor }
 import ./span { Seconds, mean_crosswind, mean_tailwind, no_tailwind_is_above, no_wind_is_below }
-import ./summary { Report, Summary, Unavailable, like_counts_refuse_alike, winds_add_up }
+import ./summary { Report, Summary }
 import ./wind { Pair, PathState, Reading, Transit, Wind, solve, speed_of_sound }

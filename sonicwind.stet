@@ -17,6 +17,7 @@ import ./calibration { remove_delays }
 import ./channel { Channel, Heard, was_heard }
 import ./compass
 import ./head { Gain, Head, PathIndex }
+import ./history
 import ./summary
 import ./units
 import ./wind { solve, speed_of_sound }
@@ -37,7 +38,7 @@ pub type CalibrationFault = calibration.CalibrationFault
 
 pub type Summary = summary.Summary
 pub type Report = summary.Report
-pub type Unavailable = summary.Unavailable
+pub type Unavailable = history.Unavailable
 pub type Bearing = compass.Bearing
 
 pub type Airfield = airfield.Airfield
@@ -50,7 +51,7 @@ pub type RunwayWind = briefing.RunwayWind
 pub type Arc = arc.Arc
 pub type Tens = arc.Tens
 
-pub const rounds_per_second = summary.rounds_per_second
+pub const rounds_per_second = history.rounds_per_second
 
 // Measures the delays. The head has to be dry and covered, and the temperature right to about 1 °C.
 pub fn calibrate(temperature: Temperature) -> Calibration fails CalibrationError uses Head {

@@ -126,7 +126,8 @@ pub fn a_briefing_is_unavailable_when_a_report_is(
 
   var beach = Airfield.new(headings, mark), tower = Summary.new(runway)
   for done, round in rounds {
-    invariant beach.own_summary().counts_like(tower)
+    invariant tower.own_history().has_counted(rounds, done)
+      and beach.own_history().has_counted(rounds, done)
 
     follow(edit beach, orders.get(done))
     beach.record(round)
@@ -134,11 +135,22 @@ pub fn a_briefing_is_unavailable_when_a_report_is(
   }
 
   follow(edit beach, orders.get(rounds.size))
-  proof like_counts_refuse_alike(beach.own_summary(), tower)
   var no_briefing: Unavailable? = none, no_report: Unavailable? = none
   _ = beach.briefing(limits) catch reason { no_briefing = reason }
   _ = tower.report() catch reason { no_report = reason }
   (no_briefing, no_report)
+}
+
+// The winds in any stretch of rounds, and so the gaps, follow from those before its two ends.
+proof fn winds_add_up(rounds: [Wind?], start: Int, end: Int) {
+  require 0 <= start <= end <= rounds.size
+
+  spec winds = winds_before(rounds, end) - winds_before(rounds, start)
+
+  claim rounds[start..end].count(round => round is not none) == winds
+  claim rounds[start..end].count(round => round is none) == end - start - winds
+
+  if start < end { winds_add_up(rounds, start, end - 1) }
 }
 
 // The rounds with no wind since the start of the gust's period, which reaches back to a multiple of
@@ -169,7 +181,8 @@ pub fn every_missed_round_is_counted(
 
   var beach = Airfield.new(headings, mark), tower = Summary.new(runway)
   for done, round in rounds {
-    invariant tower.has_counted(rounds, done) and beach.own_summary().has_counted(rounds, done)
+    invariant tower.own_history().has_counted(rounds, done)
+      and beach.own_history().has_counted(rounds, done)
 
     follow(edit beach, orders.get(done))
     beach.record(round)
