@@ -7,9 +7,7 @@ import ./briefing { Briefing, Limits, RunwayWind, is_best, is_worth_keeping, run
 import ./compass { Bearing, Heading, Speed, turned }
 import ./extremes { Extremes, RunwayIndex, lull_bound, max_runways, tailwind_bound }
 import ./history { History, Unavailable }
-import ./span {
-  Recent, Sample, Seconds, mean_crosswind, mean_tailwind, no_tailwind_is_above, no_wind_is_below,
-}
+import ./span { Recent, Sample, mean_crosswind, mean_tailwind }
 import ./units { is_over }
 import ./wind { Wind }
 
@@ -73,14 +71,14 @@ pub spec fn as_the_head_sees(heading: Bearing, mark: Bearing) -> Heading {
 
 internal spec fn Airfield.own_history(self) -> History<Extremes> { @history }
 
-internal spec fn Airfield.last_rounds(self) -> Seconds { @recent.rounds() }
+internal spec fn Airfield.last_rounds(self) -> [Wind?] { @recent.rounds() }
 
 // Whether a span that ended so many rounds ago still counts on every runway.
-internal spec fn Airfield.remembers(self, earlier: Seconds, age: Int) -> Bool {
+internal spec fn Airfield.remembers(self, earlier: [Wind?], age: Int) -> Bool {
   @is_counted_in(earlier, @history.peaks_at(age))
 }
 
-spec fn Airfield.is_counted_in(self, counted: Seconds, extremes: Extremes) -> Bool {
+spec fn Airfield.is_counted_in(self, counted: [Wind?], extremes: Extremes) -> Bool {
   every at in 0..@runway_count {
     mean_crosswind(counted, @runways[at].from_mark).abs() <= extremes.crosswinds[at]
       and mean_tailwind(counted, @runways[at].from_mark) <= extremes.tailwinds[at]
@@ -88,11 +86,11 @@ spec fn Airfield.is_counted_in(self, counted: Seconds, extremes: Extremes) -> Bo
 }
 
 internal spec fn Airfield.has_no_lull_below(self, least: Speed) -> Bool {
-  no_wind_is_below(@recent.rounds(), least) and @history.is_covered_by(lull_bound(least))
+  @recent.has_no_wind_below(least) and @history.is_covered_by(lull_bound(least))
 }
 
 internal spec fn Airfield.has_no_tailwind_above(self, at: RunwayIndex, most: Speed) -> Bool {
-  no_tailwind_is_above(@recent.rounds(), @runways[at].from_mark, most)
+  @recent.has_no_tailwind_above(@runways[at].from_mark, most)
     and @history.is_covered_by(tailwind_bound(at, most))
 }
 
@@ -142,10 +140,26 @@ pub fn Airfield.record(edit self, wind: Wind?) {
   claim never allocates
   claim @last_rounds()[11] == wind
   claim every at in 0..11 { @last_rounds()[at] == (old self).last_rounds()[at + 1] }
-  claim if @recent.is_span() { @remembers(@recent.rounds(), 1) }
-  claim every earlier: Seconds {
+  claim if @last_rounds().count(round => round is not none) >= 6 { @remembers(@last_rounds(), 1) }
+  claim every earlier: List<Wind?> {
     every age in 1..2_400 {
       if (old self).remembers(earlier, age) { @remembers(earlier, age + 1) }
+    }
+  }
+
+  claim every least: Speed {
+    if (old self).has_no_lull_below(least)
+        and (if wind is some(given) { compass.speed(given) >= least }) {
+      @has_no_lull_below(least)
+    }
+  }
+
+  claim every at: RunwayIndex {
+    every most: Speed {
+      if (old self).has_no_tailwind_above(at, most)
+          and (if wind is some(given) { -@runways[at].from_mark.headwind(given) <= most }) {
+        @has_no_tailwind_above(at, most)
+      }
     }
   }
 
@@ -157,12 +171,12 @@ pub fn Airfield.record(edit self, wind: Wind?) {
 fn Airfield.latest_extremes(self) -> Extremes {
   claim if @recent.is_span() { @is_counted_in(@recent.rounds(), result) }
   claim every least: Speed {
-    if no_wind_is_below(@recent.rounds(), least) { result.lull >= least }
+    if @recent.has_no_wind_below(least) { result.lull >= least }
   }
 
   claim every at: RunwayIndex {
     every most: Speed {
-      if no_tailwind_is_above(@recent.rounds(), @runways[at].from_mark, most) {
+      if @recent.has_no_tailwind_above(@runways[at].from_mark, most) {
         result.tailwinds[at] <= most
       }
     }
@@ -206,7 +220,7 @@ pub fn Airfield.briefing(self, limits: Limits) -> Briefing fails Unavailable {
     }
   }
 
-  claim every earlier: Seconds {
+  claim every earlier: List<Wind?> {
     every age in 1..=2_400 {
       if succeeds and @remembers(earlier, age) {
         every at, runway in result.runways {

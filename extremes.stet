@@ -24,6 +24,12 @@ pub Extremes is Peaks {
   empty = Extremes {}
 
   fn add(edit self, other: Extremes) {
+    claim @covers(old self) and @covers(other)
+    claim @lull == min(old @lull, other.lull)
+    claim every at in 0..max_runways {
+      @tailwinds[at] == max((old self).tailwinds[at], other.tailwinds[at])
+    }
+
     @gust = max(@gust, other.gust)
     @lull = min(@lull, other.lull)
     @directions = @directions.union(other.directions)
@@ -41,7 +47,7 @@ pub Extremes is Peaks {
 }
 
 // For claims, these cover all extremes but those with a lower lull.
-pub spec fn lull_bound(least: Speed) -> Extremes { Extremes { ..widest, lull: least } }
+pub fn lull_bound(least: Speed) -> Extremes { Extremes { ..widest, lull: least } }
 
 // These cover all but those with a stronger tailwind on one runway.
 pub fn tailwind_bound(at: RunwayIndex, most: Speed) -> Extremes {

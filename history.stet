@@ -5,6 +5,8 @@
 
 must not panic
 
+part proofs/history
+
 import ./compass { Speed }
 import ./span { Sample }
 import ./vectors { a_mean_is_within, is_sum_within, sums_add }
@@ -206,7 +208,11 @@ pub fn History.over_gust_period(self) -> Kept {
   }
 
   var all = Kept.empty
-  for block in @blocks { all.add(block.peaks) }
+  for done, block in @blocks {
+    invariant every at in 0..done { all.covers(@blocks[at].peaks) }
+
+    all.add(block.peaks)
+  }
 
   all
 }
@@ -285,4 +291,16 @@ pub spec fn History.has_counted(self, rounds: [Wind?], done: Int) -> Bool {
       from = start - 20 * if at <= @current { @current - at } else { @current - at + 121 }
       block.sums.readings == winds_before(rounds, min(from + 20, done)) - winds_before(rounds, from)
     }
+}
+
+// Why there are no means after these rounds, if there are none.
+pub spec fn refusal_for(rounds: [Wind?]) -> Unavailable? {
+  start = rounds.size / 20 * 20 - 480
+  if rounds.size == 0 or rounds[rounds.size - 1] is none {
+    :no_reading
+  } else if winds_before(rounds, rounds.size) - winds_before(rounds, start) < 240 {
+    :too_few_readings
+  } else {
+    none
+  }
 }

@@ -9,8 +9,9 @@ import ./briefing { Briefing, Limits, RunwayWind, is_allowed }
 import ./calibration { Calibration, Delays, remove_delays }
 import ./channel { Heard }
 import ./compass { Bearing, Heading, Speed }
-import ./history { Unavailable, winds_before }
+import ./extremes { RunwayIndex }
+import ./history { Unavailable, counts_decide_the_refusal, refusal_for, winds_before }
 import ./sonicwind { Sensor }
-import ./span { Seconds, mean_crosswind, mean_tailwind, no_tailwind_is_above, no_wind_is_below }
+import ./span { mean_crosswind, mean_tailwind }
 import ./summary { Report, Summary }
 import ./wind { Pair, PathState, Reading, Transit, Wind, solve, speed_of_sound }

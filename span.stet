@@ -3,6 +3,8 @@
 
 must not panic
 
+part proofs/span
+
 import ./compass { Bearing, Heading, Part, Speed }
 import ./units { knots }
 import ./wind { Wind }
@@ -37,18 +39,28 @@ type Slot = Int where 0 <= it < span_rounds
 // `oldest` is the next to be replaced.
 pub type Recent { samples: [Sample; span_rounds], oldest: Slot }
 
-pub fn Recent.new() -> Recent { Recent { samples: [Sample(none); span_rounds], oldest: 0 } }
+pub fn Recent.new() -> Recent {
+  claim every round in result.rounds() { round is none }
+
+  Recent { samples: [Sample(none); span_rounds], oldest: 0 }
+}
 
 // Adds a round, and returns the one that it pushes out.
 pub fn Recent.add(edit self, sample: Sample) -> Sample {
+  claim @rounds()[11] == sample.round()
+  claim every at in 0..11 { @rounds()[at] == (old self).rounds()[at + 1] }
+
   dropped = replace(edit @samples[@oldest], sample)
   @oldest = (@oldest + 1) % span_rounds
   dropped
 }
 
-// A round with no wind can end a span too, and may end the strongest, as it pushes a weaker one
-// out.
-pub fn Recent.is_span(self) -> Bool { @readings() >= min_readings }
+// A round with no wind can end a span too, and even the strongest, by pushing a weaker wind out.
+pub fn Recent.is_span(self) -> Bool {
+  claim result == (@rounds().count(round => round is not none) >= 6)
+
+  @readings() >= min_readings
+}
 
 fn Recent.readings(self) -> Int { @samples.sum(sample => sample.readings) }
 
@@ -62,12 +74,23 @@ pub fn Recent.mean(self, total: Int) -> Int {
 pub fn Recent.speed(self) -> Speed {
   require @is_span()
 
+  claim every limit: Speed {
+    if @has_no_wind_above(limit) { result <= limit }
+  }
+
+  claim every least: Speed {
+    if @has_no_wind_below(least) { result >= least }
+  }
+
+  proof speeds_add_up(@samples)
   @mean(@samples.sum(sample => sample.speed))
 }
 
 // Each round's crosswind is rounded before it's added, so their mean can be 1 mm/s from the mean
 // vector's.
 pub fn Recent.total_crosswind(self, runway: Heading) -> Int {
+  claim result.abs() <= @samples.sum(sample => sample.speed) <= 360_000 * @readings()
+
   @samples.sum(sample => runway.crosswind(sample.wind))
 }
 
@@ -75,6 +98,9 @@ pub fn Recent.total_crosswind(self, runway: Heading) -> Int {
 pub fn Recent.crosswind(self, runway: Heading) -> Part {
   require @is_span()
 
+  claim result == mean_crosswind(@rounds(), runway).abs()
+
+  proof order_changes_no_total(self, runway)
   @mean(@total_crosswind(runway)).abs()
 }
 
@@ -82,6 +108,13 @@ pub fn Recent.crosswind(self, runway: Heading) -> Part {
 pub fn Recent.tailwind(self, runway: Heading) -> Part {
   require @is_span()
 
+  claim result == max(mean_tailwind(@rounds(), runway), 0)
+  claim every most: Speed {
+    if @has_no_tailwind_above(runway, most) { result <= most }
+  }
+
+  proof order_changes_no_total(self, runway)
+  proof tailwinds_add_up(@samples, runway)
   max(@mean(@samples.sum(sample => -runway.headwind(sample.wind))), 0)
 }
 
@@ -99,53 +132,31 @@ pub fn Recent.direction(self) -> Bearing? {
 
 // The rest is for claims.
 
-// The winds of any 3 seconds, oldest first.
-pub type Seconds = [Wind?; span_rounds]
+// Its winds, oldest first.
+pub spec fn Recent.rounds(self) -> [Wind?] {
+  claim result.size == 12
 
-pub spec fn Recent.rounds(self) -> Seconds {
-  [
-    @round(0),
-    @round(1),
-    @round(2),
-    @round(3),
-    @round(4),
-    @round(5),
-    @round(6),
-    @round(7),
-    @round(8),
-    @round(9),
-    @round(10),
-    @round(11),
-  ]
+  (@samples[@oldest..] + @samples[..@oldest]).map(sample => sample.round())
 }
 
-spec fn Recent.round(self, at: Int) -> Wind? {
-  @samples[(@oldest + at).floor_mod(span_rounds)].round()
-}
-
-// Whether no round is faster than a limit.
-pub spec fn Recent.is_within(self, limit: Speed) -> Bool {
+pub spec fn Recent.has_no_wind_above(self, limit: Speed) -> Bool {
   every sample in @samples { sample.speed <= limit }
 }
 
-pub spec fn mean_crosswind(rounds: Seconds, runway: Heading) -> Int {
+pub spec fn Recent.has_no_wind_below(self, least: Speed) -> Bool {
+  every sample in @samples { sample.readings == 0 or sample.speed >= least }
+}
+
+pub spec fn Recent.has_no_tailwind_above(self, runway: Heading, most: Speed) -> Bool {
+  every sample in @samples { -runway.headwind(sample.wind) <= most }
+}
+
+pub spec fn mean_crosswind(rounds: [Wind?], runway: Heading) -> Int {
   total = rounds.sum(round => if round is some(wind) { runway.crosswind(wind) } else { 0 })
   total / max(rounds.count(round => round is not none), 1)
 }
 
-pub spec fn mean_tailwind(rounds: Seconds, runway: Heading) -> Int {
+pub spec fn mean_tailwind(rounds: [Wind?], runway: Heading) -> Int {
   total = rounds.sum(round => if round is some(wind) { -runway.headwind(wind) } else { 0 })
   total / max(rounds.count(round => round is not none), 1)
-}
-
-pub spec fn no_wind_is_below(rounds: [Wind?], least: Speed) -> Bool {
-  every round in rounds {
-    if round is some(wind) { compass.speed(wind) >= least }
-  }
-}
-
-pub spec fn no_tailwind_is_above(rounds: [Wind?], runway: Heading, most: Speed) -> Bool {
-  every round in rounds {
-    if round is some(wind) { -runway.headwind(wind) <= most }
-  }
 }

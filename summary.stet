@@ -93,7 +93,7 @@ pub fn Summary.record(edit self, wind: Wind?) {
 
 fn Summary.latest_gust(self) -> Gust {
   claim every limit: Speed {
-    if @recent.is_within(limit) { result.speed <= limit and result.crosswind <= limit }
+    if @recent.has_no_wind_above(limit) { result.speed <= limit and result.crosswind <= limit }
   }
 
   if not @recent.is_span() { return Gust {} }
@@ -133,7 +133,7 @@ pub fn Summary.report(self) -> Report fails Unavailable {
 
 // Whether nothing that's remembered is faster than a limit.
 pub spec fn Summary.is_within(self, limit: Speed) -> Bool {
-  @recent.is_within(limit)
+  @recent.has_no_wind_above(limit)
     and @history.has_no_wind_above(limit)
     and @history.is_covered_by(Gust { speed: u32(limit), crosswind: u32(limit) })
 }

@@ -7,6 +7,19 @@ part of proved
 pub type Order = nothing | use_runway(Int) | use_no_runway
 
 fn follow(edit beach: Airfield, order: Order?) {
+  // An order loses no wind. The laws below are much quicker to prove with this said once.
+  claim identical(beach.last_rounds(), (old beach).last_rounds())
+  claim identical(beach.own_history(), (old beach).own_history())
+  claim every least: Speed {
+    if (old beach).has_no_lull_below(least) { beach.has_no_lull_below(least) }
+  }
+
+  claim every at: RunwayIndex {
+    every most: Speed {
+      if (old beach).has_no_tailwind_above(at, most) { beach.has_no_tailwind_above(at, most) }
+    }
+  }
+
   match order else :nothing {
     :nothing => {}
     // The laws hold after a refusal too.
@@ -16,14 +29,14 @@ fn follow(edit beach: Airfield, order: Order?) {
 }
 
 // Whether these are the 12 rounds up to and including one. Before the first there was no wind.
-spec fn ends_at(seconds: Seconds, rounds: [Wind?], last: Int) -> Bool {
-  every at in 0..12 {
+spec fn ends_at(seconds: [Wind?], rounds: [Wind?], last: Int) -> Bool {
+  seconds.size == 12 and every at in 0..12 {
     seconds[at] == if last - 11 + at < 0 { none } else { rounds[last - 11 + at] }
   }
 }
 
 // Whether 3 seconds had a mean crosswind and tailwind that an aircraft can take.
-spec fn can_land_in(seconds: Seconds, runway: Heading, limits: Limits) -> Bool {
+spec fn can_land_in(seconds: [Wind?], runway: Heading, limits: Limits) -> Bool {
   is_allowed(mean_crosswind(seconds, runway).abs(), limits.crosswind)
     and is_allowed(mean_tailwind(seconds, runway), limits.tailwind)
 }
@@ -37,7 +50,7 @@ pub fn no_runway_is_advised_over_its_limits(
   rounds: [Wind?],
   orders: [Order],
   limits: Limits,
-  seconds: Seconds,
+  seconds: List<Wind?>,
   last: Size,
 ) -> Briefing {
   proved require rounds.size - 2_400 <= last < rounds.size and ends_at(seconds, rounds, last)
@@ -53,12 +66,26 @@ pub fn no_runway_is_advised_over_its_limits(
     invariant if done > last { beach.remembers(seconds, done - last) }
 
     follow(edit beach, orders.get(done))
+    prove ends_at(beach.last_rounds(), rounds, done - 1)
     beach.record(round)
-    prove if done == last { identical(beach.last_rounds(), seconds) }
+    prove ends_at(beach.last_rounds(), rounds, done)
+    prove if done == last { beach.last_rounds() == seconds[..] }
   }
 
   follow(edit beach, orders.get(rounds.size))
   beach.briefing(limits)
+}
+
+spec fn no_wind_is_below(rounds: [Wind?], least: Speed) -> Bool {
+  every round in rounds {
+    if round is some(wind) { compass.speed(wind) >= least }
+  }
+}
+
+spec fn no_tailwind_is_above(rounds: [Wind?], runway: Heading, most: Speed) -> Bool {
+  every round in rounds {
+    if round is some(wind) { -runway.headwind(wind) <= most }
+  }
 }
 
 // However the gaps fall, no span makes a lull that's below every wind that was recorded.
@@ -124,6 +151,9 @@ pub fn a_briefing_is_unavailable_when_a_report_is(
 ) -> (Unavailable?, Unavailable?) {
   claim result.0 == result.1
 
+  // That's when the latest round had no wind, or else under a minute of the mean's period did.
+  claim result.0 == refusal_for(rounds)
+
   var beach = Airfield.new(headings, mark), tower = Summary.new(runway)
   for done, round in rounds {
     invariant tower.own_history().has_counted(rounds, done)
@@ -135,6 +165,8 @@ pub fn a_briefing_is_unavailable_when_a_report_is(
   }
 
   follow(edit beach, orders.get(rounds.size))
+  proof counts_decide_the_refusal(beach.own_history(), rounds)
+  proof counts_decide_the_refusal(tower.own_history(), rounds)
   var no_briefing: Unavailable? = none, no_report: Unavailable? = none
   _ = beach.briefing(limits) catch reason { no_briefing = reason }
   _ = tower.report() catch reason { no_report = reason }
