@@ -49,51 +49,6 @@ pub type Airfield {
     @in_use == old @in_use and @heading_in_use() == (old self).heading_in_use()
   }
 
-spec fn Airfield.heading_in_use(self) -> Bearing? {
-  if @in_use is some(at) { @runways[at].heading } else { none }
-}
-
-spec fn is_same_bearing(listed: Bearing, named: Int) -> Bool {
-  0 <= named <= 360 and named % 360 == listed % 360
-}
-
-// Whether these are its runways, for a head whose mark points to that bearing.
-internal spec fn Airfield.has_runways(self, headings: [Bearing], mark: Bearing) -> Bool {
-  @runway_count == headings.size and every at, heading in headings {
-    @runways[at].heading == heading
-      and identical(@runways[at].from_mark, as_the_head_sees(heading, mark))
-  }
-}
-
-pub spec fn as_the_head_sees(heading: Bearing, mark: Bearing) -> Heading {
-  Heading((heading - mark - 1).floor_mod(360) + 1)
-}
-
-internal spec fn Airfield.own_history(self) -> History<Extremes> { @history }
-
-internal spec fn Airfield.last_rounds(self) -> [Wind?] { @recent.rounds() }
-
-// Whether a span that ended so many rounds ago still counts on every runway.
-internal spec fn Airfield.remembers(self, earlier: [Wind?], age: Int) -> Bool {
-  @is_counted_in(earlier, @history.peaks_at(age))
-}
-
-spec fn Airfield.is_counted_in(self, counted: [Wind?], extremes: Extremes) -> Bool {
-  every at in 0..@runway_count {
-    mean_crosswind(counted, @runways[at].from_mark).abs() <= extremes.crosswinds[at]
-      and mean_tailwind(counted, @runways[at].from_mark) <= extremes.tailwinds[at]
-  }
-}
-
-internal spec fn Airfield.has_no_lull_below(self, least: Speed) -> Bool {
-  @recent.has_no_wind_below(least) and @history.is_covered_by(lull_bound(least))
-}
-
-internal spec fn Airfield.has_no_tailwind_above(self, at: RunwayIndex, most: Speed) -> Bool {
-  @recent.has_no_tailwind_above(@runways[at].from_mark, most)
-    and @history.is_covered_by(tailwind_bound(at, most))
-}
-
 // `mark` is the bearing that the head's north mark points to.
 pub fn Airfield.new(headings: Runways, mark: Bearing) -> Airfield {
   claim result.has_runways(headings, mark)
@@ -276,4 +231,51 @@ fn Airfield.runway_wind(
     is_within_limits: not is_over(crosswind_gust, limits.crosswind)
       and not is_over(tailwind_gust, limits.tailwind),
   }
+}
+
+// The rest is for claims.
+
+spec fn Airfield.heading_in_use(self) -> Bearing? {
+  if @in_use is some(at) { @runways[at].heading } else { none }
+}
+
+spec fn is_same_bearing(listed: Bearing, named: Int) -> Bool {
+  0 <= named <= 360 and named % 360 == listed % 360
+}
+
+// Whether these are its runways, for a head whose mark points to that bearing.
+internal spec fn Airfield.has_runways(self, headings: [Bearing], mark: Bearing) -> Bool {
+  @runway_count == headings.size and every at, heading in headings {
+    @runways[at].heading == heading
+      and identical(@runways[at].from_mark, as_the_head_sees(heading, mark))
+  }
+}
+
+pub spec fn as_the_head_sees(heading: Bearing, mark: Bearing) -> Heading {
+  Heading((heading - mark - 1).floor_mod(360) + 1)
+}
+
+internal spec fn Airfield.own_history(self) -> History<Extremes> { @history }
+
+internal spec fn Airfield.last_rounds(self) -> [Wind?] { @recent.rounds() }
+
+// Whether a span that ended so many rounds ago still counts on every runway.
+internal spec fn Airfield.remembers(self, earlier: [Wind?], age: Int) -> Bool {
+  @is_counted_in(earlier, @history.peaks_at(age))
+}
+
+spec fn Airfield.is_counted_in(self, counted: [Wind?], extremes: Extremes) -> Bool {
+  every at in 0..@runway_count {
+    mean_crosswind(counted, @runways[at].from_mark).abs() <= extremes.crosswinds[at]
+      and mean_tailwind(counted, @runways[at].from_mark) <= extremes.tailwinds[at]
+  }
+}
+
+internal spec fn Airfield.has_no_lull_below(self, least: Speed) -> Bool {
+  @recent.has_no_wind_below(least) and @history.is_covered_by(lull_bound(least))
+}
+
+internal spec fn Airfield.has_no_tailwind_above(self, at: RunwayIndex, most: Speed) -> Bool {
+  @recent.has_no_tailwind_above(@runways[at].from_mark, most)
+    and @history.is_covered_by(tailwind_bound(at, most))
 }
