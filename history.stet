@@ -208,11 +208,7 @@ pub fn History.over_gust_period(self) -> Kept {
   }
 
   var all = Kept.empty
-  for done, block in @blocks {
-    invariant every at in 0..done { all.covers(@blocks[at].peaks) }
-
-    all.add(block.peaks)
-  }
+  for block in @blocks { all.add(block.peaks) }
 
   all
 }

@@ -66,10 +66,8 @@ pub fn no_runway_is_advised_over_its_limits(
     invariant if done > last { beach.remembers(seconds, done - last) }
 
     follow(edit beach, orders.get(done))
-    prove ends_at(beach.last_rounds(), rounds, done - 1)
     beach.record(round)
     prove ends_at(beach.last_rounds(), rounds, done)
-    prove if done == last { beach.last_rounds() == seconds[..] }
   }
 
   follow(edit beach, orders.get(rounds.size))

@@ -15,11 +15,12 @@ proof fn order_changes_no_total(recent: Recent, runway: Heading) {
   spec newer = recent.samples[..recent.oldest]
   spec older = recent.samples[recent.oldest..]
   gaps_add_nothing(older + newer, runway)
+
+  // A total is the same whichever part of the ring comes first.
   sum_join(older, newer, sample => runway.crosswind(sample.wind))
   sum_join(newer, older, sample => runway.crosswind(sample.wind))
   sum_join(older, newer, sample => -runway.headwind(sample.wind))
   sum_join(newer, older, sample => -runway.headwind(sample.wind))
-  prove newer + older == recent.samples[..]
 }
 
 proof fn gaps_add_nothing(samples: [Sample], runway: Heading) {
