@@ -5,7 +5,7 @@
 must not panic
 
 import ./compass
-import ./wind { Pair, Reading, Wind, refuse, solve, speed_of_sound }
+import ./wind { Pair, PathState, Reading, Wind, refuse, solve, speed_of_sound }
 
 // In millimeters a second. The range is a little wider than -40 °C to 60 °C.
 const min_sound = 300_000
@@ -66,9 +66,6 @@ type Memory {
 // The outage and the wait start again with each wind.
 pub type Air { memory: Memory?, outage: Outage, wait: Wait? }
 
-// What the memory makes of a round whose paths agree on a wind.
-type Verdict = believed | too_slow_for_three | too_slow_for_two | too_fast_for_two
-
 // The speed of sound in the last round that gave a wind.
 pub spec fn Air.last_sound(self) -> Sound? { @memory?.latest }
 
@@ -124,13 +121,11 @@ pub fn Air.read(edit self, pairs: [Pair; 3]) -> Reading {
   }
 
   has_three_paths = reading.paths == [:good, :good, :good]
-  verdict = if has_three_paths { @judge_three(sound, wind) } else { @judge_two(sound, wind) }
-  @remember(verdict, sound)
-  match verdict {
-    :believed => reading
-    :too_slow_for_three | :too_slow_for_two => refuse(reading.paths, :late)
-    :too_fast_for_two => refuse(reading.paths, :inconsistent)
-  }
+  blame = if has_three_paths { @judge_three(sound, wind) } else { @judge_two(sound, wind) }
+  if blame is some(state) { return refuse(reading.paths, state) }
+
+  @start_again_from(sound)
+  reading
 }
 
 // What `read` returns and leaves, for claims, which can't call a function that edits.
@@ -140,42 +135,42 @@ pub fn after_reading(air: Air, pairs: [Pair; 3]) -> (Reading, Air) {
   (reading, next)
 }
 
-fn Air.judge_three(self, sound: Sound, wind: Wind) -> Verdict {
-  memory = @memory else return :believed
-  if @outage.is_too_slow_for_three(memory.lagging, sound, wind) { return :too_slow_for_three }
-  :believed
+// Returns none if three paths are believed. Otherwise it counts the round, and says what's wrong.
+fn Air.judge_three(edit self, sound: Sound, wind: Wind) -> PathState? {
+  memory = @memory else return none
+  if not @outage.is_too_slow_for_three(memory.lagging, sound, wind) { return none }
+
+  @outage.add_cold()
+  :late
 }
 
-fn Air.judge_two(self, sound: Sound, wind: Wind) -> Verdict {
-  memory = @memory else return :believed
+// Returns none if two paths are believed. Otherwise the round waits, and this says what's wrong.
+fn Air.judge_two(edit self, sound: Sound, wind: Wind) -> PathState? {
+  memory = @memory else return none
 
   // A full count lets two paths in, however far they are from the memory.
-  if @waited_for(sound) == max_wait { return :believed }
+  if @waited_for(sound) == max_wait { return none }
 
-  if @outage.is_too_slow_for_two(memory.latest, sound, wind) { return :too_slow_for_two }
-  if @outage.is_too_fast_for_two(memory.latest, sound, wind) { return :too_fast_for_two }
-  :believed
-}
-
-// Keeps what later rounds need to know of one that's been judged.
-fn Air.remember(edit self, verdict: Verdict, sound: Sound) {
-  require if verdict is :too_slow_for_two | :too_fast_for_two { @waited_for(sound) < max_wait }
-
-  match verdict {
-    :believed => self = Air { memory: @memory_after(sound), outage: Outage {}, wait: none }
-    :too_slow_for_three => @outage.add_cold()
-    :too_slow_for_two => {
-      @wait = @wait_after(sound)
-      @outage.add_rejected()
-    }
-    :too_fast_for_two => @wait = @wait_after(sound)
+  if @outage.is_too_slow_for_two(memory.latest, sound, wind) {
+    @wait = @wait_after(sound)
+    @outage.add_rejected()
+    return :late
   }
+
+  if @outage.is_too_fast_for_two(memory.latest, sound, wind) {
+    @wait = @wait_after(sound)
+    return :inconsistent
+  }
+
+  none
 }
 
-// The memory after a wind.
-fn Air.memory_after(self, sound: Sound) -> Memory {
+// Remembers the air of a round that gave a wind, which ends any outage or wait.
+fn Air.start_again_from(edit self, sound: Sound) {
   lagging = @memory?.lagging else sound
-  Memory { lagging: min(sound, lagging + rise_per_round), latest: sound }
+  @memory = Memory { lagging: min(sound, lagging + rise_per_round), latest: sound }
+  @outage = Outage {}
+  @wait = none
 }
 
 // How many rounds two paths have waited with this speed of sound.
@@ -223,6 +218,7 @@ fn Outage.is_too_slow_for_three(self, before: Sound, sound: Sound, wind: Wind) -
 // The allowances aren't added. In a storm, two late paths take as little as 2.3 m/s off.
 fn Outage.is_too_slow_for_two(self, before: Sound, sound: Sound, wind: Wind) -> Bool {
   drop = before - sound
+  if drop <= small_change { return false }
   one_wave = less_than_a_wave(before, wind)
 
   // A path that's drying after a blackout has both pulses late, so no silence excuses that much.
@@ -231,7 +227,7 @@ fn Outage.is_too_slow_for_two(self, before: Sound, sound: Sound, wind: Wind) -> 
   // Rejected rounds take room away, since air that warmed in them hides that much of a skipped
   // wave.
   allowed_at_once = one_wave - drift_in(@rejected_rounds)
-  drop > max(small_change, allowed_for_silence) and drop > allowed_at_once
+  drop > max(allowed_for_silence, allowed_at_once)
 }
 
 fn Outage.is_too_fast_for_two(self, before: Sound, sound: Sound, wind: Wind) -> Bool {
