@@ -46,7 +46,9 @@ CalibrationError is Shown {
 
 const pairs_per_path = 32
 
-// How far apart a path's delays may be, over all of its pulses. A draft of 0.6 m/s does this much.
+// How far apart a path's delays may be, over all of its pulses. A draft of 0.6 m/s along a path
+// does this much, but one of about 0.9 m/s can pass if it blows between the paths and the delays
+// differ.
 const max_spread = 2_000
 
 // Sound travels at 331.3 m/s at 0 °C, and its speed goes as the root of the absolute temperature.
