@@ -1,4 +1,5 @@
 # Notes
+README.md explains the words that are used here.
 
 ## Rules that must always hold
 README.md's limits name the exceptions to rules 2, 3 and 8.
@@ -16,49 +17,53 @@ README.md's limits name the exceptions to rules 2, 3 and 8.
 12. Every round with no wind in the last 10 minutes counts as missed.
 
 ## Other rules
+
+### Comparing the paths
 - A late pulse is dropped along with its pair, and is never corrected. A late or garbled path counts as a blocked one.
-- The fastest path is trusted, so a path that's timed early makes the wind unavailable. Two early paths are caught by the memory, as below.
-- A path is on time if its product of travel times is within 1% of the fastest's. When two are, a third that's slower is called late, and the two are judged as if it were blocked.
+- The fastest path is trusted. Another is on time if its product of travel times is within 1% of the fastest's. When two are on time, a slower third is called late.
 - When only the fastest is on time, there's no wind. A path that's over 1.75% slower is called late. One that's 1% to 1.75% slower is called inconsistent, and so is the fastest.
 - A round has no wind if three paths are on time, and their winds are out of balance by over 3 m/s.
-- A round has no wind if sound is outside 300 to 375 m/s, or is too much slower than remembered. The allowance is the largest of these:
+
+### Remembering the air
+- Two paths are judged from the speed of sound in the last wind. Three are judged from a memory that follows colder air at once, and warmer air by 10 °C a minute, even after a wind that two paths waited for.
+- A round has no wind if sound is too much slower than that. The allowance is the largest of these:
   - 2 m/s, which is about 3 °C.
   - A drop that's too small to be a skipped wave. At 10 °C that's about 7 °C in 20 kt, and 4 °C in 90 kt. It shrinks by 1.2 °C for each minute of rejected rounds, in case the air has warmed.
-  - 1.2 °C for each minute in which fewer than two paths were heard, up to twice a wave's allowance: about 14 °C in 20 kt, and 8 °C in 90 kt.
+  - 1.2 °C for each minute of blackout, up to twice a wave's allowance: about 14 °C in 20 kt, and 8 °C in 90 kt.
   - For three paths, that limit at once, or 1.2 °C for each minute in which they've agreed on colder air. Rounds with two paths don't count toward that.
-- Two paths give no wind, and are called inconsistent, if sound is too much faster than in the last wind. The allowance is the larger of the first two above, or 1.2 °C for each minute that had no wind for some other reason, such as waiting in slower air.
-- A round waits if just two paths agree, and it's refused only because sound has changed too much, whether slower or faster.
-  - A waiting round whose speed of sound is within 2 m/s of the count's latest round adds one to the count, and becomes its latest. Once the count is 2,400, which is 10 minutes, the next such round gives its wind, and later rounds are judged from it.
+- Two paths give no wind, and are called inconsistent, if sound is too much faster. The allowance is the larger of the first two above, or 1.2 °C for each minute that had no wind for some other reason, such as waiting in slower air.
+- A round waits if just two paths agree, and it's refused only because sound has changed too much. One with sound outside 300 to 375 m/s doesn't wait. Waiting rounds are counted like this:
+  - One whose speed of sound is within 2 m/s of the count's latest round adds one to the count, and becomes its latest. Once the count is 2,400, the next such round gives its wind, and later rounds are judged from it.
   - One that's over 2 m/s slower gives no wind, even if the count is full. It takes 4 off the count, and doesn't become its latest round. If the count is 4 or less, it's the first of a new one.
   - One that's over 2 m/s faster is the first of a new count, even if the old one was full.
-  - Any wind ends the count. Other rounds neither add to it nor end it.
-  - Sound outside 300 to 375 m/s is never believed, and such a round doesn't wait.
-- Two paths are judged by the change since the last wind, slower as well as faster. Air that has lately warmed gives them no extra room.
-- Three paths are judged from a memory that follows colder air at once, and warmer air by 10 °C a minute, even after a wind that two paths waited for.
+  - Any wind ends the count, even a false one. Other rounds neither add to it nor end it.
+
+### Gain, heating and calibration
 - A pair that's too weak or too loud is fired again in the same round, at another gain. A bad round raises the gain by a step.
 - A path's heater comes on after 2 seconds of bad rounds, and goes off after up to 30 seconds of good ones.
-- Calibration is refused if a path's timings span over 2 µs. A steady draft below about 0.6 m/s passes for a delay. Calibrating leaves the heaters as they are.
-- A report needs a wind in the latest round, and in 60 seconds of the last 2 minutes, so the first comes after a minute.
+- Calibration is refused if a path's timings span over 2 µs. It leaves the heaters as they are.
+
+### Means, gusts and directions
 - Whenever the latest round has no wind, whatever the cause, the message is `wind unavailable: the latest round gave no wind`.
-- Periods reach back to a multiple of 5 seconds, so they can be up to 5 seconds longer than stated.
-- A gust needs a wind in any 6 of its 12 rounds. It's always reported, however close to the mean, and is never below it.
-- The rounds missed are those in the gust's period that had no wind, and any that are still to come of the first 2,400. The gusts, the words and the advice don't depend on them.
 - The mean speed ignores direction. The direction, headwind and crosswind come from the mean vector, so winds that cancel have a speed and no direction.
-- A summary's bearings, including its runway's, are from the head's north mark, where the first path points. An airfield's are from the airfield's north, so the mark's bearing is added to the head's directions. North is 360.
-- An airfield has one to eight runways, in order of preference. Each end of a strip is listed by itself, and a briefing names a runway by the heading that it was given.
+- The head's north mark is where its first path points. An airfield adds the mark's bearing to the head's directions. North is 360.
 - A span belongs to the periods in which it ends, even if it ends in a round with no wind. Its means are over its rounds that had a wind.
-- The lull is the lowest mean speed of a span in the gust's period, and is never above the mean speed. With no spans, it's the mean speed.
+- A gust is always reported, however close to the mean, and is never below it. The lull is never above the mean speed, and with no spans it's the mean speed.
+- A runway's tailwind gust is the strongest mean tailwind of a span in the gust's period, and is never below zero or the mean tailwind.
 - A span's direction is its mean vector's, and it has none if that vector's speed rounds to 0 kt. To put a direction in tens, take the whole degree with the mark added, and then the nearest ten, with 5 going up.
 - The range is the shortest clockwise arc that holds every span's direction, in tens, over the mean's period. Of equal arcs it's the one with the lowest start, where north is 360. With no directions there's no range, which counts as 0° wide.
-- The words use speeds to the nearest knot, and three-digit directions in tens. One knot is `1 knot`. The first that fits applies:
+- The rounds missed are those in the gust's period that had no wind, and any that are still to come of the first 2,400.
+
+### The words
+- They use speeds to the nearest knot, and three-digit directions in tens. One knot is `1 knot`. The first that fits applies:
   - `calm`, if the mean speed is 0.
   - `variable 12 knots`, if there's no mean direction, or the range is 180° or more, or it's 60° or more and the speed is under 3.
   - `270 degrees 20 knots`. A range of 60° or more adds `, varying between 240 and 310`.
 - Any of those adds `, maximum 33, minimum 12` if the rounded gust is 10 or more above the rounded mean speed.
-- A runway's headwind, crosswind and crosswind gust are exactly a summary's. Its tailwind gust is the strongest mean tailwind of a span in the gust's period, and is never below zero or the mean tailwind.
-- A runway is within limits if neither of those gusts is over its limit. They're compared in whole millimeters a second, as they're reported, and aren't rounded to knots. But up to 257 mm/s rounds to 0 kt, and is within a limit of 0.
-- The best runway is the one within limits that has the highest headwind, to the nearest knot. The first listed wins a tie. If none is within limits, none is advised, and the rest of the briefing is still given.
-- The best runway is advised, unless one is in use that's within limits, and the best has less than 5 kt more headwind. Then the one in use is advised. Each headwind is rounded to the nearest knot first, and a tailwind is negative.
-- A new airfield has no runway in use. Staff can put one in use, or none, at any time, even while the wind is unavailable, and no recorded wind is lost.
-- Staff name a runway by its heading, where 0 and 360 are the same. If it's listed twice, the first is meant. Any other number is refused with an error, even one that's not a bearing, and nothing changes.
-- A briefing names the runway in use by the heading in the airfield's list, even if it's over the limits or no runway is advised.
+
+### The advice
+- A runway's gusts are compared with the limits in whole millimeters a second, and aren't rounded to knots. But up to 257 mm/s rounds to 0 kt, and is within a limit of 0.
+- Headwinds are rounded to the nearest knot before they're compared, both to find the best runway and for the gain of a change. The first listed wins a tie for the best.
+- If no runway is within limits, none is advised, and the rest of the briefing is still given.
+- Staff can put a runway in use, or none, at any time, even while the wind is unavailable. They name it by its heading, where 0 and 360 are the same. Any other number is refused with an error, even one that's not a bearing.
+- A briefing names each runway by its heading in the airfield's list. It names the one in use even if that's over the limits, or no runway is advised.
